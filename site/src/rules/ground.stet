@@ -71,3 +71,8 @@ pub fn Ground.height_at(self, point: Vector) -> F64 {
   (corner, _, _) = facet_under(point).corners()
   to_meters(@height_of(corner)) + @slope_at(point).dot(point - corner.position())
 }
+
+// The heights of the lowest peg and the highest.
+pub fn Ground.range(self) -> (Millimeters, Millimeters) {
+  (@heights.min() else 0, @heights.max() else 0)
+}

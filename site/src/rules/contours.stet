@@ -1,0 +1,98 @@
+// Contour lines, which are made by slicing each facet of the ground at a level.
+import ./ground { Facet, Ground, Millimeters, Peg }
+import ./vector { Vector }
+
+// The rise from one contour to the next.
+pub const interval: Millimeters = 250
+
+// A contour passes between these two pegs, `share` of the way up from the lower one.
+pub data Crossing { below: Peg, above: Peg, share: F64 }
+
+pub fn Crossing.position(self) -> Vector { @below.position().toward(@above.position(), @share) }
+
+// The straight piece of a contour that runs over one facet.
+pub data Stroke { facet: Facet, from: Crossing, to: Crossing }
+
+pub data Contour { level: Millimeters, strokes: List<Stroke> }
+
+spec fn is_corner(peg: Peg, facet: Facet) -> Bool {
+  (a, b, c) = facet.corners()
+  peg == a or peg == b or peg == c
+}
+
+// The crossing is on an edge of the facet, at a point that's within a micron of the level.
+spec fn is_on_level(land: Ground, facet: Facet, crossing: Crossing, level: Millimeters) -> Bool {
+  (low, high) = (land.height_of(crossing.below), land.height_of(crossing.above))
+  is_corner(crossing.below, facet)
+    and is_corner(crossing.above, facet)
+    and low < level <= high
+    and (crossing.share * F64(high - low) - F64(level - low)).abs() <= 0.001
+}
+
+spec fn is_true_to(land: Ground, stroke: Stroke, level: Millimeters) -> Bool {
+  is_on_level(land, stroke.facet, stroke.from, level)
+    and is_on_level(land, stroke.facet, stroke.to, level)
+    and (stroke.from.below, stroke.from.above) != (stroke.to.below, stroke.to.above)
+}
+
+spec fn spans(land: Ground, facet: Facet, level: Millimeters) -> Bool {
+  (a, b, c) = facet.corners()
+  (first, second, third) = (land.height_of(a), land.height_of(b), land.height_of(c))
+  min(first, min(second, third)) < level <= max(first, max(second, third))
+}
+
+// Where the level is met on the edge between two pegs that are on opposite sides of it.
+fn cross(land: Ground, a: Peg, b: Peg, level: Millimeters) -> Crossing {
+  (below, above) = if land.height_of(a) < level { (a, b) } else { (b, a) }
+  (low, high) = (land.height_of(below), land.height_of(above))
+  Crossing { below, above, share: F64(level - low) / F64(high - low) }
+}
+
+fn slice(land: Ground, facet: Facet, level: Millimeters) -> Stroke? {
+  claim (result is not none) == spans(land, facet, level)
+  claim if result is some(stroke) { stroke.facet == facet and is_true_to(land, stroke, level) }
+
+  // The contour cuts off whichever corner is alone on its side of the level.
+  (a, b, c) = facet.corners()
+  sides = (land.height_of(a) < level, land.height_of(b) < level, land.height_of(c) < level)
+  (alone, left, right) = match sides {
+    (true, true, true) | (false, false, false) => return none
+    (true, false, false) | (false, true, true) => (a, b, c)
+    (false, true, false) | (true, false, true) => (b, c, a)
+    (false, false, true) | (true, true, false) => (c, a, b)
+  }
+
+  Stroke { facet, from: cross(land, alone, left, level), to: cross(land, alone, right, level) }
+}
+
+pub fn trace_level(land: Ground, level: Millimeters) -> Contour {
+  claim result.level == level
+  claim every stroke in result.strokes { is_true_to(land, stroke, level) }
+
+  var strokes = List<Stroke>()
+  for row in 0..ground.rows {
+    for column in 0..ground.columns {
+      for is_north_east in [true, false] {
+        facet = Facet { column, row, is_north_east }
+        if slice(land, facet, level) is some(stroke) { strokes.push(stroke) }
+      }
+    }
+  }
+
+  Contour { level, strokes }
+}
+
+// Every contour of the ground, from the lowest up.
+pub fn trace_all(land: Ground) -> List<Contour> {
+  claim every contour in result {
+    every stroke in contour.strokes { is_true_to(land, stroke, contour.level) }
+  }
+
+  (lowest, highest) = land.range()
+  var found = List<Contour>()
+  for step in lowest.floor_div(interval) + 1..=highest.floor_div(interval) {
+    found.push(trace_level(land, step * interval))
+  }
+
+  found
+}
