@@ -1,0 +1,69 @@
+// A bale waits, gets one push, rolls, and meets its fate. No other file can move or change one.
+import ./aim { Aim }
+import ./field { Field }
+import ./ground { Ground }
+import ./motion { Motion, tick_seconds, ticks_per_second }
+import ./vector { Vector }
+
+// The steepest side slope that a bale can stand on, which is a rise of one in four.
+pub const tipping_limit = 0.25
+
+// A bale has stopped once it has been this slow for half a second. A pause at the top of a climb is
+// shorter than that.
+const crawling_speed = 0.08
+const ticks_to_settle = ticks_per_second / 2
+
+pub type Fate = waiting | rolling | delivered | stranded | tipped | sunk
+
+// How steeply the ground rises from the left end of a bale to its right.
+pub fn side_slope(land: Ground, motion: Motion) -> F64 {
+  land.slope_at(motion.position).dot(motion.forward().right())
+}
+
+pub type Bale {
+  pub readonly motion: Motion,
+  pub readonly fate: Fate = :waiting,
+  idle_ticks: Int = 0,
+}
+
+pub fn Bale.new(position: Vector) -> Bale {
+  claim result.fate == :waiting
+
+  Bale { motion: Motion { position } }
+}
+
+pub fn Bale.push(edit self, aim: Aim) {
+  claim if old @fate == :waiting { @fate == :rolling } else { identical(self, old self) }
+
+  if @fate != :waiting { return }
+  @motion = Motion { position: @motion.position, velocity: aim.velocity(), heading: aim.heading() }
+  @fate = :rolling
+}
+
+// Takes a rolling bale to where one tick has brought it, and decides whether it rolls on.
+pub fn Bale.move_to(edit self, next: Motion, field: Field) {
+  claim if old @fate != :rolling { identical(self, old self) }
+  claim if old @fate == :rolling {
+    identical(@motion, next)
+      and @fate != :waiting
+      and (@fate == :tipped) == (side_slope(field.ground, next).abs() > tipping_limit)
+  }
+
+  if @fate != :rolling { return }
+
+  // This goes by distance, because a bale that leans on a wall has a speed but gets nowhere.
+  is_idle = @motion.position.distance_to(next.position) < crawling_speed * tick_seconds
+  @idle_ticks = if is_idle { @idle_ticks + 1 } else { 0 }
+  @motion = next
+
+  if side_slope(field.ground, next).abs() > tipping_limit {
+    @fate = :tipped
+  } else if field.barn.has(next.position) {
+    @fate = :delivered
+  } else if @idle_ticks >= ticks_to_settle {
+    @fate = if field.surface_at(next.position) == :water { :sunk } else { :stranded }
+  }
+}
+
+// Every bale that's standing in the field is in the way of the one that's rolling.
+pub fn Bale.is_bumper(self) -> Bool { @fate is :waiting | :stranded | :tipped | :sunk }
