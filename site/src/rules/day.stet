@@ -1,0 +1,91 @@
+// A day's work in one field. Only `push` and `tick` can change it.
+import ./aim { Aim }
+import ./bale { Bale, side_slope, tipping_limit }
+import ./collisions { Happening, collide }
+import ./fences { Fences }
+import ./field { Field }
+import ./motion { Motion }
+
+// A bale has had an end in a pond. Each is known by its place in the field's list.
+pub data Visit { bale: Size, pond: Size }
+
+pub type Day {
+  pub readonly field: Field,
+  pub readonly bales: List<Bale>,
+  pub readonly fences: Fences,
+  pub readonly visits: List<Visit> = [],
+}
+
+pub fn Day.new(field: Field) -> Day {
+  Day {
+    field,
+    bales: field.bales.map(start => Bale(start)),
+    fences: Fences(field.fence_sections.size),
+  }
+}
+
+pub fn Day.rolling_bale(self) -> Size? { @bales.find_where(it => it.fate == :rolling) }
+pub fn Day.first_waiting_bale(self) -> Size? { @bales.find_where(it => it.fate == :waiting) }
+pub fn Day.is_over(self) -> Bool { @rolling_bale() is none and @first_waiting_bale() is none }
+pub fn Day.is_soggy(self, index: Size) -> Bool { @visits.any(visit => visit.bale == index) }
+
+// Returns false if that bale has had its push, or if another is still rolling.
+pub fn Day.push(edit self, index: Size, aim: Aim) -> Bool {
+  require index < @bales.size
+
+  claim result == old (@bales[index].fate == :waiting and @bales.all(it => it.fate != :rolling))
+  claim if result { @bales[index].fate == :rolling } else { identical(self, old self) }
+  claim @bales.size == old @bales.size
+  claim identical(@fences, old @fences) and identical(@field, old @field)
+  claim every i, earlier in old @bales {
+    if i != index { identical(@bales[i], earlier) }
+  }
+
+  if @bales[index].fate != :waiting or @rolling_bale() is not none { return false }
+  @bales[index].push(aim)
+  true
+}
+
+// Moves the rolling bale on by one tick, and returns what happened to it.
+pub fn Day.tick(edit self) -> List<Happening> {
+  claim @bales.size == old @bales.size and identical(@field, old @field)
+
+  // A bale that has tipped or stopped stays put, whatever hits it, and none gets a second push.
+  claim every i, earlier in old @bales {
+    if earlier.fate == :rolling {
+      @bales[i].fate != :waiting
+    } else {
+      identical(@bales[i], earlier)
+    }
+  }
+
+  // The rolling one tips exactly when the side slope where it has got to is over the limit.
+  claim if old @rolling_bale() is some(i) {
+    (@bales[i].fate == :tipped)
+      == (side_slope(@field.ground, @bales[i].motion).abs() > tipping_limit)
+  }
+
+  // No section stands up again, to be broken and charged for a second time.
+  claim @fences.is_broken.size == old @fences.is_broken.size
+  claim every i, was_broken in old @fences.is_broken {
+    if was_broken { @fences.is_broken[i] }
+  }
+
+  index = @rolling_bale() else return []
+  var moving = copy @bales[index].motion
+  moving.roll(@field)
+  var happenings = collide(edit moving, edit @fences, @field, @bales)
+  @bales[index].move_to(moving, @field)
+
+  if pond_under(moving, @field) is some(pond) and not @visits.has(Visit { bale: index, pond }) {
+    @visits.push(Visit { bale: index, pond })
+    happenings.push(:splash)
+  }
+
+  happenings
+}
+
+fn pond_under(moving: Motion, field: Field) -> Size? {
+  ends = moving.ends()
+  field.ponds.find_where(pond => ends.any(end => pond.water.has(end)))
+}

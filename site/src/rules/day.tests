@@ -1,0 +1,73 @@
+import ./field { Pond }
+import ./ground { Ground }
+import ./helpers { bare_field, play }
+import ./shapes { Line, Patch }
+import ./vector { Vector }
+
+// Its fence runs from north to south, with posts at y = 19, 23, 27 and 31.
+fn fenced_field(bales: [Vector]) -> Field {
+  fence = Line(Vector(20.0, 19.0), Vector(20.0, 31.0))
+  Field { ..bare_field(), bales, fence_sections: fence.divide(4.0) }
+}
+
+test "a fast bale flattens the section that it hits, and rolls on" {
+  today = play(fenced_field([Vector(10.0, 25.0)]), [Aim(90, 70)])
+  expect today.fences.is_broken == [false, true, false] and today.fences.bill == 15
+  expect today.bales[0].motion.position.x > 30.0
+}
+
+test "a bale that hits a post takes the sections on both sides" {
+  today = play(fenced_field([Vector(10.0, 23.0)]), [Aim(90, 70)])
+  expect today.fences.is_broken == [true, true, false] and today.fences.bill == 30
+}
+
+test "a slow bale is turned back, free of charge" {
+  today = play(fenced_field([Vector(10.0, 25.0)]), [Aim(90, 40)])
+  expect today.fences.bill == 0 and today.bales[0].motion.position.x < 18.5
+}
+
+test "a second bale goes through the gap without slowing or paying" {
+  field = fenced_field([Vector(14.0, 25.0), Vector(10.0, 25.0)])
+  today = play(field, [Aim(90, 100), Aim(90, 60)])
+  expect today.fences.bill == 15 and today.bales[1].motion.position.x.is_near(39.06, 0.1)
+}
+
+test "a stranded bale deflects the next one, and doesn't budge" {
+  field = Field { ..bare_field(), bales: [Vector(14.0, 26.5), Vector(10.0, 25.0)] }
+  stranded = play(field, [Aim(90, 30)]).bales[0]
+  today = play(field, [Aim(90, 30), Aim(90, 70)])
+  expect stranded.fate == :stranded and today.bales[0] == stranded
+  expect today.bales[1].motion.position.y < 15.0
+}
+
+test "a tipped bale stays put on its hillside when it's hit" {
+  field = Field {
+    ..bare_field(),
+    ground: Ground.survey(point => (point.x - 20.0).clamp(0.0, 5.0) * -0.4),
+    bales: [Vector(22.5, 25.0), Vector(10.0, 25.0)],
+  }
+
+  tipped = play(field, [Aim(0, 30)]).bales[0]
+  today = play(field, [Aim(0, 30), Aim(90, 70)])
+  expect tipped.fate == :tipped and today.bales[0] == tipped
+  expect today.bales[1].motion.position.x < 20.0
+}
+
+test "a delivered bale leaves the doorway clear" {
+  field = Field { ..bare_field(), bales: [Vector(60.0, 8.0), Vector(55.0, 8.0)] }
+  today = play(field, [Aim(90, 60), Aim(90, 60)])
+  expect today.bales.map(it => it.fate) == [:delivered, :delivered] and today.is_over()
+}
+
+test "a bale can't get into the barn through a wall, or roll through a tree" {
+  beside_barn = Field { ..bare_field(), bales: [Vector(73.0, 20.0)] }
+  expect play(beside_barn, [Aim(0, 100)]).bales[0].fate == :stranded
+  wooded = Field { ..bare_field(), trees: [Vector(20.0, 25.0)] }
+  expect play(wooded, [Aim(90, 100)]).bales[0].motion.position.x < 17.0
+}
+
+test "one wet end is one visit to a pond" {
+  pond = Pond { name: "Dew Pond", water: Patch(Vector(20.0, 28.0), 3.0, 2.5) }
+  today = play(Field { ..bare_field(), ponds: [pond] }, [Aim(90, 100)])
+  expect today.visits == [Visit { bale: 0, pond: 0 }]
+}
