@@ -1,0 +1,59 @@
+// The evening report, which adds up a day. Money is in whole pounds.
+import ./day { Day }
+import ./fences { repair_fee }
+
+pub const dry_price = 40
+pub const soggy_price = 20
+
+pub data Report {
+  bales: Size,
+  delivered_dry: Size,
+  delivered_soggy: Size,
+  fences_flattened: Size,
+  repairs: Int,
+  ponds_visited: List<Text>,
+}
+
+pub fn Report.new(today: Day) -> Report {
+  claim result.fences_flattened == today.fences.is_broken.count(it => it)
+  claim result.repairs == repair_fee * result.fences_flattened
+  claim result.delivered() == today.bales.count(it => it.fate == :delivered)
+
+  var dry = 0, soggy = 0
+  for index, bale in today.bales {
+    if bale.fate != :delivered { continue }
+    if today.is_soggy(index) { soggy += 1 } else { dry += 1 }
+  }
+
+  Report {
+    bales: today.bales.size,
+    delivered_dry: dry,
+    delivered_soggy: soggy,
+    fences_flattened: today.fences.broken_count(),
+    repairs: today.fences.bill,
+    ponds_visited: ponds_visited(today),
+  }
+}
+
+// A pond is listed once, however many bales have been in it.
+fn ponds_visited(today: Day) -> List<Text> {
+  var names = List<Text>()
+  for index, pond in today.field.ponds {
+    if today.visits.any(visit => visit.pond == index) { names.push(pond.name) }
+  }
+
+  names
+}
+
+pub fn Report.delivered(self) -> Int { Int(@delivered_dry) + @delivered_soggy }
+pub fn Report.hay_value(self) -> Int { dry_price * @delivered_dry + soggy_price * @delivered_soggy }
+pub fn Report.takings(self) -> Int { @hay_value() - @repairs }
+
+pub type Stars = Int where 0 <= it <= 3
+
+// Three stars are for a perfect day, two for half of its takings, and one for any profit.
+pub fn Report.stars(self) -> Stars {
+  perfect = dry_price * @bales
+  if @takings() <= 0 { return 0 }
+  if @takings() == perfect { 3 } else if @takings() * 2 >= perfect { 2 } else { 1 }
+}
