@@ -1,0 +1,15 @@
+.map {
+  position: relative;
+  aspect-ratio: 8 / 5;
+  overflow: hidden;
+  border-radius: 10px;
+  background: #b4c783;
+  box-shadow: 0 2px 14px #3a2a1040;
+}
+
+canvas {
+  position: absolute;
+  inset: 0;
+  width: 100%;
+  height: 100%;
+}

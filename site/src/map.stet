@@ -1,0 +1,33 @@
+// The map of the field.
+import browser
+import ./camera { Camera }
+import ./paint/land
+import ./paint/pen { Pen }
+import ./rules/farm { Place }
+import ./rules/ground { extent }
+
+// This is none until the map has been measured.
+var lens: Camera? = none
+
+fn watch_size(frame: HTMLElement) { ResizeObserver(_ => measure(frame)).observe(frame) }
+
+fn measure(frame: HTMLElement) {
+  box = frame.get_bounding_client_rect()
+  density = window.device_pixel_ratio
+  @lens = Camera { width: (box.width * density).round(), height: (box.height * density).round() }
+}
+
+task paint_land {
+  restart on @lens
+
+  await next_draw()
+  canvas = document.element("canvas#land")
+  pen = Pen.on_blank(canvas, @lens else return) else return
+  land.draw(pen, Place.home_paddock.field().ground, spot => 4.0 < spot.y < extent.y - 4.0)
+}
+
+pub view FieldMap() {
+  <div class="map" on.mount={watch_size(element)}>
+    <canvas id="land" role="img" aria-label="Contour map"></canvas>
+  </div>
+}

@@ -1,0 +1,101 @@
+// Draws the contour map. All that it knows about the land comes from the Ground that it's given.
+import browser
+import random
+import ../rules/bale { tipping_limit }
+import ../rules/contours { Contour }
+import ../rules/ground { Ground, Peg, extent, to_meters }
+import ../rules/shapes { Line }
+import ../rules/vector { Vector }
+import ./pen { Pen }
+
+const contour_ink = "#7a4f22"
+const steep_ink = "#c2402a"
+
+// Points to the north-west, where the light comes from.
+const toward_sun = Vector(-0.7, -0.7)
+
+// `is_clear` says whether a point is free of anything that would hide a contour's height.
+pub fn draw(pen: Pen, land: Ground, is_clear: fn(Vector) -> Bool) {
+  draw_relief(pen, land)
+  draw_stubble(pen)
+  draw_steep_ground(pen, land)
+
+  var labels = List<(Vector, Int)>()
+  for contour in contours.trace_all(land) {
+    lines = contour.strokes.map(stroke => Line(stroke.from.position(), stroke.to.position()))
+    if contour.level % 1000 == 0 {
+      pen.lines(lines, 0.15, contour_ink)
+      place_labels(edit labels, contour, is_clear)
+    } else {
+      pen.lines(lines, 0.07, "{contour_ink}99")
+    }
+  }
+
+  for (spot, meters) in labels { pen.label("{meters}", spot, 1.1, contour_ink) }
+}
+
+// The colors are painted at one pixel to a peg, and the browser blends them as it stretches that.
+fn draw_relief(pen: Pen, land: Ground) {
+  small = document.create_element("canvas")
+  small.width = ground.columns + 1
+  small.height = ground.rows + 1
+  pixels = small.get_context("2d") else return
+
+  (lowest, highest) = land.range()
+  for row in 0..=ground.rows {
+    for column in 0..=ground.columns {
+      peg = Peg { column, row }
+      altitude = to_meters(land.height_of(peg) - lowest) / max(to_meters(highest - lowest), 1.0)
+      pixels.fill_style = tint(altitude, -land.slope_at(peg.position()).dot(toward_sun))
+      pixels.fill_rect(column, row, 1, 1)
+    }
+  }
+
+  pen.context.draw_image(small, -0.5, -0.5, extent.x + 1.0, extent.y + 1.0)
+}
+
+// The lowest ground, at altitude 0, is lush and green. The highest, at 1, is pale and dry.
+fn tint(altitude: F64, sunlight: F64) -> Text {
+  lightness = 60.0 + 22.0 * altitude + (45.0 * sunlight).clamp(-12.0, 9.0)
+  "hsl({100.0 - 56.0 * altitude} {32.0 + 32.0 * altitude}% {lightness}%)"
+}
+
+fn draw_stubble(pen: Pen) {
+  var chance = random.new(1)
+  for color in ["#fffbe055", "#4d621f22"] {
+    var stalks = List<Line>()
+    for _ in 0..2200 {
+      foot = Vector(chance.float() * extent.x, chance.float() * extent.y)
+      stalks.push(Line(foot, foot + Vector(chance.float() * 0.2 - 0.1, -0.3)))
+    }
+
+    pen.lines(stalks, 0.07, color)
+  }
+}
+
+// Red wedges point downhill wherever it's steep enough to tip a bale that's side-on.
+fn draw_steep_ground(pen: Pen, land: Ground) {
+  for row in 0..ground.rows {
+    for column in 0..ground.columns {
+      middle = Vector(F64(column) + 0.5, F64(row) + 0.5)
+      slope = land.slope_at(middle)
+      if slope.length() <= tipping_limit { continue }
+      up = slope.unit() * 0.42
+      half_base = up.right() * 0.45
+      pen.polygon([middle + up + half_base, middle + up - half_base, middle - up], steep_ink)
+    }
+  }
+}
+
+// Labels keep away from each other, and further away from those on the same contour.
+fn place_labels(edit labels: List<(Vector, Int)>, contour: Contour, is_clear: fn(Vector) -> Bool) {
+  meters = contour.level / 1000
+  for stroke in contour.strokes {
+    spot = stroke.from.position()
+    is_crowded = labels.any(((other, height)) => {
+      other.distance_to(spot) < (if height == meters { 30.0 } else { 4.0 })
+    })
+
+    if not is_crowded and is_clear(spot) { labels.push((spot, meters)) }
+  }
+}
