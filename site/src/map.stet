@@ -1,10 +1,9 @@
 // The map of the field.
 import browser
 import ./camera { Camera }
-import ./paint/land
+import ./paint/scenery
 import ./paint/pen { Pen }
 import ./rules/farm { Place }
-import ./rules/ground { extent }
 
 // This is none until the map has been measured.
 var lens: Camera? = none
@@ -23,7 +22,7 @@ task paint_land {
   await next_draw()
   canvas = document.element("canvas#land")
   pen = Pen.on_blank(canvas, @lens else return) else return
-  land.draw(pen, Place.home_paddock.field().ground, spot => 4.0 < spot.y < extent.y - 4.0)
+  scenery.draw(pen, Place.home_paddock.field())
 }
 
 pub view FieldMap() {

@@ -25,3 +25,12 @@ test "contours are drawn where a bale would find those heights, and not between 
     expect not is_contour_ink(color_on(tab, "#land", between))
   }
 }
+
+test "the pond and the barn are drawn where the field has them" {
+  tab = open_tab("/")
+  wait(100ms)
+  water = color_on(tab, "#land", Vector(53.0, 41.0))
+  roof = color_on(tab, "#land", Vector(73.0, 22.0))
+  expect water.b > water.g > water.r
+  expect roof.r > 2 * roof.g
+}

@@ -63,6 +63,10 @@ pub fn Pen.ring(self, center: Vector, radius: F64, width: F64, color: Str) {
   @stroke(width, color)
 }
 
+pub fn Pen.rectangle(self, corner: Vector, opposite: Vector, color: Str) {
+  @polygon([corner, Vector(opposite.x, corner.y), opposite, Vector(corner.x, opposite.y)], color)
+}
+
 pub fn Pen.polygon(self, corners: [Vector], color: Str) {
   @follow(corners)
   @fill(color)
