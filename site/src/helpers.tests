@@ -1,4 +1,4 @@
-import test_tabs { BrowserTab, TestColor, css }
+import test_tabs { BrowserTab, TestColor, becomes_true, css, open_tab, wait }
 import ./rules/vector { Vector }
 
 // Where a point of the field is on the map, which is 80 meters wide.
@@ -9,4 +9,36 @@ pub fn pixel_of(tab: BrowserTab, point: Vector) -> Vector {
 pub fn color_on(tab: BrowserTab, canvas: Str, point: Vector) -> TestColor {
   pixel = pixel_of(tab, point)
   tab.color_at(css(canvas), pixel.x, pixel.y)
+}
+
+// Few frames make a roll quick to test, and don't change where it ends.
+pub fn open_game() -> BrowserTab {
+  tab = open_tab("/")
+  tab.set_frame_rate(4)
+  wait(500ms)
+  tab
+}
+
+pub fn fates(tab: BrowserTab) -> List<Text> { tab.texts(css(".bale span")) }
+pub fn settings(tab: BrowserTab) -> List<Text> { tab.texts(css(".setting b")) }
+
+pub fn set_sliders(tab: BrowserTab, bearing: Int, strength: Int) {
+  tab.type("Bearing", "{bearing}")
+  tab.type("Strength", "{strength}")
+}
+
+pub fn finish_roll(tab: BrowserTab) {
+  expect becomes_true(1m, () => not fates(tab).has("Rolling"))
+  wait(1s)
+}
+
+pub fn shove(tab: BrowserTab, bearing: Int, strength: Int) {
+  set_sliders(tab, bearing, strength)
+  tab.click("Push!")
+  finish_roll(tab)
+}
+
+pub fn shows_straw(tab: BrowserTab, point: Vector) -> Bool {
+  color = color_on(tab, "#action", point)
+  color.a == 255 and color.r > color.g > color.b
 }

@@ -36,7 +36,7 @@ fn Pen.fill(self, color: Str) {
   @context.fill()
 }
 
-fn Pen.stroke(self, width: F64, color: Str) {
+pub fn Pen.stroke(self, width: F64, color: Str) {
   @context.line_width = width
   @context.stroke_style = color
   @context.stroke()

@@ -1,0 +1,46 @@
+aside {
+  display: flex;
+  flex-direction: column;
+  gap: 0.8rem;
+  padding: 1rem;
+  border: 1px solid var(--rule);
+  border-radius: 10px;
+  background: var(--paper);
+}
+
+.bales { display: grid; gap: 2px }
+
+.bale {
+  display: flex;
+  align-items: center;
+  gap: 0.5rem;
+  padding: 0.3rem 0.5rem;
+  border-radius: 6px;
+  opacity: 1;
+  white-space: nowrap;
+}
+
+.bale::before {
+  content: "";
+  flex: none;
+  width: 1.1rem;
+  height: 1.1rem;
+  border: 1px solid #5d3d0c;
+  border-radius: 50%;
+  background: repeating-radial-gradient(#0000 0 2px, #0003 2px 3px) var(--straw, #f3c445);
+}
+
+.bale span { margin-left: auto; color: var(--muted-foreground) }
+.bale[aria-pressed="true"] { background: #f7e3a6; box-shadow: inset 0 0 0 1px #c9a13d }
+.fate-delivered { --straw: #7db558 }
+.fate-stranded { --straw: #c4b48f }
+.fate-tipped { --straw: #e58a6e }
+.fate-sunk { --straw: #74b7cf }
+
+.setting { display: flex; justify-content: space-between; font-variant-numeric: tabular-nums }
+
+.go { display: grid; grid-template-columns: 1fr auto; gap: 0.5rem }
+.go button { min-height: 2.9rem }
+.go .primary { font: bold 1.25rem var(--font-heading) }
+
+.news { min-height: 2lh; margin: 0; font: italic 1rem / 1.3 var(--font-heading) }

@@ -1,0 +1,76 @@
+// The panel beside the map, in which a bale is chosen, aimed and pushed.
+import ./game
+import ./rules/aim { Aim, strongest, weakest }
+import ./words
+
+pub view Controls() {
+  <aside aria-label="Controls">
+    <BaleList/>
+    <Sliders/>
+    <PushButton/>
+    <News/>
+  </aside>
+}
+
+view BaleList() {
+  <div class="bales" role="group" aria-label="Bales">
+    for index, bale in game.today.bales key index {
+      <button
+        class="plain bale fate-{bale.fate.name}"
+        aria-pressed={index == game.chosen and not game.today.is_over()}
+        disabled={not game.is_aiming or bale.fate != :waiting}
+        on.click={game.choose(index)}
+      >
+        <b>"Bale {index + 1} "</b>
+        <span>{words.fate_label(bale.fate, game.today.is_soggy(index))}</span>
+      </button>
+    }
+  </div>
+}
+
+view Sliders() {
+  live bearing = game.chosen_aim.bearing
+  live strength = game.chosen_aim.strength
+
+  <label>
+    <span class="setting">"Bearing " <b>"{@bearing}° {words.compass_point(@bearing)}"</b></span>
+    <input
+      type="range"
+      aria-label="Bearing"
+      min="0"
+      max="359"
+      disabled={not game.is_aiming}
+      value={@bearing}
+      on.input={game.set_aim(Aim(value, @strength))}
+    />
+  </label>
+  <label>
+    <span class="setting">"Strength " <b>"{@strength}%"</b></span>
+    <input
+      type="range"
+      aria-label="Strength"
+      min={weakest}
+      max={strongest}
+      disabled={not game.is_aiming}
+      value={@strength}
+      on.input={game.set_aim(Aim(@bearing, value))}
+    />
+  </label>
+}
+
+// Hurrying has a button of its own, so that a late click can't push the next bale by accident.
+view PushButton() {
+  <div class="go">
+    <button class="primary" disabled={not game.is_aiming} on.click={game.push()}>"Push!"</button>
+    <button disabled={not game.is_rolling or game.is_hurried} on.click={game.hurry()}>
+      "Hurry"
+    </button>
+  </div>
+}
+
+view News() {
+  live index = if game.is_rolling { game.chosen } else { game.last_settled else game.chosen }
+  live news = words.fate_news(game.today.bales[@index].fate, game.today.is_soggy(@index))
+
+  <p class="news" role="status">"Bale {@index + 1} {@news}"</p>
+}

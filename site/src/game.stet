@@ -1,0 +1,80 @@
+// The state of the game, and the clock that drives it.
+import ./rules/aim { Aim }
+import ./rules/day { Day }
+import ./rules/farm { Place }
+import ./rules/field { Field }
+import ./rules/motion { tick_seconds }
+
+// Seconds in the field for each of the player's.
+const usual_pace = 1.5
+const hurried_pace = 6.0
+
+pub var place = Place.home_paddock
+pub var today = Day(@place.field())
+
+// The bale that's being aimed or is rolling, or in the evening the one that went last.
+pub var chosen: Size = 0
+
+// Each bale keeps its aim when the day starts over, so that a near miss can be corrected.
+pub var aims = opening_aims(@today.field)
+
+// The bale that came to rest most recently.
+pub var last_settled: Size? = none
+pub var is_hurried = false
+
+pub live chosen_aim = @aims[@chosen]
+pub live chosen_bale = @today.bales[@chosen]
+pub live is_aiming = @chosen_bale.fate == :waiting
+pub live is_rolling = @chosen_bale.fate == :rolling
+
+fn opening_aims(field: Field) -> List<Aim> {
+  field.bales.map(start => Aim(Aim.from_arrow(field.barn.door - start).bearing, 50))
+}
+
+pub fn start_over() {
+  @today = Day(@today.field)
+  @chosen = 0
+  @last_settled = none
+}
+
+pub fn choose(index: Size) {
+  if @is_aiming and @today.bales[index].fate == :waiting { @chosen = index }
+}
+
+pub fn set_aim(next: Aim) {
+  if @is_aiming { @aims[@chosen] = next }
+}
+
+pub fn push() {
+  if not @today.push(@chosen, @chosen_aim) { return }
+  @is_hurried = false
+}
+
+pub fn hurry() { @is_hurried = true }
+
+task roll {
+  run while @is_rolling
+
+  var last_frame = await Window.next_frame()
+  var owed_seconds = 0.0
+  loop {
+    now = await Window.next_frame()
+
+    // A hidden tab gets no frames, so a long gap counts as a short one.
+    seconds = min(now - last_frame, 250.0) / 1000.0
+    last_frame = now
+    owed_seconds += seconds * (if @is_hurried { hurried_pace } else { usual_pace })
+    while owed_seconds >= tick_seconds and @is_rolling {
+      owed_seconds -= tick_seconds
+      tick()
+    }
+  }
+}
+
+fn tick() {
+  _ = @today.tick()
+  if @is_rolling { return }
+
+  @last_settled = @chosen
+  @chosen = @today.first_waiting_bale() else @chosen
+}

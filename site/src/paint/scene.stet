@@ -1,0 +1,64 @@
+// Draws everything that changes during a day, on a canvas that lies over the land.
+import ../rules/aim { Aim }
+import ../rules/bale { Bale }
+import ../rules/day { Day }
+import ../rules/motion { Motion }
+import ../rules/shapes { Line }
+import ../rules/vector { Vector }
+import ./bales
+import ./pen { Pen }
+import ./scenery { shadow }
+
+pub fn draw_fences(pen: Pen, today: Day) {
+  for index, section in today.field.fence_sections {
+    if today.fences.is_broken[index] {
+      draw_splinters(pen, section)
+    } else {
+      draw_rails(pen, section)
+    }
+  }
+}
+
+fn draw_rails(pen: Pen, section: Line) {
+  pen.placed(Vector(0.3, 0.3), 0.0, () => pen.lines([section], 0.35, shadow))
+  pen.lines([section], 0.46, "#4d331c")
+  pen.lines([section], 0.26, "#fbf3df")
+  for post in [section.from, section.to] {
+    pen.disc(post, 0.36, "#4d331c")
+    pen.disc(post, 0.2, "#c9a573")
+  }
+}
+
+fn draw_splinters(pen: Pen, section: Line) {
+  aside = (section.to - section.from).unit().right()
+  planks = [
+    Line(section.at(0.05), section.at(0.32) + aside * 0.9),
+    Line(section.at(0.95), section.at(0.7) - aside * 0.7),
+    Line(section.at(0.4) - aside * 1.3, section.at(0.6) - aside * 0.9),
+  ]
+
+  pen.lines(planks, 0.34, "#4d331c88")
+  pen.lines(planks, 0.18, "#e6d8b8")
+}
+
+pub fn draw_bales(pen: Pen, today: Day, aims: [Aim]) {
+  for index, bale in today.bales { draw_bale(pen, bale, index + 1, aims[index]) }
+}
+
+fn draw_bale(pen: Pen, bale: Bale, number: Int, aim: Aim) {
+  position = bale.motion.position
+  match bale.fate {
+    :waiting => {
+      bales.draw_on_side(pen, Motion { position, heading: aim.heading() })
+      pen.label("{number}", position, 1.3, "#4a2c06")
+    }
+    :rolling | :stranded => bales.draw_on_side(pen, bale.motion)
+    :tipped => bales.draw_on_end(pen, position)
+    :sunk => {
+      bales.draw_on_side(pen, bale.motion)
+      pen.disc(position, 1.8, "#74b7cf77")
+      pen.ring(position, 1.8, 0.12, "#ffffffaa")
+    }
+    :delivered => return
+  }
+}

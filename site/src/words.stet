@@ -1,0 +1,29 @@
+// How the page puts things into words.
+import ./rules/bale { Fate }
+
+pub table fate_label(fate: Fate, is_soggy: Bool) -> Str {
+  :waiting   | _     => "Waiting"
+  :rolling   | _     => "Rolling"
+  :delivered | false => "In the barn"
+  :delivered | true  => "In the barn, soggy"
+  :stranded  | _     => "Stranded"
+  :tipped    | _     => "On its end"
+  :sunk      | _     => "In a pond"
+}
+
+// What follows the bale's name in the news.
+pub table fate_news(fate: Fate, is_soggy: Bool) -> Str {
+  :waiting   | _     => "is ready for its one push."
+  :rolling   | _     => "is away!"
+  :delivered | false => "is home and dry."
+  :delivered | true  => "is home, but soggy hay fetches half price."
+  :stranded  | _     => "is stranded. It stays there as a bumper."
+  :tipped    | _     => "met too steep a side slope, and tipped onto its end."
+  :sunk      | _     => "has gone to live with the ducks."
+}
+
+const compass_points = ["N", "NE", "E", "SE", "S", "SW", "W", "NW"]
+
+pub fn compass_point(bearing: Int) -> Str { compass_points[((bearing + 22) / 45).floor_mod(8)] }
+
+expect [0, 22, 23, 90, 247, 338].map(it => compass_point(it)) == ["N", "N", "NE", "E", "SW", "N"]
