@@ -4,6 +4,7 @@ import ./rules/day { Day }
 import ./rules/farm { Place }
 import ./rules/field { Field }
 import ./rules/motion { tick_seconds }
+import ./rules/vector { Vector }
 
 // Seconds in the field for each of the player's.
 const usual_pace = 1.5
@@ -18,6 +19,9 @@ pub var chosen: Size = 0
 // Each bale keeps its aim when the day starts over, so that a near miss can be corrected.
 pub var aims = opening_aims(@today.field)
 
+// The path of each bale's latest roll, by its index. These outlast starting over too.
+pub var tracks = Map<Size, List<Vector>>()
+
 // The bale that came to rest most recently.
 pub var last_settled: Size? = none
 pub var is_hurried = false
@@ -26,6 +30,7 @@ pub live chosen_aim = @aims[@chosen]
 pub live chosen_bale = @today.bales[@chosen]
 pub live is_aiming = @chosen_bale.fate == :waiting
 pub live is_rolling = @chosen_bale.fate == :rolling
+pub live forecast = if @is_aiming { @today.forecast(@chosen, @chosen_aim) } else { [] }
 
 fn opening_aims(field: Field) -> List<Aim> {
   field.bales.map(start => Aim(Aim.from_arrow(field.barn.door - start).bearing, 50))
@@ -48,6 +53,7 @@ pub fn set_aim(next: Aim) {
 pub fn push() {
   if not @today.push(@chosen, @chosen_aim) { return }
   @is_hurried = false
+  @tracks[@chosen] = []
 }
 
 pub fn hurry() { @is_hurried = true }
@@ -73,8 +79,15 @@ task roll {
 
 fn tick() {
   _ = @today.tick()
+  extend_track()
   if @is_rolling { return }
 
   @last_settled = @chosen
   @chosen = @today.first_waiting_bale() else @chosen
+}
+
+fn extend_track() {
+  here = @chosen_bale.motion.position
+  if @tracks[@chosen].last() is some(last) and last.distance_to(here) < 0.4 { return }
+  @tracks[@chosen].push(here)
 }

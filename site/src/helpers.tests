@@ -42,3 +42,8 @@ pub fn shows_straw(tab: BrowserTab, point: Vector) -> Bool {
   color = color_on(tab, "#action", point)
   color.a == 255 and color.r > color.g > color.b
 }
+
+pub fn point_to(tab: BrowserTab, x: F64, y: F64) {
+  pixel = pixel_of(tab, Vector(x, y))
+  tab.point_at(css("#map"), pixel.x, pixel.y)
+}

@@ -2,6 +2,9 @@
   position: relative;
   aspect-ratio: 8 / 5;
   overflow: hidden;
+  cursor: crosshair;
+  touch-action: none;
+  user-select: none;
   border-radius: 10px;
   background: #b4c783;
   box-shadow: 0 2px 14px #3a2a1040;

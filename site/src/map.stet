@@ -2,9 +2,11 @@
 import browser
 import ./camera { Camera }
 import ./game
+import ./paint/guides
 import ./paint/pen { Pen }
 import ./paint/scene
 import ./paint/scenery
+import ./pointer
 
 // This is none until the map has been measured.
 var lens: Camera? = none
@@ -35,8 +37,23 @@ fn animate(canvas: HTMLCanvasElement) {
 }
 
 fn paint_action(pen: Pen) {
+  for index, track in game.tracks {
+    if game.today.bales[index].fate != :waiting { guides.draw_track(pen, track) }
+  }
+
   scene.draw_fences(pen, game.today)
+  if game.is_aiming { paint_aim(pen) }
+  if not game.today.is_over() {
+    guides.draw_farmer(pen, game.today.field.bales[game.chosen], game.chosen_aim)
+  }
+
   scene.draw_bales(pen, game.today, game.aims)
+}
+
+fn paint_aim(pen: Pen) {
+  if game.tracks.get(game.chosen) is some(track) { guides.draw_earlier_track(pen, track) }
+  guides.draw_arrow(pen, game.chosen_bale.motion.position, game.chosen_aim)
+  guides.draw_forecast(pen, game.forecast)
 }
 
 pub view FieldMap() {
@@ -46,6 +63,10 @@ pub view FieldMap() {
     role="img"
     aria-label="Contour map of {game.place.title}"
     on.mount={watch_size(element)}
+    on.pointerdown={pointer.press(event)}
+    on.pointermove={pointer.move(event)}
+    on.pointerup={pointer.release(event)}
+    on.pointercancel={pointer.cancel(event)}
   >
     <canvas id="land"></canvas>
     <canvas id="action" on.mount={await animate(element)}></canvas>

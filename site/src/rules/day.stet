@@ -4,7 +4,8 @@ import ./bale { Bale, side_slope, tipping_limit }
 import ./collisions { Happening, collide }
 import ./fences { Fences }
 import ./field { Field }
-import ./motion { Motion }
+import ./motion { Motion, ticks_per_second }
+import ./vector { Vector }
 
 // A bale has had an end in a pond. Each is known by its place in the field's list.
 pub data Visit { bale: Size, pond: Size }
@@ -88,4 +89,18 @@ pub fn Day.tick(edit self) -> List<Happening> {
 fn pond_under(moving: Motion, field: Field) -> Size? {
   ends = moving.ends()
   field.ponds.find_where(pond => ends.any(end => pond.water.has(end)))
+}
+
+// Where a push would take a bale, at each fifth of a second. It stops after the first few seconds,
+// since the rest is for the player to read from the contours.
+pub fn Day.forecast(self, index: Size, aim: Aim) -> List<Vector> {
+  var trial = copy self
+  var points = List<Vector>()
+  if not trial.push(index, aim) { return points }
+  while points.size < 13 and trial.rolling_bale() is not none {
+    for _ in 0..ticks_per_second / 5 { _ = trial.tick() }
+    points.push(trial.bales[index].motion.position)
+  }
+
+  points
 }

@@ -71,3 +71,11 @@ test "one wet end is one visit to a pond" {
   today = play(Field { ..bare_field(), ponds: [pond] }, [Aim(90, 100)])
   expect today.visits == [Visit { bale: 0, pond: 0 }]
 }
+
+test "a forecast is where the bale really goes, through a fence too" {
+  var today = Day(fenced_field([Vector(10.0, 25.0)]))
+  forecast = today.forecast(0, Aim(92, 80))
+  expect today.push(0, Aim(92, 80))
+  for _ in 0..13 * 24 { _ = today.tick() }
+  expect forecast.last() == today.bales[0].motion.position and today.fences.bill == 15
+}

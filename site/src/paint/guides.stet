@@ -1,0 +1,62 @@
+// Draws what helps the player to aim: the farmer, the arrow, the forecast and earlier tracks.
+import browser
+import ../rules/aim { Aim }
+import ../rules/vector { Vector }
+import ./pen { Pen }
+import ./scenery { shadow }
+
+pub fn draw_arrow(pen: Pen, start: Vector, aim: Aim) {
+  length = aim.arrow().length()
+  pen.placed(start, aim.heading(), () => {
+    neck = length - 1.5
+    one_side = [Vector(0.0, 0.3), Vector(neck, 0.3), Vector(neck, 0.9), Vector(length, 0.0)]
+    outline = one_side + one_side.reversed().map(point => Vector(point.x, -point.y))
+    pen.path(outline, 0.3, "#fffaec")
+    pen.polygon(outline, "#24527a")
+  })
+}
+
+// The dots are evenly spaced in time, so they spread out where the bale would gather speed.
+pub fn draw_forecast(pen: Pen, points: [Vector]) {
+  for index, point in points {
+    size = 0.24 - 0.1 * F64(index) / F64(points.size)
+    pen.disc(point, size + 0.08, "#24527a")
+    pen.disc(point, size, "#fffaec")
+  }
+}
+
+pub fn draw_track(pen: Pen, points: [Vector]) {
+  pen.path(points, 2.2, "#fff6c655")
+  pen.path(points, 0.14, "#a9822e88")
+}
+
+pub fn draw_earlier_track(pen: Pen, points: [Vector]) {
+  pen.context.set_line_dash([0.5, 0.6])
+  pen.path(points, 0.2, "#24527a99")
+  pen.context.set_line_dash(List<F64>())
+  if points.last() is some(end) { pen.ring(end, 0.6, 0.2, "#24527a99") }
+}
+
+// The farmer stands behind the bale, and leans further into a stronger push.
+pub fn draw_farmer(pen: Pen, bale: Vector, aim: Aim) {
+  effort = F64(aim.strength) / 100.0
+  shoulders = -2.5 + 0.3 * effort
+  heels = shoulders - 0.7 - 1.3 * effort
+  pen.placed(bale, aim.heading(), () => {
+    pen.oval(Vector((shoulders + heels) / 2.0, 0.2), 1.4, 0.95, shadow)
+    for side in [-1.0, 1.0] {
+      (hand, heel) = (Vector(-1.3, side * 0.7), Vector(heels + side * 0.25, side * 0.4))
+      pen.oval(heel - Vector(0.15, 0.0), 0.36, 0.26, "#2c2118")
+      pen.path([Vector(shoulders, side * 0.3), heel], 0.55, "#35608c")
+      pen.path([Vector(shoulders, side * 0.8), hand], 0.42, "#c2402a")
+      pen.disc(hand, 0.22, "#e8b48a")
+    }
+
+    hat = Vector(shoulders, 0.0)
+    for (size, color) in [
+      (0.8, "#7d5f26"), (0.73, "#f1dc9c"), (0.47, "#8f2f1f"), (0.37, "#f9ebba"),
+    ] {
+      pen.disc(hat, size, color)
+    }
+  })
+}

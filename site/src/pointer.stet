@@ -1,0 +1,50 @@
+// Aiming on the map. The arrow follows a drag, and a press on a waiting bale chooses that one.
+import ./camera { Camera }
+import ./game
+import ./rules/aim { Aim }
+import ./rules/vector { Vector }
+
+// A press counts as being on a bale if it's this many meters from its middle.
+const reach = 2.2
+
+// `aim_before` is put back if the drag is interrupted.
+data Drag { pointer: Int, bale: Size, aim_before: Aim }
+
+var drag: Drag? = none
+
+fn spot_of(event: PointerEvent) -> Vector {
+  Camera { width: event.width, height: event.height }.to_field(Vector(event.x, event.y))
+}
+
+pub fn press(event: PointerEvent) {
+  if event.button != 0 or not game.is_aiming or @drag is not none { return }
+  if waiting_bale_at(spot_of(event)) is some(index) { game.choose(index) }
+  @drag = Drag { pointer: event.id, bale: game.chosen, aim_before: game.chosen_aim }
+  move(event)
+}
+
+fn waiting_bale_at(spot: Vector) -> Size? {
+  game.today.bales.find_where(bale => {
+    bale.fate == :waiting and bale.motion.position.distance_to(spot) < reach
+  })
+}
+
+// A drag can outlast its bale, if that's pushed with a key. It mustn't go on to aim the next.
+fn drag_of(event: PointerEvent) -> Drag? {
+  held = try @drag
+  if held.pointer == event.id and held.bale == game.chosen { held } else { none }
+}
+
+pub fn move(event: PointerEvent) {
+  arrow = spot_of(event) - game.chosen_bale.motion.position
+  if drag_of(event) is not none and arrow.length() >= reach { game.set_aim(Aim.from_arrow(arrow)) }
+}
+
+pub fn release(event: PointerEvent) {
+  if @drag?.pointer == event.id { @drag = none }
+}
+
+pub fn cancel(event: PointerEvent) {
+  if drag_of(event) is some(held) { game.set_aim(held.aim_before) }
+  release(event)
+}
