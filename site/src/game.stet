@@ -11,13 +11,13 @@ const usual_pace = 1.5
 const hurried_pace = 6.0
 
 pub var place = Place.home_paddock
-pub var today = Day(@place.field())
+pub var today = first_morning(@place.field())
 
 // The bale that's being aimed or is rolling, or in the evening the one that went last.
 pub var chosen: Size = 0
 
 // Each bale keeps its aim when the day starts over, so that a near miss can be corrected.
-pub var aims = opening_aims(@today.field)
+var aims = opening_aims(@today.field)
 
 // The path of each bale's latest roll, by its index. These outlast starting over too.
 pub var tracks = Map<Size, List<Vector>>()
@@ -36,8 +36,16 @@ fn opening_aims(field: Field) -> List<Aim> {
   field.bales.map(start => Aim(Aim.from_arrow(field.barn.door - start).bearing, 50))
 }
 
+fn first_morning(field: Field) -> Day { morning(field, opening_aims(field)) }
+
+fn morning(field: Field, bale_aims: [Aim]) -> Day {
+  var fresh = Day(field)
+  for index, aim in bale_aims { fresh.turn(index, aim) }
+  fresh
+}
+
 pub fn start_over() {
-  @today = Day(@today.field)
+  @today = morning(@today.field, @aims)
   @chosen = 0
   @last_settled = none
 }
@@ -47,7 +55,9 @@ pub fn choose(index: Size) {
 }
 
 pub fn set_aim(next: Aim) {
-  if @is_aiming { @aims[@chosen] = next }
+  if not @is_aiming { return }
+  @aims[@chosen] = next
+  @today.turn(@chosen, next)
 }
 
 pub fn push() {

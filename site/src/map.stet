@@ -47,7 +47,7 @@ fn paint_action(pen: Pen) {
     guides.draw_farmer(pen, game.today.field.bales[game.chosen], game.chosen_aim)
   }
 
-  scene.draw_bales(pen, game.today, game.aims)
+  scene.draw_bales(pen, game.today)
 }
 
 fn paint_aim(pen: Pen) {

@@ -1,7 +1,7 @@
 // Draws a bale from above.
 import browser
 import math { tau }
-import ../rules/motion { Motion, radius }
+import ../rules/motion { Motion, corner_radius, radius }
 import ../rules/shapes { Line }
 import ../rules/vector { Vector }
 import ./pen { Pen }
@@ -37,7 +37,7 @@ fn draw_barrel(pen: Pen) {
   }
 
   pen.context.begin_path()
-  pen.context.round_rect(-radius, -radius, 2.0 * radius, 2.0 * radius, 0.3)
+  pen.context.round_rect(-radius, -radius, 2.0 * radius, 2.0 * radius, corner_radius)
   pen.context.fill_style = shading
   pen.context.fill()
   pen.stroke(0.12, outline)

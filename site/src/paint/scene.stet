@@ -1,8 +1,6 @@
 // Draws everything that changes during a day, on a canvas that lies over the land.
-import ../rules/aim { Aim }
 import ../rules/bale { Bale }
 import ../rules/day { Day }
-import ../rules/motion { Motion }
 import ../rules/shapes { Line }
 import ../rules/vector { Vector }
 import ./bales
@@ -41,15 +39,15 @@ fn draw_splinters(pen: Pen, section: Line) {
   pen.lines(planks, 0.18, "#e6d8b8")
 }
 
-pub fn draw_bales(pen: Pen, today: Day, aims: [Aim]) {
-  for index, bale in today.bales { draw_bale(pen, bale, index + 1, aims[index]) }
+pub fn draw_bales(pen: Pen, today: Day) {
+  for index, bale in today.bales { draw_bale(pen, bale, index + 1) }
 }
 
-fn draw_bale(pen: Pen, bale: Bale, number: Int, aim: Aim) {
+fn draw_bale(pen: Pen, bale: Bale, number: Int) {
   position = bale.motion.position
   match bale.fate {
     :waiting => {
-      bales.draw_on_side(pen, Motion { position, heading: aim.heading() })
+      bales.draw_on_side(pen, bale.motion)
       pen.label("{number}", position, 1.3, "#4a2c06")
     }
     :rolling | :stranded => bales.draw_on_side(pen, bale.motion)

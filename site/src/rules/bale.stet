@@ -10,7 +10,7 @@ pub const tipping_limit = 0.25
 
 // A bale has stopped once it has been this slow for half a second. A pause at the top of a climb is
 // shorter than that.
-const crawling_speed = 0.08
+const crawling_speed = 0.02
 const ticks_to_settle = ticks_per_second / 2
 
 pub type Fate = waiting | rolling | delivered | stranded | tipped | sunk
@@ -30,6 +30,12 @@ pub fn Bale.new(position: Vector) -> Bale {
   claim result.fate == :waiting
 
   Bale { motion: Motion { position } }
+}
+
+pub fn Bale.turn(edit self, heading: F64) {
+  claim if old @fate == :waiting { @fate == :waiting } else { identical(self, old self) }
+
+  if @fate == :waiting { @motion.heading = heading }
 }
 
 pub fn Bale.push(edit self, aim: Aim) {

@@ -28,7 +28,7 @@ test "a steep hill is safe to go up or down, within 30 degrees of straight" {
 
 test "it's stranded when it stops, but not when it pauses at the top of a climb" {
   expect rolled(bare_field(), Aim(90, 20), 600).fate == :stranded
-  climber = rolled(bare_field(slope: Vector(0.1, 0.0)), Aim(90, 20), 600)
+  climber = rolled(bare_field(slope: Vector(0.1, 0.0)), Aim(90, 20), 1200)
   expect climber.fate == :rolling and climber.motion.position.x < 30.0
 }
 

@@ -3,7 +3,7 @@ import ./bale { Bale }
 import ./fences { Fences }
 import ./field { Field, hedge_width, tree_radius }
 import ./ground { extent }
-import ./motion { Motion }
+import ./motion { Motion, corner_radius }
 import ./shapes { Line }
 import ./vector { Vector }
 
@@ -22,12 +22,13 @@ pub const hedges = [
 ]
 
 // `girth` is how far the thing reaches from its center line, and `spring` is how well it bounces.
-table Solid | girth: F64    | spring: F64 {
-  hedge     | hedge_width   | 0.15
-  wall      | 0.2           | 0.3
-  fence     | 0.1           | 0.4
-  tree      | tree_radius   | 0.5
-  bale      | motion.radius | 0.85
+table Solid    | girth: F64    | spring: F64 {
+  hedge        | hedge_width   | 0.15
+  wall         | 0.2           | 0.3
+  fence        | 0.1           | 0.4
+  tree         | tree_radius   | 0.5
+  bale_on_end  | motion.radius | 0.85
+  bale_on_side | corner_radius | 0.85
 }
 
 // Something worth a sound or a puff of dust.
@@ -64,7 +65,11 @@ pub fn collide(
 
 fn meet_unbreakable(edit moving: Motion, field: Field, bales: [Bale], edit heard: List<Happening>) {
   for other in bales {
-    if other.is_bumper() { meet(edit moving, other.motion.position, :bale, edit heard) }
+    if other.fate == :tipped {
+      meet(edit moving, other.motion.position, :bale_on_end, edit heard)
+    } else if other.is_bumper() {
+      meet(edit moving, nearest_in_core(other.motion, moving.position), :bale_on_side, edit heard)
+    }
   }
 
   for tree in field.trees { meet(edit moving, tree, :tree, edit heard) }
@@ -82,4 +87,14 @@ fn meet(edit moving: Motion, center: Vector, solid: Solid, edit heard: List<Happ
   if not moving.touches(center, solid.girth) { return }
   if moving.speed_toward(center) > least_thump { heard.push(:thump) }
   moving.bounce(center, solid.girth, solid.spring)
+}
+
+// From above, a bale on its side is a square with rounded corners. Its core is the smaller square
+// that's left once the rounding has been taken off all round.
+fn nearest_in_core(lying: Motion, point: Vector) -> Vector {
+  half = motion.radius - corner_radius
+  (offset, forward) = (point - lying.position, lying.forward())
+  ahead = offset.dot(forward).clamp(-half, half)
+  aside = offset.dot(forward.right()).clamp(-half, half)
+  lying.position + forward * ahead + forward.right() * aside
 }

@@ -1,4 +1,4 @@
-// A day's work in one field. Only `push` and `tick` can change it.
+// A day's work in one field. Only `turn`, `push` and `tick` can change it.
 import ./aim { Aim }
 import ./bale { Bale, side_slope, tipping_limit }
 import ./collisions { Happening, collide }
@@ -29,6 +29,23 @@ pub fn Day.rolling_bale(self) -> Size? { @bales.find_where(it => it.fate == :rol
 pub fn Day.first_waiting_bale(self) -> Size? { @bales.find_where(it => it.fate == :waiting) }
 pub fn Day.is_over(self) -> Bool { @rolling_bale() is none and @first_waiting_bale() is none }
 pub fn Day.is_soggy(self, index: Size) -> Bool { @visits.any(visit => visit.bale == index) }
+
+// A waiting bale can be turned on the spot, which changes how the others bounce off it.
+pub fn Day.turn(edit self, index: Size, aim: Aim) {
+  require index < @bales.size
+
+  claim @bales.size == old @bales.size
+  claim identical(@fences, old @fences) and identical(@field, old @field)
+  claim every i, earlier in old @bales {
+    if earlier.fate == :waiting {
+      @bales[i].fate == :waiting
+    } else {
+      identical(@bales[i], earlier)
+    }
+  }
+
+  @bales[index].turn(aim.heading())
+}
 
 // Returns false if that bale has had its push, or if another is still rolling.
 pub fn Day.push(edit self, index: Size, aim: Aim) -> Bool {

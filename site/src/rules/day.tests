@@ -29,7 +29,7 @@ test "a slow bale is turned back, free of charge" {
 test "a second bale goes through the gap without slowing or paying" {
   field = fenced_field([Vector(14.0, 25.0), Vector(10.0, 25.0)])
   today = play(field, [Aim(90, 100), Aim(90, 60)])
-  expect today.fences.bill == 15 and today.bales[1].motion.position.x.is_near(39.06, 0.1)
+  expect today.fences.bill == 15 and today.bales[1].motion.position.x.is_near(37.47, 0.1)
 }
 
 test "a stranded bale deflects the next one, and doesn't budge" {
@@ -78,4 +78,13 @@ test "a forecast is where the bale really goes, through a fence too" {
   expect today.push(0, Aim(92, 80))
   for _ in 0..13 * 24 { _ = today.tick() }
   expect forecast.last() == today.bales[0].motion.position and today.fences.bill == 15
+}
+
+test "a waiting bale can be turned to send another north or south" {
+  var today = Day(Field { ..bare_field(), bales: [Vector(10.0, 25.0), Vector(20.0, 25.0)] })
+  (bearing, side) = each((70, 1.0), (110, -1.0))
+  today.turn(1, Aim(bearing, 50))
+  expect today.push(0, Aim(90, 80))
+  for _ in 0..1200 { _ = today.tick() }
+  expect (today.bales[0].motion.position.y - 25.0) * side > 5.0
 }

@@ -10,9 +10,13 @@ pub const tick_seconds = 1.0 / F64(ticks_per_second)
 
 // A bale is as long as it's wide, so this is also how far each end is from its middle.
 pub const radius = 1.2
+pub const corner_radius = 0.25
 
 const gravity = 9.8
 const air_drag = 0.004
+
+// Hay sags as it slows, so a bale either stops or runs away, and never creeps on for minutes.
+const sag_drag = 0.35
 
 // Sideways, a bale at rest grips any slope that it can stand on. The grip loosens as it rolls.
 const side_grip = 3.0
@@ -47,6 +51,8 @@ fn braked(speed: F64, friction: F64) -> F64 {
   max(speed.abs() - friction * tick_seconds, 0.0).copysign(speed)
 }
 
+fn own_drag(speed: F64) -> F64 { air_drag * speed * speed + sag_drag / (1.0 + speed * speed) }
+
 // Moves on by one tick, as if nothing were in the way.
 pub fn Motion.roll(edit self, field: Field) {
   forward = @forward()
@@ -57,7 +63,7 @@ pub fn Motion.roll(edit self, field: Field) {
 
   pulled = @velocity - slope * (gravity * tick_seconds)
   (ahead, aside) = (pulled.dot(forward), pulled.dot(right))
-  rolling = braked(ahead, (left_drag + right_drag) / 2.0 + air_drag * ahead * ahead)
+  rolling = braked(ahead, (left_drag + right_drag) / 2.0 + own_drag(ahead))
   skidding = braked(aside, side_grip / (1.0 + rolling.abs()) + side_drag * aside.abs())
 
   dragged_round = (right_drag - left_drag) * rolling.clamp(-1.0, 1.0) * drag_leverage

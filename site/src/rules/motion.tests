@@ -12,8 +12,8 @@ fn after(seconds: Int, take from: Motion, field: Field) -> Motion {
 test "on the level it rolls far and straight, and then stops" {
   end = after(15, eastward, bare_field())
 
-  // With drag a and air drag k, the distance is ln(1 + kv²/a) / 2k, which is 29.06 meters.
-  expect end.position.x.is_near(39.06, 0.1) and end.position.y == 25.0
+  // The integral of speed over drag, from 0 to 6 meters a second, is 27.47 meters.
+  expect end.position.x.is_near(37.47, 0.1) and end.position.y == 25.0
   expect end.velocity.length() == 0.0
 }
 
