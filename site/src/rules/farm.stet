@@ -1,52 +1,45 @@
 // The farm's fields, in the order that they're meant to be played.
-import ./field { Barn, Field, Pond, barn_depth }
-import ./landscape { Landform }
-import ./shapes { Line, Patch }
-import ./vector { Vector }
+import ./field { Field }
+import ./layouts
 
 pub table Place | title: Str {
   home_paddock  | "Home Paddock"
+  sidelong      | "Sidelong"
+  gate_close    | "Gate Close"
+  mole_meadow   | "Mole Meadow"
+  the_scarp     | "The Scarp"
+  duck_bottom   | "Duck Bottom"
+  skittle_alley | "Skittle Alley"
+  long_way_home | "The Long Way Home"
 }
 
-pub table advice(place: Place) -> Str {
-  :home_paddock => "It's downhill all the way, and the valley does some of the steering. Point each bale at the barn door and give it a good shove."
+pub table advice(place: Place) -> Text {
+  :home_paddock  => "It's downhill all the way, and the valley helps to steer. "
+    + "Drag on the map to aim, then push."
+  :sidelong      => "The field leans south, and so will your bale. "
+    + "Aim uphill, and let the slope bring it round."
+  :gate_close    => "The gate is open, but the knoll is in the way. "
+    + "A fast bale makes its own gate, at a price."
+  :mole_meadow   => "The door faces the wrong way. "
+    + "Catch one end on mud or a molehill, and the bale swings to that side."
+  :the_scarp     =>
+    "Red wedges mark ground that can tip a bale over. " + "Cross it the way that they point."
+  :duck_bottom   =>
+    "Everything rolls toward the pond. " + "Ride round the side of the bowl, and keep the hay dry."
+  :skittle_alley => "Bale 4 has an easy run, but leave it until last. "
+    + "Turn it first, and bounce the others off its side."
+  :long_way_home => "Five bales, one great hollow, and the tractor is still in the shed."
 }
 
 pub fn Place.field(self) -> Field {
   match self {
-    :home_paddock => home_paddock()
+    :home_paddock => layouts.home_paddock()
+    :sidelong => layouts.sidelong()
+    :gate_close => layouts.gate_close()
+    :mole_meadow => layouts.mole_meadow()
+    :the_scarp => layouts.the_scarp()
+    :duck_bottom => layouts.duck_bottom()
+    :skittle_alley => layouts.skittle_alley()
+    :long_way_home => layouts.long_way_home()
   }
-}
-
-const west = Vector(-1.0, 0.0)
-const fence_section_length = 4.0
-
-fn at(x: Int, y: Int) -> Vector { Vector(F64(x), F64(y)) }
-
-fn lay_out(
-  land: [Landform],
-  barn: Barn,
-  bales: [Vector],
-  fences: [Line] = [],
-  ponds: [Pond] = [],
-  mud: [Patch] = [],
-  molehills: [Vector] = [],
-  trees: [Vector] = [],
-) -> Field {
-  barn_floor = Patch(barn.point(barn_depth / 2.0, 0.0), 5.0, 5.0)
-  ground = landscape.shape(land, [barn_floor] + ponds.map(pond => pond.water))
-  fence_sections = fences.flat_map(fence => fence.divide(fence_section_length))
-  Field { ground, barn, bales, fence_sections, ponds, mud, molehills, trees }
-}
-
-fn home_paddock() -> Field {
-  lay_out(
-    [:tilt(Vector(-0.055, 0.0)), :hill(at(40, 1), 15.0, 2.6), :hill(at(30, 52), 16.0, 2.4)],
-    Barn { door: at(69, 25), outward: west },
-    [at(24, 25), at(13, 16), at(10, 35)],
-    fences: [Line(at(60, 2), at(62, 17)), Line(at(62, 33), at(65, 48))],
-    ponds: [Pond { name: "Horse Pond", water: Patch(at(53, 39), 5.0, 4.0) }],
-    molehills: [at(47, 13), at(50, 15), at(38, 37)],
-    trees: [at(5, 5), at(72, 8), at(75, 43), at(70, 45)],
-  )
 }

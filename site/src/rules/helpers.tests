@@ -14,14 +14,16 @@ pub fn bare_field(slope: Vector = Vector {}) -> Field {
   }
 }
 
-// Gives the first bales these pushes, in order. Each has to come to rest within a minute.
+// The longest rolls, which rock to and fro in a hollow, take about a minute.
+pub fn roll_out(edit today: Day, index: Size, aim: Aim) {
+  expect today.push(index, aim)
+  for _ in 0..120 * ticks_per_second { _ = today.tick() }
+  expect today.rolling_bale() is none
+}
+
+// Gives the first bales these pushes, in order.
 pub fn play(field: Field, aims: [Aim]) -> Day {
   var today = Day(field)
-  for index, aim in aims {
-    expect today.push(index, aim)
-    for _ in 0..60 * ticks_per_second { _ = today.tick() }
-    expect today.rolling_bale() is none
-  }
-
+  for index, aim in aims { roll_out(edit today, index, aim) }
   today
 }

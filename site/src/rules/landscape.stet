@@ -3,11 +3,13 @@ import ./ground { Ground }
 import ./shapes { Line, Patch }
 import ./vector { Vector }
 
-// A negative height turns a hill into a hollow, and a ridge into a valley.
+// A negative height turns a hill into a hollow, and a ridge into a valley. A bank is a step right
+// across the field, with the high ground to the right of its line.
 pub type Landform =
   | tilt(slope: Vector)
   | hill(top: Vector, radius: F64, height: F64)
   | ridge(crest: Line, width: F64, height: F64)
+  | bank(middle: Line, width: F64, height: F64)
 
 const base_height = 20.0
 
@@ -19,6 +21,10 @@ fn Landform.height_at(self, point: Vector) -> F64 {
     :hill(top, radius, height) => height * bell(point.distance_to(top) / radius)
     :ridge(crest, width, height) =>
       height * bell(point.distance_to(crest.nearest_to(point)) / width)
+    :bank(middle, width, height) => {
+      uphill = (middle.to - middle.from).unit().right()
+      height / 2.0 * ((point - middle.from).dot(uphill) / width).tanh()
+    }
   }
 }
 

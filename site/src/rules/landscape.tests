@@ -16,3 +16,8 @@ test "a terrace is level, and the hillside goes on beyond it" {
   expect land.slope_at(Vector(32.5, 21.0)) == Vector {}
   expect land.slope_at(Vector(60.0, 21.0)) == Vector(0.1, 0.0)
 }
+
+test "a bank has its high ground on the right" {
+  land = shape([:bank(Line(Vector(40.0, 0.0), Vector(40.0, 50.0)), 2.0, 3.0)], [])
+  expect [5.0, 40.0, 75.0].map(x => land.height_at(Vector(x, 9.0))) == [21.5, 20.0, 18.5]
+}

@@ -1,0 +1,48 @@
+import ./aim { Aim }
+import ./bale { tipping_limit }
+import ./day { Day }
+import ./helpers { play, roll_out }
+import ./report { Report }
+
+table perfect_pushes(place: Place) -> List<Aim> {
+  :home_paddock  => [Aim(87, 70), Aim(88, 70), Aim(90, 70)]
+  :sidelong      => [Aim(77, 55), Aim(61, 70), Aim(53, 80)]
+  :gate_close    => [Aim(241, 55), Aim(273, 55), Aim(288, 55)]
+  :mole_meadow   => [Aim(93, 90), Aim(100, 40), Aim(126, 100)]
+  :the_scarp     => [Aim(103, 40), Aim(102, 40), Aim(97, 50)]
+  :duck_bottom   => [Aim(77, 85), Aim(60, 85), Aim(101, 85), Aim(124, 85)]
+  :skittle_alley => []
+  :long_way_home => [Aim(83, 85), Aim(67, 95), Aim(56, 100), Aim(51, 80), Aim(34, 100)]
+}
+
+test "each field that needs no bumper can be won with three stars" {
+  place = each(Place.all.filter(it => it != :skittle_alley))
+  expect Report(play(place.field(), perfect_pushes(place))).stars() == 3
+}
+
+test "Skittle Alley can be won with three stars, by turning the last bale for each of the others" {
+  var today = Day(Place.skittle_alley.field())
+  for index, (bumper, bearing) in [(40, 90), (30, 76), (20, 51), (5, 5)] {
+    today.turn(3, Aim(bumper, 50))
+    roll_out(edit today, index, Aim(bearing, 80))
+  }
+
+  expect Report(today).stars() == 3
+}
+
+test "every bale starts on stubble, where it can be turned any way without tipping" {
+  field = each(Place.all).field()
+  for start in field.bales {
+    expect field.surface_at(start) == :stubble
+    expect field.ground.slope_at(start).length() < tipping_limit
+  }
+}
+
+test "whatever the pushes, the bales come to rest inside the hedges" (
+  place: Place,
+  aims: [Aim; 3],
+) {
+  for bale in play(place.field(), aims).bales {
+    expect 2.19 < bale.motion.position.x < 77.81 and 2.19 < bale.motion.position.y < 47.81
+  }
+}
