@@ -1,6 +1,7 @@
 // The Runaway Hay Bale, a game in which round bales are rolled over a contour map to the barn.
 import icons { Icon }
 import ./controls { Controls }
+import ./evening { EveningReport }
 import ./game
 import ./map { FieldMap }
 import ./rules/farm
@@ -16,5 +17,6 @@ view Page() {
     <div class="advice"><h2>{game.place.title}</h2><p>{farm.advice(game.place)}</p></div>
     <FieldMap/>
     <Controls/>
+    <EveningReport/>
   </main>
 }

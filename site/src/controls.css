@@ -39,8 +39,21 @@ aside {
 
 .setting { display: flex; justify-content: space-between; font-variant-numeric: tabular-nums }
 
-.go { display: grid; grid-template-columns: 1fr auto; gap: 0.5rem }
+.go { display: flex; gap: 0.5rem }
 .go button { min-height: 2.9rem }
-.go .primary { font: bold 1.25rem var(--font-heading) }
+.go .primary { flex: 1; font: bold 1.25rem var(--font-heading) }
 
 .news { min-height: 2lh; margin: 0; font: italic 1rem / 1.3 var(--font-heading) }
+
+.tally {
+  display: flex;
+  justify-content: space-between;
+  margin: auto 0 0;
+  padding-top: 0.6rem;
+  border-top: 1px solid var(--rule);
+  text-align: center;
+}
+
+.tally div { display: block }
+.tally dt { color: var(--muted-foreground); font-size: 0.75rem }
+.tally dd { margin: 0; font: bold 1.25rem var(--font-heading) }

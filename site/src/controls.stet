@@ -1,4 +1,5 @@
 // The panel beside the map, in which a bale is chosen, aimed and pushed.
+import ./evening
 import ./game
 import ./rules/aim { Aim, strongest, weakest }
 import ./words
@@ -7,8 +8,15 @@ pub view Controls() {
   <aside aria-label="Controls">
     <BaleList/>
     <Sliders/>
-    <PushButton/>
+    if game.is_evening {
+      <div class="go">
+        <button class="primary" on.click={evening.open()}>"Read the report"</button>
+      </div>
+    } else {
+      <PushButton/>
+    }
     <News/>
+    <Tally/>
   </aside>
 }
 
@@ -17,7 +25,7 @@ view BaleList() {
     for index, bale in game.today.bales key index {
       <button
         class="plain bale fate-{bale.fate.name}"
-        aria-pressed={index == game.chosen and not game.today.is_over()}
+        aria-pressed={index == game.chosen and not game.is_evening}
         disabled={not game.is_aiming or bale.fate != :waiting}
         on.click={game.choose(index)}
       >
@@ -73,4 +81,13 @@ view News() {
   live news = words.fate_news(game.today.bales[@index].fate, game.today.is_soggy(@index))
 
   <p class="news" role="status">"Bale {@index + 1} {@news}"</p>
+}
+
+view Tally() {
+  <dl class="tally">
+    <div><dt>"Hay"</dt><dd>"{game.tally.delivered()}/{game.tally.bales}"</dd></div>
+    <div><dt>"Fences"</dt><dd>{game.tally.fences_flattened}</dd></div>
+    <div><dt>"Ponds"</dt><dd>{game.tally.ponds_visited.size}</dd></div>
+    <div><dt>"Takings"</dt><dd>{words.money(game.tally.takings())}</dd></div>
+  </dl>
 }

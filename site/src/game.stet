@@ -4,6 +4,7 @@ import ./rules/day { Day }
 import ./rules/farm { Place }
 import ./rules/field { Field }
 import ./rules/motion { tick_seconds }
+import ./rules/report { Report }
 import ./rules/vector { Vector }
 
 // Seconds in the field for each of the player's.
@@ -30,6 +31,8 @@ pub live chosen_aim = @aims[@chosen]
 pub live chosen_bale = @today.bales[@chosen]
 pub live is_aiming = @chosen_bale.fate == :waiting
 pub live is_rolling = @chosen_bale.fate == :rolling
+pub live is_evening = @today.is_over()
+pub live tally = Report(@today)
 pub live forecast = if @is_aiming { @today.forecast(@chosen, @chosen_aim) } else { [] }
 
 fn opening_aims(field: Field) -> List<Aim> {
@@ -44,8 +47,18 @@ fn morning(field: Field, bale_aims: [Aim]) -> Day {
   fresh
 }
 
-pub fn start_over() {
-  @today = morning(@today.field, @aims)
+pub fn go_to(next: Place) {
+  field = next.field()
+  @place = next
+  @aims = opening_aims(field)
+  @tracks = Map()
+  begin_day(field)
+}
+
+pub fn start_over() { begin_day(@today.field) }
+
+fn begin_day(field: Field) {
+  @today = morning(field, @aims)
   @chosen = 0
   @last_settled = none
 }

@@ -47,3 +47,12 @@ pub fn point_to(tab: BrowserTab, x: F64, y: F64) {
   pixel = pixel_of(tab, Vector(x, y))
   tab.point_at(css("#map"), pixel.x, pixel.y)
 }
+
+// One bale gets home, one goes through a fence, and one ends up in the Horse Pond.
+pub fn play_poor_day(tab: BrowserTab) {
+  for bearing in [90, 110, 111] { shove(tab, bearing, 100) }
+}
+
+pub fn play_perfect_day(tab: BrowserTab) {
+  for _ in 0..3 { shove(tab, 90, 100) }
+}

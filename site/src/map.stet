@@ -22,7 +22,7 @@ fn measure(frame: HTMLElement) {
 fn wipe(canvas: HTMLCanvasElement) -> Pen? { Pen.on_blank(canvas, try @lens) }
 
 task paint_land {
-  restart on @lens
+  restart on @lens, game.place
 
   await next_draw()
   pen = wipe(document.element("canvas#land")) else return
@@ -43,7 +43,7 @@ fn paint_action(pen: Pen) {
 
   scene.draw_fences(pen, game.today)
   if game.is_aiming { paint_aim(pen) }
-  if not game.today.is_over() {
+  if not game.is_evening {
     guides.draw_farmer(pen, game.today.field.bales[game.chosen], game.chosen_aim)
   }
 

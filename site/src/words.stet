@@ -1,5 +1,6 @@
 // How the page puts things into words.
 import ./rules/bale { Fate }
+import ./rules/report { Stars }
 
 pub table fate_label(fate: Fate, is_soggy: Bool) -> Str {
   :waiting   | _     => "Waiting"
@@ -20,6 +21,17 @@ pub table fate_news(fate: Fate, is_soggy: Bool) -> Str {
   :stranded  | _     => "is stranded. It stays there as a bumper."
   :tipped    | _     => "met too steep a side slope, and tipped onto its end."
   :sunk      | _     => "has gone to live with the ducks."
+}
+
+pub table verdict(stars: Stars) -> Str {
+  3    => "A perfect day. The tractor stays in the shed."
+  2    => "A fair day. For a third star, bring every bale home dry and spare the fences."
+  1    => "It paid for supper, but the neighbors are talking."
+  else => "The farmer sighs, and goes to fetch the tractor."
+}
+
+pub fn money(pounds: Int) -> Text {
+  if pounds < 0 { "−£{-pounds}" } else { "£{pounds}" }
 }
 
 const compass_points = ["N", "NE", "E", "SE", "S", "SW", "W", "NW"]

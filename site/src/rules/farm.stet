@@ -43,3 +43,5 @@ pub fn Place.field(self) -> Field {
     :long_way_home => layouts.long_way_home()
   }
 }
+
+pub fn Place.next(self) -> Place? { Place.all.get(Int(self) + 1) }

@@ -1,0 +1,69 @@
+import test_tabs { becomes_true, css, role, wait }
+import ./helpers {
+  color_on, fates, open_game, play_perfect_day, play_poor_day, set_sliders, settings, shove,
+}
+import ./rules/vector { Vector }
+
+with test_tabs
+
+test "the report lists the hay delivered, the fences flattened and the ponds visited" {
+  tab = open_game()
+  play_poor_day(tab)
+  expect tab.texts(css("dialog tbody tr")) == [
+    "Hay delivered: 1 of 3 1 dry at £40 £40",
+    "Fences flattened: 1 £15 a section −£15",
+    "Ponds visited: 1 Horse Pond",
+  ]
+  expect tab.texts(css(".total b")) == ["£25"] and tab.is_visible(role(:img, "1 of 3 stars"))
+
+  tab.click("See the field")
+  expect fates(tab) == ["In the barn", "Stranded", "In a pond"]
+  expect tab.texts(css(".tally dd")) == ["1/3", "1", "1", "£25"]
+
+  // Reading it again doesn't charge for the fence again.
+  tab.click("Read the report")
+  expect tab.texts(css(".total b")) == ["£25"]
+  tab.click("Try again")
+  expect tab.texts(css(".tally dd")) == ["0/3", "0", "0", "£0"]
+    and not tab.is_visible(role(:dialog))
+}
+
+test "a perfect day leads on to the next field, with its own map and no old tracks" {
+  tab = open_game()
+  play_perfect_day(tab)
+  expect tab.texts(css(".total b")) == ["£120"] and tab.is_visible(role(:img, "3 of 3 stars"))
+  tab.click("Next field")
+  wait(500ms)
+  expect tab.texts(css("h2")) == ["Sidelong"] and settings(tab) == ["106° E", "50%"]
+  low_pond = color_on(tab, "#land", Vector(43.0, 42.0))
+  expect low_pond.b > low_pond.g
+  expect color_on(tab, "#action", Vector(45.0, 25.0)).a == 0
+}
+
+test "starting over just before the report opens calls it off" {
+  tab = open_game()
+  for _ in 0..2 { shove(tab, 90, 100) }
+  set_sliders(tab, 90, 100)
+  tab.click("Push!")
+  expect becomes_true(1m, () => tab.is_visible("Read the report"))
+  tab.click("Start over")
+  wait(3s)
+  expect not tab.is_visible(role(:dialog))
+}
+
+test "soggy hay and several ponds are spelled out" {
+  report = Report {
+    bales: 5,
+    delivered_dry: 1,
+    delivered_soggy: 3,
+    fences_flattened: 7,
+    repairs: 105,
+    ponds_visited: ["Duck Pond", "The Dip"],
+  }
+
+  expect entries(report).map(entry => "{entry.item} | {entry.details} | {entry.amount}") == [
+    "Hay delivered: 4 of 5 | 1 dry at £40, 3 soggy at £20 | £100",
+    "Fences flattened: 7 | £15 a section | −£105",
+    "Ponds visited: 2 | Duck Pond, The Dip | ",
+  ]
+}
