@@ -10,3 +10,11 @@
 
 :root, body, main { background: #f5ecd3 }
 h2, h3 { font-family: var(--font-heading) }
+
+/* The table in the evening report takes its background from these. */
+dialog {
+  --background: var(--paper);
+  --card: var(--paper);
+  --popover: var(--paper);
+  background: var(--paper);
+}

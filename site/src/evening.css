@@ -1,4 +1,4 @@
-.evening { width: min(32rem, 100vw - 1.5rem); padding: 0; gap: 0; border: 0; background: var(--paper) }
+.evening { width: min(32rem, 100vw - 1.5rem); padding: 0; border: 0 }
 
 .dusk {
   padding: 1.25rem 1rem 2.25rem;
@@ -15,8 +15,8 @@
 .dusk p { margin: 0; font-size: 0.8rem; letter-spacing: 0.14em; text-transform: uppercase }
 .dusk h2 { margin: 0.2rem 0 0.4rem; color: inherit; font-size: 2rem }
 
-.accounts { display: grid; grid-template-columns: minmax(0, 1fr); gap: 0.9rem; margin: 0; padding: 1.1rem }
-.accounts p { margin: 0; padding: 0 0.75rem }
+.accounts { display: grid; grid-template-columns: minmax(0, 1fr); gap: 0.9rem; margin: 0; padding: 0 1.25rem 1.25rem }
+.accounts p { margin: 0 }
 .total { display: flex; justify-content: space-between; font: 1.4rem var(--font-heading) }
 .verdict { font: italic 1.05rem var(--font-heading) }
 

@@ -1,4 +1,5 @@
 // The state of the game, and the clock that drives it.
+import ./records
 import ./rules/aim { Aim }
 import ./rules/day { Day }
 import ./rules/farm { Place }
@@ -11,7 +12,7 @@ import ./rules/vector { Vector }
 const usual_pace = 1.5
 const hurried_pace = 6.0
 
-pub var place = Place.home_paddock
+pub var place = records.last_place
 pub var today = first_morning(@place.field())
 
 // The bale that's being aimed or is rolling, or in the evening the one that went last.
@@ -53,6 +54,7 @@ pub fn go_to(next: Place) {
   @aims = opening_aims(field)
   @tracks = Map()
   begin_day(field)
+  records.note_visit(next)
 }
 
 pub fn start_over() { begin_day(@today.field) }
@@ -107,6 +109,7 @@ fn tick() {
 
   @last_settled = @chosen
   @chosen = @today.first_waiting_bale() else @chosen
+  if @is_evening { records.note_day(@place, @tally) }
 }
 
 fn extend_track() {

@@ -56,3 +56,8 @@ pub fn play_poor_day(tab: BrowserTab) {
 pub fn play_perfect_day(tab: BrowserTab) {
   for _ in 0..3 { shove(tab, 90, 100) }
 }
+
+pub fn pick_field(tab: BrowserTab, title: Str) {
+  tab.click("Fields")
+  tab.click(css(".place", showing: title))
+}

@@ -1,0 +1,56 @@
+// The dialog in which to choose a field, with a small map of each.
+import browser
+import widgets/dialog
+import ./camera { Camera }
+import ./game
+import ./paint/pen { Pen }
+import ./paint/scene
+import ./paint/scenery
+import ./records
+import ./rules/day { Day }
+import ./rules/farm { Place }
+import ./stars { StarRow }
+import ./words
+
+pub view FieldPicker(on.close) {
+  fn pick(place: Place) {
+    // Picking the field that's under way mustn't throw away the day so far.
+    if place != game.place or game.is_evening { game.go_to(place) }
+    on.close()
+  }
+
+  <dialog.Dialog class="picker light" aria-label="The farm" on.close={on.close()}>
+    <header>
+      <h2>"The farm"</h2>
+      <p class="muted">"{records.total_stars} of {3 * Place.all.size} stars"</p>
+      <button on.click={on.close()}>"Close"</button>
+    </header>
+    <div class="places">
+      for place in Place.all { <PlaceCard place={place} on.pick={pick(place)}/> }
+    </div>
+  </dialog.Dialog>
+}
+
+view PlaceCard(place: Place, on.pick) {
+  <button class="plain place" aria-pressed={place == game.place} on.click={on.pick()}>
+    <canvas aria-hidden="true" on.mount={await paint_thumbnail(element, place)}></canvas>
+    <b>{place.title}</b>
+    <span class="best">
+      if records.best_in(place) is some(best) {
+        "Best {words.money(best.takings)} " <StarRow earned={best.stars}/>
+      } else {
+        "Not yet finished"
+      }
+    </span>
+  </button>
+}
+
+// The maps are painted one to a frame, so that the dialog opens at once.
+fn paint_thumbnail(canvas: HTMLCanvasElement, place: Place) {
+  for _ in 0..=Int(place) { _ = await Window.next_frame() }
+  pen = Pen.on_blank(canvas, Camera { width: 480.0, height: 300.0 }) else return
+  morning = Day(place.field())
+  scenery.draw(pen, morning.field)
+  scene.draw_fences(pen, morning)
+  scene.draw_bales(pen, morning)
+}
