@@ -3,14 +3,17 @@ import icons { Icon }
 import ./controls { Controls }
 import ./evening { EveningReport }
 import ./game
+import ./help { Help }
+import ./keys
 import ./map { FieldMap }
 import ./picker { FieldPicker }
 import ./rules/farm
 
 var is_picking = false
+var shows_help = false
 
 view Page() {
-  <main class="light">
+  <main class="light" on.keydown={keys.press(event)}>
     <header>
       <h1>"The Runaway Hay Bale"</h1>
       <button class="ghost" on.click={game.start_over()}>
@@ -19,11 +22,15 @@ view Page() {
       <button class="ghost" on.click={@is_picking = true}>
         <Icon name={icons.map}/><span>"Fields"</span>
       </button>
+      <button class="ghost" on.click={@shows_help = true}>
+        <Icon name={icons.book_open}/><span>"Help"</span>
+      </button>
     </header>
     <div class="advice"><h2>{game.place.title}</h2><p>{farm.advice(game.place)}</p></div>
     <FieldMap/>
     <Controls/>
     <EveningReport/>
     if @is_picking { <FieldPicker on.close={@is_picking = false}/> }
+    if @shows_help { <Help on.close={@shows_help = false}/> }
   </main>
 }

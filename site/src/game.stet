@@ -69,6 +69,12 @@ pub fn choose(index: Size) {
   if @is_aiming and @today.bales[index].fate == :waiting { @chosen = index }
 }
 
+pub fn choose_next() {
+  count = @today.bales.size
+  following = List.filled_by(count, step => (@chosen + 1 + step) % count)
+  choose(following.first_where(index => @today.bales[index].fate == :waiting) else return)
+}
+
 pub fn set_aim(next: Aim) {
   if not @is_aiming { return }
   @aims[@chosen] = next

@@ -2,6 +2,7 @@
   position: relative;
   aspect-ratio: 8 / 5;
   overflow: hidden;
+  outline: none;
   cursor: crosshair;
   touch-action: none;
   user-select: none;

@@ -60,6 +60,7 @@ pub view FieldMap() {
   <div
     id="map"
     class="map"
+    tabindex="-1"
     role="img"
     aria-label="Contour map of {game.place.title}"
     on.mount={watch_size(element)}
