@@ -5,6 +5,7 @@ import ./evening { EveningReport }
 import ./game
 import ./help { Help }
 import ./keys
+import ./legend { Legend }
 import ./map { FieldMap }
 import ./picker { FieldPicker }
 import ./rules/farm
@@ -29,6 +30,7 @@ view Page() {
     <div class="advice"><h2>{game.place.title}</h2><p>{farm.advice(game.place)}</p></div>
     <FieldMap/>
     <Controls/>
+    <Legend/>
     <EveningReport/>
     if @is_picking { <FieldPicker on.close={@is_picking = false}/> }
     if @shows_help { <Help on.close={@shows_help = false}/> }

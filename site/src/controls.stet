@@ -1,6 +1,7 @@
 // The panel beside the map, in which a bale is chosen, aimed and pushed.
 import ./evening
 import ./game
+import ./gauge { LeanGauge }
 import ./rules/aim { Aim, strongest, weakest }
 import ./words
 
@@ -16,6 +17,7 @@ pub view Controls() {
       <PushButton/>
     }
     <News/>
+    <LeanGauge/>
     <Tally/>
   </aside>
 }

@@ -2,9 +2,10 @@
 import widgets/dialog
 import widgets/shortcuts
 import ./keys
+import ./rules/bale { tipping_limit }
 import ./rules/fences { repair_fee }
 import ./rules/report { dry_price, soggy_price }
-import ./words { money }
+import ./words { money, percent }
 
 pub view Help(on.close) {
   <dialog.Dialog class="help light" aria-label="How to play" on.close={on.close()}>
@@ -20,7 +21,7 @@ pub view Help(on.close) {
         <p>
           <b>"Read the contours. "</b>
           "Pale ground is high, green is low, and close lines are steep. A side slope bends a "
-          "bale's path downhill, and one that's over 25% tips it onto its end for good."
+          "bale's path downhill, and one over {percent(tipping_limit)} tips it onto its end."
         </p>
         <p>
           <b>"Use what's there. "</b>

@@ -34,6 +34,8 @@ pub fn money(pounds: Int) -> Text {
   if pounds < 0 { "−£{-pounds}" } else { "£{pounds}" }
 }
 
+pub fn percent(share: F64) -> Text { "{(share * 100.0).to_fixed(0)}%" }
+
 const compass_points = ["N", "NE", "E", "SE", "S", "SW", "W", "NW"]
 
 pub fn compass_point(bearing: Int) -> Str { compass_points[((bearing + 22) / 45).floor_mod(8)] }

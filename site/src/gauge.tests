@@ -1,0 +1,13 @@
+import test_tabs { css }
+import ./helpers { open_game, pick_field, set_sliders }
+
+// Under Sidelong's third bale, the field falls by 4% to the east and by 8.6% to the south.
+test "the gauge reads the slope across the bale, and not along it" with test_tabs {
+  tab = open_game()
+  pick_field(tab, "Sidelong")
+  tab.click("Bale 3 Waiting")
+  set_sliders(tab, 90, 50)
+  expect tab.texts(css(".gauge b")) == ["9%"]
+  set_sliders(tab, 0, 50)
+  expect tab.texts(css(".gauge b")) == ["4%"]
+}
