@@ -1,4 +1,5 @@
 // The state of the game, and the clock that drives it.
+import ./effects
 import ./records
 import ./rules/aim { Aim }
 import ./rules/day { Day }
@@ -63,6 +64,7 @@ fn begin_day(field: Field) {
   @today = morning(field, @aims)
   @chosen = 0
   @last_settled = none
+  effects.clear()
 }
 
 pub fn choose(index: Size) {
@@ -85,6 +87,7 @@ pub fn push() {
   if not @today.push(@chosen, @chosen_aim) { return }
   @is_hurried = false
   @tracks[@chosen] = []
+  effects.show(:shove, @chosen_bale.motion)
 }
 
 pub fn hurry() { @is_hurried = true }
@@ -109,10 +112,12 @@ task roll {
 }
 
 fn tick() {
-  _ = @today.tick()
+  happenings = @today.tick()
+  for happening in happenings { effects.mark_happening(happening, @chosen_bale.motion) }
   extend_track()
   if @is_rolling { return }
 
+  effects.mark_fate(@chosen_bale, @today.is_soggy(@chosen))
   @last_settled = @chosen
   @chosen = @today.first_waiting_bale() else @chosen
   if @is_evening { records.note_day(@place, @tally) }

@@ -17,3 +17,15 @@ canvas {
   width: 100%;
   height: 100%;
 }
+
+/* The light turns to sunset once the last bale has stopped. */
+.map::after {
+  content: "";
+  position: absolute;
+  inset: 0;
+  background: linear-gradient(110deg, #ff9a3c55, #4a2a7055);
+  opacity: 0;
+  transition: opacity 1.2s;
+}
+
+.map.evening::after { opacity: 1 }

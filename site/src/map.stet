@@ -1,7 +1,10 @@
 // The map. The land is painted once on one canvas, and whatever moves goes on another above it.
 import browser
 import ./camera { Camera }
+import ./effects
 import ./game
+import ./paint/bursts
+import ./paint/ducks
 import ./paint/guides
 import ./paint/pen { Pen }
 import ./paint/scene
@@ -30,9 +33,17 @@ task paint_land {
 }
 
 fn animate(canvas: HTMLCanvasElement) {
+  prefers_stillness = window.match_media("(prefers-reduced-motion: reduce)").matches
+  var last_frame = await Window.next_frame()
   loop {
-    _ = await Window.next_frame()
-    if wipe(canvas) is some(pen) { paint_action(pen) }
+    now = await Window.next_frame()
+    effects.grow_older((now - last_frame) / 1000.0)
+    last_frame = now
+
+    pen = wipe(canvas) else continue
+    ducks.draw(pen, game.today, if prefers_stillness { 0.0 } else { now / 1000.0 })
+    paint_action(pen)
+    for burst in effects.showing { bursts.draw(pen, burst) }
   }
 }
 
@@ -60,6 +71,7 @@ pub view FieldMap() {
   <div
     id="map"
     class="map"
+    class.evening={game.is_evening}
     tabindex="-1"
     role="img"
     aria-label="Contour map of {game.place.title}"

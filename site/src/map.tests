@@ -2,7 +2,7 @@ import test_tabs { TestColor, open_tab, wait }
 import ./helpers { color_on }
 import ./rules/ground { Ground }
 import ./rules/vector { Vector }
-import ./rules/farm
+import ./rules/farm { Place }
 
 with test_tabs
 
@@ -18,7 +18,7 @@ test "contours are drawn where a bale would find those heights, and not between 
   tab = open_tab("/")
   tab.resize(1280, 800, pixel_ratio: 2.0)
   wait(100ms)
-  paddock = farm.Place.home_paddock.field().ground
+  paddock = Place.home_paddock.field().ground
   for meters in [21.0, 20.0, 19.0] {
     on_line = descend_to(meters, paddock, Vector(3.0, 21.0))
     between = descend_to(meters - 0.12, paddock, on_line)

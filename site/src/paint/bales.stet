@@ -12,7 +12,7 @@ const shadow_offset = Vector(0.4, 0.4)
 const corner = Vector(radius, radius)
 
 // Steps of this angle spread things evenly round a circle, with no pattern to catch the eye.
-const golden_angle = 2.39996
+pub const golden_angle = 2.39996
 
 pub fn draw_on_side(pen: Pen, motion: Motion) {
   pen.placed(

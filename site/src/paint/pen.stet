@@ -5,7 +5,7 @@ import ../camera { Camera }
 import ../rules/shapes { Line }
 import ../rules/vector { Vector }
 
-pub type Pen { pub context: CanvasRenderingContext2D, camera: Camera }
+pub type Pen { pub context: CanvasRenderingContext2D, pub camera: Camera }
 
 // Gives the canvas the camera's size, and wipes it.
 pub fn Pen.on_blank(canvas: HTMLCanvasElement, camera: Camera) -> Pen? {
@@ -29,6 +29,12 @@ pub fn Pen.placed(self, position: Vector, angle: F64, draw: fn()) {
   @context.rotate(angle)
   draw()
   @context.restore()
+}
+
+pub fn Pen.faded(self, opacity: F64, draw: fn()) {
+  @context.global_alpha = opacity
+  draw()
+  @context.global_alpha = 1
 }
 
 fn Pen.fill(self, color: Str) {

@@ -64,14 +64,17 @@ fn draw_pond(pen: Pen, pond: Pond, edit chance: Rng) {
 }
 
 fn draw_molehill(pen: Pen, center: Vector, edit chance: Rng) {
-  pen.disc(center + Vector(0.18, 0.18), molehill_radius, shadow)
-  pen.disc(center, molehill_radius, "#5f4027")
-  pen.disc(center - Vector(0.14, 0.14), molehill_radius * 0.64, "#8b6440")
-  for _ in 0..7 {
-    pen.disc(center + any_direction(edit chance) * 0.78, 0.14, "#775233")
+  pen.disc(center, molehill_radius * 1.2, "#7b563244")
+  pen.disc(center, molehill_radius * 0.8, "#5f4027")
+  for _ in 0..36 {
+    offset = any_direction(edit chance) * (chance.float().sqrt() * molehill_radius * 0.9)
+    lightness = 32.0 - 12.0 * (offset.x + offset.y)
+    pen.disc(center + offset, 0.1 + chance.float() * 0.14, "hsl(28 40% {lightness}%)")
   }
 
-  pen.disc(center - Vector(0.12, 0.12), 0.2, "#2e1d10")
+  // The mole is at home.
+  pen.disc(center, 0.34, "#2b2630")
+  pen.disc(center + Vector(0.0, 0.12), 0.12, "#f2a0a8")
 }
 
 fn draw_hedges(pen: Pen, edit chance: Rng) {

@@ -28,6 +28,7 @@ pub fn Day.new(field: Field) -> Day {
 pub fn Day.rolling_bale(self) -> Size? { @bales.find_where(it => it.fate == :rolling) }
 pub fn Day.first_waiting_bale(self) -> Size? { @bales.find_where(it => it.fate == :waiting) }
 pub fn Day.is_over(self) -> Bool { @rolling_bale() is none and @first_waiting_bale() is none }
+pub fn Day.was_visited(self, pond: Size) -> Bool { @visits.any(visit => visit.pond == pond) }
 pub fn Day.is_soggy(self, index: Size) -> Bool { @visits.any(visit => visit.bale == index) }
 
 // A waiting bale can be turned on the spot, which changes how the others bounce off it.

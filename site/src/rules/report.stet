@@ -39,7 +39,7 @@ pub fn Report.new(today: Day) -> Report {
 fn ponds_visited(today: Day) -> List<Text> {
   var names = List<Text>()
   for index, pond in today.field.ponds {
-    if today.visits.any(visit => visit.pond == index) { names.push(pond.name) }
+    if today.was_visited(index) { names.push(pond.name) }
   }
 
   names

@@ -1,0 +1,35 @@
+// The bursts that are on show. They're only decoration, and nothing in the rules reads them.
+import ./paint/bursts { Burst, Cue }
+import ./rules/bale { Bale }
+import ./rules/collisions { Happening }
+import ./rules/fences { repair_fee }
+import ./rules/motion { Motion }
+import ./rules/report { dry_price, soggy_price }
+import ./words { money }
+
+pub var showing: List<Burst> = []
+
+pub fn show(cue: Cue, motion: Motion, caption: Str = "") {
+  @showing.push(Burst { cue, motion, caption })
+}
+
+pub fn mark_happening(happening: Happening, motion: Motion) {
+  match happening {
+    :thump => show(:thump, motion)
+    :crack => show(:crack, motion, caption: money(-repair_fee))
+    :splash => show(:splash, motion, caption: "Quack!")
+  }
+}
+
+pub fn mark_fate(bale: Bale, is_soggy: Bool) {
+  price = if is_soggy { soggy_price } else { dry_price }
+  if bale.fate == :delivered { show(:delivery, bale.motion, caption: "+{money(price)}") }
+  if bale.fate == :tipped { show(:tip, bale.motion, caption: "Tipped!") }
+}
+
+pub fn grow_older(seconds: F64) {
+  for edit burst in @showing { burst.age += seconds }
+  @showing.retain(burst => burst.age < bursts.lifetime)
+}
+
+pub fn clear() { @showing = [] }
