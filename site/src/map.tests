@@ -1,8 +1,10 @@
 import test_tabs { TestColor, open_tab, wait }
-import ./helpers { color_on }
+import ./helpers { color_on, fates, open_game, pick_field, shove, shows_straw }
+import ./rules/aim { Aim }
+import ./rules/day { Day }
+import ./rules/farm { Place }
 import ./rules/ground { Ground }
 import ./rules/vector { Vector }
-import ./rules/farm { Place }
 
 with test_tabs
 
@@ -34,4 +36,35 @@ test "the pond and the barn are drawn where the field has them" {
   roof = color_on(tab, "#land", Vector(73.0, 22.0))
   expect water.b > water.g > water.r
   expect roof.r > 2 * roof.g
+}
+
+fn is_warning_red(color: TestColor) -> Bool { color.r > 170 and color.g < 100 }
+
+test "a bale that crosses the scarp's red wedges aslant tips, and is drawn there all day" {
+  tab = open_game()
+  pick_field(tab, "The Scarp")
+  wait(500ms)
+  expect is_warning_red(color_on(tab, "#land", Vector(27.5, 24.5)))
+  expect not is_warning_red(color_on(tab, "#land", Vector(10.5, 24.5)))
+
+  var expected = Day(Place.the_scarp.field())
+  expect expected.push(0, Aim(70, 80))
+  while expected.rolling_bale() is not none { _ = expected.tick() }
+  spot = expected.bales[0].motion.position
+  expect not shows_straw(tab, spot)
+
+  shove(tab, 70, 80)
+  shove(tab, 102, 60)
+  expect fates(tab) == ["On its end", "In the barn", "Waiting"] and shows_straw(tab, spot)
+}
+
+test "only the section that was flattened is missing from the fence" {
+  tab = open_game()
+  (first, second) = (Vector(62.375, 34.875), Vector(63.125, 38.625))
+  expect color_on(tab, "#action", first).a == 255
+
+  // The valley bends this push north, into the first section.
+  shove(tab, 110, 100)
+  wait(2s)
+  expect color_on(tab, "#action", first).a < 200 and color_on(tab, "#action", second).a == 255
 }

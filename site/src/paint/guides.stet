@@ -26,7 +26,9 @@ pub fn draw_forecast(pen: Pen, points: [Vector]) {
 }
 
 pub fn draw_track(pen: Pen, points: [Vector]) {
-  pen.path(points, 2.2, "#fff6c655")
+  pen.context.line_cap = :butt
+  pen.path(points, 2.2, "#fff6c644")
+  pen.context.line_cap = :round
   pen.path(points, 0.14, "#a9822e88")
 }
 

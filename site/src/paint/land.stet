@@ -18,7 +18,6 @@ const toward_sun = Vector(-0.7, -0.7)
 pub fn draw(pen: Pen, land: Ground, is_clear: fn(Vector) -> Bool) {
   draw_relief(pen, land)
   draw_stubble(pen)
-  draw_steep_ground(pen, land)
 
   var labels = List<(Vector, Int)>()
   for contour in contours.trace_all(land) {
@@ -74,7 +73,7 @@ fn draw_stubble(pen: Pen) {
 }
 
 // Red wedges point downhill wherever it's steep enough to tip a bale that's side-on.
-fn draw_steep_ground(pen: Pen, land: Ground) {
+pub fn draw_steep_ground(pen: Pen, land: Ground) {
   for row in 0..ground.rows {
     for column in 0..ground.columns {
       middle = Vector(F64(column) + 0.5, F64(row) + 0.5)

@@ -18,6 +18,7 @@ pub fn draw(pen: Pen, field: Field) {
   // The seed is fixed, so the leaves stay where they are when the map is drawn again.
   var chance = random.new(7)
   for patch in field.mud { draw_mud(pen, patch, edit chance) }
+  land.draw_steep_ground(pen, field.ground)
   for pond in field.ponds { draw_pond(pen, pond, edit chance) }
   for molehill in field.molehills { draw_molehill(pen, molehill, edit chance) }
   draw_barn(pen, field.barn)
