@@ -8,6 +8,7 @@ import ./keys
 import ./legend { Legend }
 import ./map { FieldMap }
 import ./picker { FieldPicker }
+import ./records
 import ./rules/farm
 
 var is_picking = false
@@ -25,6 +26,12 @@ view Page() {
       </button>
       <button class="ghost" on.click={@shows_help = true}>
         <Icon name={icons.book_open}/><span>"Help"</span>
+      </button>
+      <button class="ghost" on.click={records.toggle_sound()}>
+        <Icon name={if records.is_muted { icons.volume_x } else { icons.volume_2 }}/>
+        <span>
+          if records.is_muted { "Unmute" } else { "Mute" }
+        </span>
       </button>
     </header>
     <div class="advice"><h2>{game.place.title}</h2><p>{farm.advice(game.place)}</p></div>

@@ -12,6 +12,14 @@ test "the help gives the prices, and keeps the keys from the game while it's ope
   expect not tab.is_visible(role(:dialog)) and settings(tab) == ["90° E", "50%"]
 }
 
+test "muting outlasts a reload" {
+  tab = open_game()
+  tab.click("Mute")
+  tab.reload()
+  tab.click("Unmute")
+  expect tab.is_visible("Mute")
+}
+
 test "random use doesn't break the page" {
   set_time_limit(2m)
   open_game().run_random_steps(60)

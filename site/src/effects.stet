@@ -5,12 +5,14 @@ import ./rules/collisions { Happening }
 import ./rules/fences { repair_fee }
 import ./rules/motion { Motion }
 import ./rules/report { dry_price, soggy_price }
+import ./sound
 import ./words { money }
 
 pub var showing: List<Burst> = []
 
 pub fn show(cue: Cue, motion: Motion, caption: Str = "") {
   @showing.push(Burst { cue, motion, caption })
+  sound.play(cue)
 }
 
 pub fn mark_happening(happening: Happening, motion: Motion) {

@@ -1,0 +1,43 @@
+// The sounds, each of which is a few sliding tones.
+import browser
+import ./paint/bursts { Cue }
+import ./records
+
+// A browser allows sound only after a click or a key press, so this is made for the first push.
+var audio: AudioContext? = none
+
+pub fn play(cue: Cue) {
+  if records.is_muted or not window.supports("AudioContext") { return }
+  match cue {
+    :shove => slide(150.0, 70.0, 0.18)
+    :thump => slide(110.0, 45.0, 0.22)
+    :tip => for beat in [0.0, 0.16] { slide(130.0 - beat * 200.0, 40.0, 0.25, delay: beat) }
+    :crack => for snap in [0.0, 0.04, 0.1] { slide(900.0, 90.0, 0.07, delay: snap, is_harsh: true) }
+    :splash => {
+      slide(180.0, 700.0, 0.15)
+      for quack in [0.2, 0.42] { slide(520.0, 330.0, 0.2, delay: quack, is_harsh: true) }
+    }
+    :delivery => {
+      for index, pitch in [523.0, 659.0, 784.0] { slide(pitch, pitch, 0.6, delay: F64(index) * 0.09) }
+    }
+  }
+}
+
+// The pitches are in hertz, and the times in seconds.
+fn slide(from: F64, to: F64, length: F64, delay: F64 = 0.0, is_harsh: Bool = false) {
+  if @audio is none { @audio = AudioContext() }
+  context = @audio else return
+  start = context.current_time + delay
+
+  tone = OscillatorNode(context, type: if is_harsh { :sawtooth } else { :triangle })
+  tone.frequency.set_value_at_time(from, start)
+  tone.frequency.exponential_ramp_to_value_at_time(to, start + length)
+  volume = GainNode(context)
+  volume.gain.set_value_at_time(if is_harsh { 0.1 } else { 0.22 }, start)
+  volume.gain.exponential_ramp_to_value_at_time(0.001, start + length)
+
+  tone.connect(volume)
+  volume.connect(context.destination)
+  tone.start(start)
+  tone.stop(start + length)
+}
