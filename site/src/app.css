@@ -15,3 +15,16 @@ h1 { margin: 0 auto 0 0; color: #8f2f1f; font-size: 1.9rem; letter-spacing: -0.0
 
 .advice :is(h2, p) { display: inline }
 .advice h2 { margin-right: 0.6rem; font-size: 1.2rem }
+
+/* On a phone the buttons keep only their icons, and the controls go under the map. */
+@media (max-width: 760px) {
+  h1 { font-size: clamp(0.95rem, 5vw, 1.5rem) }
+  header { gap: 0 }
+  header button { padding-inline: 0.6rem; gap: 0 }
+  header span { position: absolute; width: 1px; overflow: hidden; clip-path: inset(50%) }
+  .advice h2 { font-size: 1rem }
+}
+
+@media (max-width: 900px) and (orientation: portrait) {
+  main { grid-template-columns: minmax(0, 1fr); gap: 0.4rem; padding: 0.25rem 0.6rem 1rem }
+}

@@ -1,4 +1,4 @@
-import test_tabs { role }
+import test_tabs { css, role, wait }
 import ./helpers { open_game, settings }
 
 with test_tabs
@@ -18,6 +18,23 @@ test "muting outlasts a reload" {
   tab.reload()
   tab.click("Unmute")
   expect tab.is_visible("Mute")
+}
+
+test "on a phone the map is turned, and is drawn and aimed that way up" {
+  tab = open_game()
+  tab.resize(390, 760)
+  wait(500ms)
+  expect not tab.overflows_horizontally(css("html"))
+  button = tab.bounding_box("Push!")
+  expect button.y + button.height < 760.0
+
+  // The first bale is 24 meters from the bottom and 25 from the left, and north is to the left.
+  meter = tab.bounding_box(css("#map")).height / 80.0
+  tab.finger_down(css("#map"), 13.0 * meter, 56.0 * meter)
+  tab.finger_up()
+  wait(500ms)
+  expect settings(tab) == ["0° N", "75%"]
+  expect tab.color_at(css("#action"), 14.0 * meter, 56.0 * meter).a == 255
 }
 
 test "random use doesn't break the page" {

@@ -1,5 +1,6 @@
 .map {
   position: relative;
+  align-self: start;
   aspect-ratio: 8 / 5;
   overflow: hidden;
   outline: none;
@@ -29,3 +30,12 @@ canvas {
 }
 
 .map.evening::after { opacity: 1 }
+
+/* A tall map is drawn with east at the top. It leaves room below for the Push button. */
+@media (max-width: 600px) and (orientation: portrait) {
+  .map {
+    width: min(100%, max(15rem, (100svh - 12.5rem) * 5 / 8));
+    aspect-ratio: 5 / 8;
+    justify-self: center;
+  }
+}

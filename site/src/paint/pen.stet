@@ -16,6 +16,8 @@ pub fn Pen.on_blank(canvas: HTMLCanvasElement, camera: Camera) -> Pen? {
   context = try canvas.get_context("2d")
   context.reset_transform()
   context.clear_rect(0, 0, width, height)
+  context.translate(camera.origin().x, camera.origin().y)
+  context.rotate(camera.rotation())
   context.scale(camera.pixels_per_meter(), camera.pixels_per_meter())
   context.line_cap = :round
   context.line_join = :round
@@ -98,7 +100,7 @@ const font_pixels = 20.0
 
 // Centered text that's `size` meters high, with a halo to set it off from the map.
 pub fn Pen.label(self, text: Str, center: Vector, size: F64, color: Str, halo: Str = "#fbf5dfcc") {
-  @placed(center, 0.0, () => {
+  @placed(center, -@camera.rotation(), () => {
     @context.scale(size / font_pixels, size / font_pixels)
     @context.font = "bold {font_pixels}px system-ui, sans-serif"
     @context.text_align = :center

@@ -12,6 +12,8 @@ import ./pen { Pen }
 
 pub const shadow = "#28301444"
 
+const north_arrow = Vector(12.0, 46.0)
+
 pub fn draw(pen: Pen, field: Field) {
   land.draw(pen, field.ground, spot => is_clear(field, spot))
 
@@ -24,6 +26,7 @@ pub fn draw(pen: Pen, field: Field) {
   draw_barn(pen, field.barn)
   draw_hedges(pen, edit chance)
   for tree in field.trees { draw_tree(pen, tree, edit chance) }
+  draw_north_arrow(pen)
 }
 
 fn is_clear(field: Field, spot: Vector) -> Bool {
@@ -32,6 +35,7 @@ fn is_clear(field: Field, spot: Vector) -> Bool {
     and field.ponds.all(pond => pond.water.remoteness(spot) > 1.4)
     and field.mud.all(patch => patch.remoteness(spot) > 1.4)
     and (field.trees + field.molehills + field.bales).all(thing => thing.distance_to(spot) > 4.0)
+    and north_arrow.distance_to(spot) > 4.0
     and field.barn.point(barn_depth / 2.0, 0.0).distance_to(spot) > 9.0
 }
 
@@ -134,4 +138,10 @@ fn draw_yard(pen: Pen, side: F64) {
   for y in [-2.4, 0.0, 2.4] {
     pen.path([Vector(1.8, y - 0.7), Vector(1.0, y), Vector(1.8, y + 0.7)], 0.28, "#9b3628")
   }
+}
+
+fn draw_north_arrow(pen: Pen) {
+  needle = [Vector(0.0, -1.0), Vector(0.7, 1.4), Vector(0.0, 0.8), Vector(-0.7, 1.4)]
+  pen.polygon(needle.map(corner => north_arrow + corner), "#4d331c")
+  pen.label("N", north_arrow - Vector(0.0, 1.9), 1.2, "#4d331c", halo: "transparent")
 }
