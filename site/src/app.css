@@ -3,7 +3,7 @@ main {
   display: grid;
   grid-template-columns: minmax(0, 1fr) 17rem;
   gap: 0.75rem 1rem;
-  max-width: max(58rem, (100dvh - 12rem) * 1.6 + 20rem);
+  max-width: max(58rem, (100dvh - 9rem) * 1.6 + 20rem);
   margin: 0 auto;
   padding: 0.75rem 1rem;
 }
@@ -27,4 +27,9 @@ h1 { margin: 0 auto 0 0; color: #8f2f1f; font-size: 1.9rem; letter-spacing: -0.0
 
 @media (max-width: 900px) and (orientation: portrait) {
   main { grid-template-columns: minmax(0, 1fr); gap: 0.4rem; padding: 0.25rem 0.6rem 1rem }
+}
+
+@media (max-height: 500px) {
+  main { gap: 0.15rem 0.6rem; padding-top: 0 }
+  h1, .advice h2 { font-size: 1rem }
 }

@@ -17,6 +17,7 @@
 
 .accounts { display: grid; grid-template-columns: minmax(0, 1fr); gap: 0.9rem; margin: 0; padding: 0 1.25rem 1.25rem }
 .accounts p { margin: 0 }
+.details { display: block }
 .total { display: flex; justify-content: space-between; font: 1.4rem var(--font-heading) }
 .verdict { font: italic 1.05rem var(--font-heading) }
 

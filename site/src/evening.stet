@@ -77,12 +77,20 @@ pub view EveningReport() {
 view Accounts(report: Report) {
   live columns = [
     data_table.column("item", "Item", sortable: false, cell_class: "wrap"),
-    data_table.column("details", "Details", sortable: false, cell_class: "wrap"),
     data_table.column("amount", "Amount", sortable: false, numeric: true),
   ]
   live table = data_table.table(entries(report), entry => entry.item, @columns)
 
-  <data_table.Table table={@table} label="The day's accounts" cards={false}/>
+  <data_table.Table table={@table} label="The day's accounts" cards={false}>
+    view cell(entry, field) {
+      if field == "amount" {
+        "{entry.amount}"
+      } else {
+        <b>"{entry.item} "</b>
+        <small class="details muted">{entry.details}</small>
+      }
+    }
+  </data_table.Table>
   <p class="total">"Takings " <b>{words.money(report.takings())}</b></p>
 }
 

@@ -40,6 +40,14 @@ test "a perfect day leads on to the next field, with its own map and no old trac
   expect color_on(tab, "#action", Vector(45.0, 25.0)).a == 0
 }
 
+test "the amounts aren't cut off on a phone" {
+  tab = open_game()
+  tab.resize(340, 700)
+  play_poor_day(tab)
+  frame = tab.bounding_box(role(:dialog))
+  expect tab.bounding_boxes(css("td")).all(cell => cell.x + cell.width < frame.x + frame.width)
+}
+
 test "starting over just before the report opens calls it off" {
   tab = open_game()
   for _ in 0..2 { shove(tab, 90, 100) }
