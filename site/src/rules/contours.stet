@@ -41,6 +41,10 @@ spec fn spans(land: Ground, facet: Facet, level: Millimeters) -> Bool {
   min(first, min(second, third)) < level <= max(first, max(second, third))
 }
 
+spec fn has_no_gap(land: Ground, strokes: [Stroke], facet: Facet, level: Millimeters) -> Bool {
+  not spans(land, facet, level) or strokes.any(stroke => stroke.facet == facet)
+}
+
 // Where the level is met on the edge between two pegs that are on opposite sides of it.
 fn cross(land: Ground, a: Peg, b: Peg, level: Millimeters) -> Crossing {
   (below, above) = if land.height_of(a) < level { (a, b) } else { (b, a) }
@@ -68,14 +72,23 @@ fn slice(land: Ground, facet: Facet, level: Millimeters) -> Stroke? {
 pub fn trace_level(land: Ground, level: Millimeters) -> Contour {
   claim result.level == level
   claim every stroke in result.strokes { is_true_to(land, stroke, level) }
+  claim every facet: Facet { has_no_gap(land, result.strokes, facet, level) }
 
   var strokes = List<Stroke>()
   for row in 0..ground.rows {
+    invariant every facet: Facet {
+      if facet.row < row { has_no_gap(land, strokes, facet, level) }
+    }
+
     for column in 0..ground.columns {
-      for is_north_east in [true, false] {
-        facet = Facet { column, row, is_north_east }
-        if slice(land, facet, level) is some(stroke) { strokes.push(stroke) }
+      invariant every facet: Facet {
+        if (facet.row, facet.column) < (row, column) { has_no_gap(land, strokes, facet, level) }
       }
+
+      north_east = Facet { column, row, is_north_east: true }
+      south_west = Facet { column, row, is_north_east: false }
+      if slice(land, north_east, level) is some(stroke) { strokes.push(stroke) }
+      if slice(land, south_west, level) is some(stroke) { strokes.push(stroke) }
     }
   }
 

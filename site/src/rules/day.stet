@@ -16,6 +16,12 @@ pub type Day {
   pub readonly fences: Fences,
   pub readonly visits: List<Visit> = [],
 }
+  // Only one bale rolls at a time.
+  claim every i, first in @bales {
+    every j, second in @bales {
+      if first.fate == :rolling and second.fate == :rolling { i == j }
+    }
+  }
 
 pub fn Day.new(field: Field) -> Day {
   Day {
@@ -79,9 +85,11 @@ pub fn Day.tick(edit self) -> List<Happening> {
   }
 
   // The rolling one tips exactly when the side slope where it has got to is over the limit.
-  claim if old @rolling_bale() is some(i) {
-    (@bales[i].fate == :tipped)
-      == (side_slope(@field.ground, @bales[i].motion).abs() > tipping_limit)
+  claim every i, earlier in old @bales {
+    if earlier.fate == :rolling {
+      (@bales[i].fate == :tipped)
+        == (side_slope(@field.ground, @bales[i].motion).abs() > tipping_limit)
+    }
   }
 
   // No section stands up again, to be broken and charged for a second time.
