@@ -54,3 +54,9 @@ test "hurrying speeds up one roll, and not the next" {
   wait(3s)
   expect fates(tab)[1] == "Rolling" and tab.is_enabled("Hurry")
 }
+
+test "the tally shows a loss as soon as a fence is down" {
+  tab = open_game()
+  shove(tab, 65, 100)
+  expect tab.texts(css(".tally dd")) == ["0/3", "2", "0", "−£30"]
+}

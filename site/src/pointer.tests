@@ -1,5 +1,5 @@
-import test_tabs { css, wait }
-import ./helpers { color_on, fates, open_game, pixel_of, point_to, settings, shove }
+import test_tabs { BrowserTab, css, wait }
+import ./helpers { color_on, fates, open_game, pick_field, pixel_of, point_to, settings, shove }
 
 with test_tabs
 
@@ -45,4 +45,35 @@ test "a bale leaves a track where it rolled" {
   shove(tab, 90, 100)
   expect color_on(tab, "#action", Vector(45.0, 25.0)).a > 0
   expect color_on(tab, "#action", Vector(45.0, 29.0)).a == 0
+}
+
+// Whether anything is drawn on the two meters east of this point, which is on the first bale's way.
+fn is_marked(tab: BrowserTab, x: F64) -> Bool {
+  spots = List.filled_by(10, step => Vector(x + 0.2 * F64(step), 25.0))
+  spots.any(spot => color_on(tab, "#action", spot).a > 100)
+}
+
+test "the dots go on past the arrow, and after starting over the last try goes on past them" {
+  tab = open_game()
+  expect is_marked(tab, 33.0) and not is_marked(tab, 39.0)
+  shove(tab, 90, 50)
+  tab.click("Start over")
+  wait(500ms)
+  expect is_marked(tab, 39.0)
+}
+
+test "a bale that's turned by dragging is a bumper at that angle, after starting over too" {
+  tab = open_game()
+  pick_field(tab, "Skittle Alley")
+  point_to(tab, 59.0, 30.0)
+  tab.pointer_down()
+  point_to(tab, 65.4, 22.35)
+  tab.pointer_up()
+  expect settings(tab)[0] == "40° NE"
+  for _ in 0..2 {
+    tab.click("Bale 1 Waiting")
+    shove(tab, 90, 80)
+    expect fates(tab)[0] == "In the barn"
+    tab.click("Start over")
+  }
 }

@@ -18,7 +18,9 @@ pub fn play(cue: Cue) {
       for quack in [0.2, 0.42] { slide(520.0, 330.0, 0.2, delay: quack, is_harsh: true) }
     }
     :delivery => {
-      for index, pitch in [523.0, 659.0, 784.0] { slide(pitch, pitch, 0.6, delay: F64(index) * 0.09) }
+      for index, pitch in [523.0, 659.0, 784.0] {
+        slide(pitch, pitch, 0.6, delay: F64(index) * 0.09)
+      }
     }
   }
 }

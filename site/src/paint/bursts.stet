@@ -26,7 +26,10 @@ pub fn draw(pen: Pen, burst: Burst) {
   pen.faded(left * left, () => pen.lines(pieces(burst, 1.0 - left.powi(4)), 0.2, burst.cue.color))
 
   spot = pen.camera.above(burst.motion.position, 4.5 - 2.0 * left)
-  pen.faded(min(left * 3.0, 1.0), () => pen.label(burst.caption, spot, 2.0, "#5a2412", halo: "#fffaec"))
+  pen.faded(
+    min(left * 3.0, 1.0),
+    () => pen.label(burst.caption, spot, 2.0, "#5a2412", halo: "#fffaec"),
+  )
 }
 
 fn pieces(burst: Burst, spread: F64) -> List<Line> {
