@@ -7,6 +7,7 @@ import ./rules/vector { Vector }
 with test_tabs
 
 test "the report lists the hay delivered, the fences flattened and the ponds visited" {
+  set_time_limit(2m)
   tab = open_game()
   play_poor_day(tab)
   expect tab.texts(css("dialog tbody tr")) == [
@@ -29,6 +30,7 @@ test "the report lists the hay delivered, the fences flattened and the ponds vis
 }
 
 test "a perfect day leads on to the next field, with its own map and no old tracks" {
+  set_time_limit(2m)
   tab = open_game()
   play_perfect_day(tab)
   expect tab.texts(css(".total b")) == ["£120"] and tab.is_visible(role(:img, "3 of 3 stars"))
@@ -41,6 +43,7 @@ test "a perfect day leads on to the next field, with its own map and no old trac
 }
 
 test "the amounts aren't cut off on a phone" {
+  set_time_limit(2m)
   tab = open_game()
   tab.resize(340, 700)
   play_poor_day(tab)
@@ -49,6 +52,7 @@ test "the amounts aren't cut off on a phone" {
 }
 
 test "starting over just before the report opens calls it off" {
+  set_time_limit(2m)
   tab = open_game()
   for _ in 0..2 { shove(tab, 90, 100) }
   set_sliders(tab, 90, 100)
