@@ -101,6 +101,20 @@ pub fn trace_all(land: Ground) -> List<Contour> {
     every stroke in contour.strokes { is_true_to(land, stroke, contour.level) }
   }
 
+  claim every contour in result {
+    every facet: Facet { has_no_gap(land, contour.strokes, facet, contour.level) }
+  }
+
+  // There's one at each quarter of a meter that the ground passes through, and none in between.
+  claim every facet: Facet {
+    every level: Millimeters {
+      if level % 250 == 0 and spans(land, facet, level) { result.any(it => it.level == level) }
+    }
+  }
+
+  claim every contour in result { contour.level % 250 == 0 }
+  claim every i in 1..result.size { result[i].level == result[i - 1].level + 250 }
+
   (lowest, highest) = land.range()
   var found = List<Contour>()
   for step in lowest.floor_div(interval) + 1..=highest.floor_div(interval) {

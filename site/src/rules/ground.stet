@@ -74,5 +74,7 @@ pub fn Ground.height_at(self, point: Vector) -> F64 {
 
 // The heights of the lowest peg and the highest.
 pub fn Ground.range(self) -> (Millimeters, Millimeters) {
+  claim every peg: Peg { result.0 <= @height_of(peg) <= result.1 }
+
   (@heights.min() else 0, @heights.max() else 0)
 }
