@@ -15,16 +15,11 @@ pub data Stroke { facet: Facet, from: Crossing, to: Crossing }
 
 pub data Contour { level: Millimeters, strokes: List<Stroke> }
 
-spec fn is_corner(peg: Peg, facet: Facet) -> Bool {
-  (a, b, c) = facet.corners()
-  peg == a or peg == b or peg == c
-}
-
 // The crossing is on an edge of the facet, at a point that's within a micron of the level.
 spec fn is_on_level(land: Ground, facet: Facet, crossing: Crossing, level: Millimeters) -> Bool {
   (low, high) = (land.height_of(crossing.below), land.height_of(crossing.above))
-  is_corner(crossing.below, facet)
-    and is_corner(crossing.above, facet)
+  facet.has_corner(crossing.below)
+    and facet.has_corner(crossing.above)
     and low < level <= high
     and (crossing.share * F64(high - low) - F64(level - low)).abs() <= 0.001
 }

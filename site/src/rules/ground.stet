@@ -30,10 +30,43 @@ pub fn Facet.corners(self) -> (Peg, Peg, Peg) {
   (Peg { column, row }, middle, Peg { column: column + 1, row: row + 1 })
 }
 
+pub spec fn Facet.has_corner(self, peg: Peg) -> Bool {
+  (a, b, c) = @corners()
+  peg == a or peg == b or peg == c
+}
+
+// The point is inside the triangle, or on its edge.
+pub spec fn Facet.covers(self, point: Vector) -> Bool {
+  (east, south) = (point.x - F64(@column), point.y - F64(@row))
+  if @is_north_east { 0.0 <= south <= east <= 1.0 } else { 0.0 <= east <= south <= 1.0 }
+}
+
+// `corners` and `covers` describe the same triangle.
+pub proof fn covers_just_its_corners(facet: Facet, peg: Peg) {
+  claim facet.covers(peg.position()) == facet.has_corner(peg)
+
+  prove F64(peg.column) - F64(facet.column) == F64(peg.column - facet.column)
+  prove F64(peg.row) - F64(facet.row) == F64(peg.row - facet.row)
+
+  cases facet.is_north_east
+}
+
+pub spec fn is_in_field(point: Vector) -> Bool {
+  0.0 <= point.x <= F64(columns) and 0.0 <= point.y <= F64(rows)
+}
+
 // A point outside the field gets a facet at the edge.
-fn facet_under(point: Vector) -> Facet {
+pub fn facet_under(point: Vector) -> Facet {
+  claim if is_in_field(point) { result.covers(point) }
+
   column = point.x.floor().to_int_clamped(0, columns - 1)
   row = point.y.floor().to_int_clamped(0, rows - 1)
+  proof if is_in_field(point) {
+    prove point.x - point.x.floor() <= 1.0 and point.y - point.y.floor() <= 1.0
+    prove 0.0 <= point.x - F64(column) <= 1.0 by { cases point.x < F64(columns) }
+    prove 0.0 <= point.y - F64(row) <= 1.0 by { cases point.y < F64(rows) }
+  }
+
   Facet { column, row, is_north_east: point.x - F64(column) >= point.y - F64(row) }
 }
 
@@ -57,8 +90,21 @@ pub fn Ground.height_of(self, peg: Peg) -> Millimeters {
   @heights[peg.row * (columns + 1) + peg.column]
 }
 
+// A facet has one side that runs east and one that runs south. Its slope is the rise along each.
+pub spec fn Ground.slope_of(self, facet: Facet) -> Vector {
+  (first, middle, last) = facet.corners()
+  (west, east) = if first.row == middle.row { (first, middle) } else { (middle, last) }
+  (north, south) = if first.column == middle.column { (first, middle) } else { (middle, last) }
+  Vector(
+    F64(@height_of(east) - @height_of(west)) / 1000.0,
+    F64(@height_of(south) - @height_of(north)) / 1000.0,
+  )
+}
+
 // Points uphill. Its length is the rise in meters for each meter traveled.
 pub fn Ground.slope_at(self, point: Vector) -> Vector {
+  claim identical(result, @slope_of(facet_under(point)))
+
   facet = facet_under(point)
   (first, middle, last) = facet.corners()
   first_rise = to_meters(@height_of(middle) - @height_of(first))
