@@ -1,5 +1,7 @@
 // Contour lines, which are made by slicing each facet of the ground at a level.
+import ./edges
 import ./ground { Facet, Ground, Millimeters, Peg }
+import ./rounding
 import ./vector { Vector }
 
 // The rise from one contour to the next.
@@ -22,6 +24,30 @@ spec fn is_on_level(land: Ground, facet: Facet, crossing: Crossing, level: Milli
     and facet.has_corner(crossing.above)
     and low < level <= high
     and (crossing.share * F64(high - low) - F64(level - low)).abs() <= 0.001
+    and is_drawn_on_level(land, crossing, level)
+}
+
+// The point that's drawn is on the crossing's edge. A bale there, going by the facet that it's on
+// and the slope that it feels, is within a micron of the level.
+spec fn is_drawn_on_level(land: Ground, crossing: Crossing, level: Millimeters) -> Bool {
+  opaque
+  point = crossing.position()
+  edges.is_along(point, crossing.below, crossing.above, crossing.share, 1e-13)
+    and (land.height_at(point) * 1000.0 - F64(level)).abs() <= 0.001
+}
+
+proof fn meets_the_level(land: Ground, facet: Facet, crossing: Crossing, level: Millimeters) {
+  spec low = land.height_of(crossing.below)
+  spec high = land.height_of(crossing.above)
+
+  require facet.has_corner(crossing.below), facet.has_corner(crossing.above), low < level <= high
+  require identical(crossing.share, F64(level - low) / F64(high - low))
+
+  claim is_drawn_on_level(land, crossing, level)
+
+  rounding.divides(low, level, high, land.height_at(crossing.position()) * 1000.0)
+  edges.rises_evenly(land, facet, crossing.below, crossing.above, crossing.share)
+  unfold is_drawn_on_level(land, crossing, level)
 }
 
 spec fn is_true_to(land: Ground, stroke: Stroke, level: Millimeters) -> Bool {
@@ -61,7 +87,10 @@ fn slice(land: Ground, facet: Facet, level: Millimeters) -> Stroke? {
     (false, false, true) | (true, true, false) => (c, a, b)
   }
 
-  Stroke { facet, from: cross(land, alone, left, level), to: cross(land, alone, right, level) }
+  (from, to) = (cross(land, alone, left, level), cross(land, alone, right, level))
+  proof meets_the_level(land, facet, from, level)
+  proof meets_the_level(land, facet, to, level)
+  Stroke { facet, from, to }
 }
 
 pub fn trace_level(land: Ground, level: Millimeters) -> Contour {
