@@ -1,9 +1,12 @@
 import test_tabs { BrowserTab, TestColor, becomes_true, css, open_tab, wait }
+import ./rules/farm { Place }
 import ./rules/vector { Vector }
 
-// Where a point of the field is on the map, which is 80 meters wide.
+// Where a point of the field is on the map, which is 80 meters long. A tall one has east at the top.
 pub fn pixel_of(tab: BrowserTab, point: Vector) -> Vector {
-  point * (tab.bounding_box(css("#land")).width / 80.0)
+  box = tab.bounding_box(css("#land"))
+  if box.height > box.width { return Vector(point.y, 80.0 - point.x) * (box.height / 80.0) }
+  point * (box.width / 80.0)
 }
 
 pub fn color_on(tab: BrowserTab, canvas: Str, point: Vector) -> TestColor {
@@ -60,4 +63,13 @@ pub fn play_perfect_day(tab: BrowserTab) {
 pub fn pick_field(tab: BrowserTab, title: Str) {
   tab.click("Fields")
   tab.click(css(".place", showing: title))
+}
+
+// The pixels are small enough that even a thin contour fills one.
+pub fn open_close_up(place: Place, width: Int = 1280) -> BrowserTab {
+  tab = open_game()
+  pick_field(tab, place.title)
+  tab.resize(width, 1000, pixel_ratio: 4.0)
+  wait(500ms)
+  tab
 }

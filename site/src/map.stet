@@ -14,7 +14,16 @@ import ./pointer
 // This is none until the map has been measured.
 var lens: Camera? = none
 
-fn watch_size(frame: HTMLElement) { ResizeObserver(_ => measure(frame)).observe(frame) }
+fn watch_size(frame: HTMLElement) {
+  ResizeObserver(_ => measure(frame)).observe(frame)
+
+  // A window that's moved to a sharper screen has more pixels, though its size is the same.
+  loop {
+    density = window.device_pixel_ratio
+    _ = await Window.next_frame()
+    if window.device_pixel_ratio != density { measure(frame) }
+  }
+}
 
 fn measure(frame: HTMLElement) {
   box = frame.get_bounding_client_rect()
@@ -75,7 +84,7 @@ pub view FieldMap() {
     tabindex="-1"
     role="img"
     aria-label="Contour map of {game.place.title}"
-    on.mount={watch_size(element)}
+    on.mount={await watch_size(element)}
     on.pointerdown={pointer.press(event)}
     on.pointermove={pointer.move(event)}
     on.pointerup={pointer.release(event)}

@@ -1,4 +1,4 @@
-import test_tabs { TestColor, open_tab, wait }
+import test_tabs { TestColor, css, open_tab, wait }
 import ./helpers { color_on, fates, open_game, pick_field, shove, shows_straw }
 import ./rules/aim { Aim }
 import ./rules/day { Day }
@@ -67,4 +67,13 @@ test "only the section that was flattened is missing from the fence" {
   shove(tab, 110, 100)
   wait(2s)
   expect color_on(tab, "#action", first).a < 200 and color_on(tab, "#action", second).a == 255
+}
+
+test "the map is drawn again for a sharper screen, though its size is the same" {
+  tab = open_game()
+  for (ratio, pixels) in [(1.0, "960"), (2.0, "1920")] {
+    tab.resize(1280, 800, pixel_ratio: ratio)
+    wait(500ms)
+    expect tab.attribute(css("#land"), "width") == pixels
+  }
 }

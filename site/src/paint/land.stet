@@ -16,21 +16,39 @@ const toward_sun = Vector(-0.7, -0.7)
 
 // `is_clear` says whether a point is free of anything that would hide a contour's height.
 pub fn draw(pen: Pen, land: Ground, is_clear: fn(Vector) -> Bool) {
+  // It draws every one of the ground's contours, and no others.
+  claim every contour in contours.trace_all(land) { draw_contour(_, contour) called }
+  claim draw_contour.calls.size == contours.trace_all(land).size
+
   draw_relief(pen, land)
   draw_stubble(pen)
 
   var labels = List<(Vector, Int)>()
   for contour in contours.trace_all(land) {
-    lines = contour.strokes.map(stroke => Line(stroke.from.position(), stroke.to.position()))
-    if contour.level % 1000 == 0 {
-      pen.lines(lines, 0.15, contour_ink)
-      place_labels(edit labels, contour, is_clear)
-    } else {
-      pen.lines(lines, 0.07, "{contour_ink}99")
-    }
+    draw_contour(pen, contour)
+    if is_whole_meter(contour) { place_labels(edit labels, contour, is_clear) }
   }
 
   for (spot, meters) in labels { pen.label("{meters}", spot, 1.1, contour_ink) }
+}
+
+fn is_whole_meter(contour: Contour) -> Bool { contour.level % 1000 == 0 }
+
+fn draw_contour(pen: Pen, contour: Contour) {
+  // Thick or thin, the pen is given each of its pieces, just where it was traced.
+  claim Pen.lines.calls.size == 1
+  claim before Pen.lines(_, drawn) {
+    drawn.size == contour.strokes.size and every i, stroke in contour.strokes {
+      identical(drawn[i], Line { from: stroke.from.position(), to: stroke.to.position() })
+    }
+  }
+
+  lines = contour.strokes.map(stroke => Line(stroke.from.position(), stroke.to.position()))
+  if is_whole_meter(contour) {
+    pen.lines(lines, 0.15, contour_ink)
+  } else {
+    pen.lines(lines, 0.07, "{contour_ink}99")
+  }
 }
 
 // The colors are painted at one pixel to a peg, and the browser blends them as it stretches that.

@@ -1,3 +1,9 @@
+import test_tabs { BrowserTab }
+import ../helpers { color_on, open_close_up }
+import ../rules/farm { Place }
+import ../rules/field { Field }
+import ./scenery
+
 test "each label gives the height of the ground under it, and keeps to clear ground" {
   land = Ground.survey(point => 17.3 + point.x * 0.04)
   var labels = List<(Vector, Int)>()
@@ -9,4 +15,64 @@ test "each label gives the height of the ground under it, and keeps to clear gro
   for (spot, meters) in labels {
     expect land.height_at(spot).is_near(F64(meters), 1e-9) and 10.0 < spot.y < 30.0
   }
+}
+
+type Ink = thick | thin | blank
+
+// The brown of a contour has less green in it than any of the ground's colors.
+fn ink_at(tab: BrowserTab, point: Vector) -> Ink {
+  green = color_on(tab, "#land", point).g
+  if green < 95 { :thick } else if green < 150 { :thin } else { :blank }
+}
+
+// Walks across the field as a bale would, and notes what should be drawn at each eighth of a meter
+// in height. This knows nothing of how contours are traced.
+fn walk(land: Ground, path: Line) -> List<(Vector, Ink)> {
+  var marks = List<(Vector, Ink)>()
+  for step in 0..20_000 {
+    (here, next) = (path.at(F64(step) / 20_000.0), path.at(F64(step + 1) / 20_000.0))
+    (from, to) = ((land.height_at(here) * 8.0).floor(), (land.height_at(next) * 8.0).floor())
+    if from == to { continue }
+    eighths = max(from, to).to_int_clamped()
+    marks.push(
+      (here, if eighths % 8 == 0 { :thick } else if eighths % 2 == 0 { :thin } else { :blank })
+    )
+  }
+
+  marks
+}
+
+fn is_near_a_wedge(land: Ground, point: Vector) -> Bool {
+  around = List.filled_by(8, step => point + Vector.along(F64(step) * 0.8) * 0.7)
+  (around + [point]).any(spot => land.slope_at(spot).length() > 0.24)
+}
+
+fn expect_true_contours(tab: BrowserTab, field: Field) {
+  var labels = List<(Vector, Int)>()
+  for contour in contours.trace_all(field.ground).filter(is_whole_meter) {
+    place_labels(edit labels, contour, spot => scenery.is_clear(field, spot))
+  }
+
+  paths = [7.3, 19.6, 31.1, 43.8].map(y => Line(Vector(0.0, y), Vector(80.0, y)))
+    + [9.2, 29.7, 50.4, 70.9].map(x => Line(Vector(x, 0.0), Vector(x, 50.0)))
+  marks = paths.flat_map(path => walk(field.ground, path)).filter(((point, _)) => {
+    scenery.is_clear(field, point)
+      and not is_near_a_wedge(field.ground, point)
+      and labels.all(((spot, _)) => spot.distance_to(point) > 1.2)
+  })
+
+  for ink in Ink.all { expect marks.count(mark => mark.1 == ink) >= 5 }
+  for (point, ink) in marks { expect (point, ink_at(tab, point)) == (point, ink) }
+}
+
+test "in every field, a contour is drawn at each quarter meter that a bale finds, and not between"
+    with test_tabs {
+  set_time_limit(3m)
+  place = each(Place.all)
+  expect_true_contours(open_close_up(place), place.field())
+}
+
+test "the contours are as true on a phone's turned map" with test_tabs {
+  tab = open_close_up(:long_way_home, width: 560)
+  expect_true_contours(tab, Place.long_way_home.field())
 }

@@ -29,7 +29,8 @@ pub fn draw(pen: Pen, field: Field) {
   draw_north_arrow(pen)
 }
 
-fn is_clear(field: Field, spot: Vector) -> Bool {
+// Whether a point is well away from anything that would hide a contour.
+pub fn is_clear(field: Field, spot: Vector) -> Bool {
   hedges.all(hedge => hedge.nearest_to(spot).distance_to(spot) > 4.0)
     and field.fence_sections.all(fence => fence.nearest_to(spot).distance_to(spot) > 2.0)
     and field.ponds.all(pond => pond.water.remoteness(spot) > 1.4)

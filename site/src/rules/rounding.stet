@@ -62,6 +62,7 @@ pub proof fn keeps_its_ends(place: F64, from: Int, to: Int, share: F64) {
   claim 0 <= to <= 1 or is_at_start(share)
 
   prove -1 <= from <= 2 by { cases to - from }
+
   cases from, to - from
 }
 
