@@ -2,7 +2,8 @@ import test_tabs { BrowserTab, TestColor, becomes_true, css, open_tab, wait }
 import ./rules/farm { Place }
 import ./rules/vector { Vector }
 
-// Where a point of the field is on the map, which is 80 meters long. A tall one has east at the top.
+// Where a point of the field is on the map, which is 80 meters long. A tall one has east at the
+// top.
 pub fn pixel_of(tab: BrowserTab, point: Vector) -> Vector {
   box = tab.bounding_box(css("#land"))
   if box.height > box.width { return Vector(point.y, 80.0 - point.x) * (box.height / 80.0) }

@@ -14,10 +14,22 @@ pub data Report {
   ponds_visited: List<Text>,
 }
 
+// The prices are written out, so that the claims don't take them from the code.
+spec fn earned_by(today: Day, index: Int) -> Int {
+  if not (0 <= index < today.bales.size) or today.bales[index].fate != :delivered { return 0 }
+  if today.visits.any(visit => visit.bale == index) { 20 } else { 40 }
+}
+
 pub fn Report.new(today: Day) -> Report {
   claim result.fences_flattened == today.fences.is_broken.count(it => it)
   claim result.repairs == repair_fee * result.fences_flattened
   claim result.delivered() == today.bales.count(it => it.fate == :delivered)
+  claim result.bales == today.bales.size
+
+  // The takings are the hay, less one fee for each broken section.
+  spec hay = range_list(0, today.bales.size).sum(index => earned_by(today, index))
+  claim result.hay_value() == hay
+  claim result.takings() == hay - 15 * today.fences.is_broken.count(it => it)
 
   var dry = 0, soggy = 0
   for index, bale in today.bales {
@@ -53,6 +65,13 @@ pub type Stars = Int where 0 <= it <= 3
 
 // Three stars are for a perfect day, two for half of its takings, and one for any profit.
 pub fn Report.stars(self) -> Stars {
+  // A bale that's lost or wet, or any repair, costs the third star.
+  claim if @delivered() <= @bales and @repairs >= 0 {
+    (result == 3) == (0 < @bales == @delivered_dry and @repairs == 0)
+  }
+
+  claim (result == 0) == (@takings() <= 0)
+
   perfect = dry_price * @bales
   if @takings() <= 0 { return 0 }
   if @takings() == perfect { 3 } else if @takings() * 2 >= perfect { 2 } else { 1 }
