@@ -1,6 +1,6 @@
 // What happens when a rolling bale runs into something.
 import ./bale { Bale }
-import ./fences { Fences }
+import ./fences { Fences, repair_fee }
 import ./field { Field, hedge_width, tree_radius }
 import ./ground { extent }
 import ./motion { Motion, corner_radius }
@@ -34,6 +34,42 @@ table Solid    | girth: F64    | spring: F64 {
 // Something worth a sound or a puff of dust.
 pub type Happening = thump | crack | splash
 
+pub spec fn is_touching(moving: Motion, section: Line) -> Bool {
+  moving.position.distance_to(section.nearest_to(moving.position)) < 1.3
+}
+
+pub spec fn hits_hard(moving: Motion, section: Line) -> Bool {
+  is_touching(moving, section) and moving.speed_toward(section.nearest_to(moving.position)) > 3.0
+}
+
+// A bale can meet several sections in one tick, and each slows it or turns it before the next.
+// This is how it's moving when the section at `index` has its turn.
+pub spec fn on_reaching(index: Int, moving: Motion, sections: [Line], is_broken: [Bool]) -> Motion {
+  if not (0 < index <= min(sections.size, is_broken.size)) { return moving }
+  var next = on_reaching(index - 1, moving, sections, is_broken)
+  section = sections[index - 1]
+  if is_broken[index - 1] or not is_touching(next, section) { return next }
+  if hits_hard(next, section) {
+    next.velocity *= speed_kept_through_fence
+  } else {
+    next.bounce(section.nearest_to(next.position), Solid.fence.girth, Solid.fence.spring)
+  }
+
+  next
+}
+
+// Of the sections that were standing, just those that the bale hit hard are now down.
+pub spec fn breaks_what_it_hits(
+  moving: Motion,
+  sections: [Line],
+  was: [Bool],
+  now: [Bool],
+) -> Bool {
+  was.size == sections.size and now.size == sections.size and every i, section in sections {
+    now[i] == (was[i] or hits_hard(on_reaching(i, moving, sections, was), section))
+  }
+}
+
 // Bounces the bale off whatever it has met, unless that's a fence and it's going fast enough.
 pub fn collide(
   edit moving: Motion,
@@ -41,13 +77,39 @@ pub fn collide(
   field: Field,
   bales: [Bale],
 ) -> List<Happening> {
+  proved require fences.is_broken.size == field.fence_sections.size
+
+  spec sections = field.fence_sections
   claim fences.is_broken.size == old fences.is_broken.size
   claim every i, was_broken in old fences.is_broken {
     if was_broken { fences.is_broken[i] }
   }
 
+  claim breaks_what_it_hits(old moving, sections, old fences.is_broken, fences.is_broken)
+
+  // A bale that's clear of every fence costs nothing.
+  spec is_clear = every fence in sections { not is_touching(old moving, fence) }
+  claim if is_clear { identical(fences, old fences) }
+
+  // The page shows one fee for each crack.
+  claim fences.bill == old fences.bill + repair_fee * result.count(it => it == :crack)
+
   var heard = List<Happening>()
   for index, section in field.fence_sections {
+    invariant identical(moving, on_reaching(index, old moving, sections, old fences.is_broken))
+    invariant fences.is_broken.size == sections.size
+    invariant fences.bill == old fences.bill + repair_fee * heard.count(it => it == :crack)
+    invariant if is_clear {
+      identical(fences, old fences) and identical(moving, old moving)
+    }
+
+    invariant every i, was_broken in old fences.is_broken {
+      fences.is_broken[i]
+        == (was_broken
+          or (i < index
+            and hits_hard(on_reaching(i, old moving, sections, old fences.is_broken), sections[i])))
+    }
+
     contact = section.nearest_to(moving.position)
     if fences.is_broken[index] or not moving.touches(contact, Solid.fence.girth) { continue }
     if moving.speed_toward(contact) > breaking_speed {
@@ -64,6 +126,8 @@ pub fn collide(
 }
 
 fn meet_unbreakable(edit moving: Motion, field: Field, bales: [Bale], edit heard: List<Happening>) {
+  claim heard.count(it => it == :crack) == (old heard).count(it => it == :crack)
+
   for other in bales {
     if other.fate == :tipped {
       meet(edit moving, other.motion.position, :bale_on_end, edit heard)

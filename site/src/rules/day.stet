@@ -1,8 +1,8 @@
 // A day's work in one field. Only `turn`, `push` and `tick` can change it.
 import ./aim { Aim }
 import ./bale { Bale, side_slope, tipping_limit }
-import ./collisions { Happening, collide }
-import ./fences { Fences }
+import ./collisions { Happening, breaks_what_it_hits, collide }
+import ./fences { Fences, repair_fee }
 import ./field { Field }
 import ./motion { Motion, ticks_per_second }
 import ./vector { Vector }
@@ -16,6 +16,8 @@ pub type Day {
   pub readonly fences: Fences,
   pub readonly visits: List<Visit> = [],
 }
+  claim @fences.is_broken.size == @field.fence_sections.size
+
   // Only one bale rolls at a time.
   claim every i, first in @bales {
     every j, second in @bales {
@@ -24,6 +26,9 @@ pub type Day {
   }
 
 pub fn Day.new(field: Field) -> Day {
+  claim identical(result.field, field) and result.fences.bill == 0 and result.visits.is_empty()
+  claim result.bales.size == field.bales.size and result.bales.all(it => it.fate == :waiting)
+
   Day {
     field,
     bales: field.bales.map(start => Bale(start)),
@@ -71,6 +76,12 @@ pub fn Day.push(edit self, index: Size, aim: Aim) -> Bool {
   true
 }
 
+spec fn rolled_on(moving: Motion, field: Field) -> Motion {
+  var next = moving
+  next.roll(field)
+  next
+}
+
 // Moves the rolling bale on by one tick, and returns what happened to it.
 pub fn Day.tick(edit self) -> List<Happening> {
   claim @bales.size == old @bales.size and identical(@field, old @field)
@@ -97,6 +108,21 @@ pub fn Day.tick(edit self) -> List<Happening> {
   claim every i, was_broken in old @fences.is_broken {
     if was_broken { @fences.is_broken[i] }
   }
+
+  // A section breaks exactly when the rolling bale hits it hard, and each is heard to crack.
+  claim if (old @bales).all(it => it.fate != :rolling) { identical(self, old self) }
+  claim every earlier in old @bales {
+    if earlier.fate == :rolling {
+      breaks_what_it_hits(
+        rolled_on(earlier.motion, @field),
+        @field.fence_sections,
+        old @fences.is_broken,
+        @fences.is_broken,
+      )
+    }
+  }
+
+  claim @fences.bill == old @fences.bill + repair_fee * result.count(it => it == :crack)
 
   index = @rolling_bale() else return []
   var moving = copy @bales[index].motion

@@ -46,3 +46,11 @@ test "whatever the pushes, the bales come to rest inside the hedges" (
     expect 2.19 < bale.motion.position.x < 77.81 and 2.19 < bale.motion.position.y < 47.81
   }
 }
+
+test "no stretch of fence is laid twice, to be charged for twice" {
+  sections = each(Place.all).field().fence_sections
+  for section in sections {
+    middle = section.at(0.5)
+    expect sections.count(other => other.nearest_to(middle).distance_to(middle) < 1.0) == 1
+  }
+}

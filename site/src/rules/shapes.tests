@@ -5,6 +5,16 @@ test "the nearest point of a line is never past its ends" {
   expect line.nearest_to(Vector(50.0, 0.0)) == line.to
 }
 
+test "no point of a line is nearer than the nearest, whichever way it runs" (spots: [(u8, u8); 3]) {
+  points = spots.map(((x, y)) => Vector(F64(x), F64(y)))
+  (from, to, point) = (points[0], points[1], points[2])
+  (line, nearest) = (Line(from, to), Line(from, to).nearest_to(point))
+  expect (from.distance_to(nearest) + nearest.distance_to(to)).is_near(from.distance_to(to), 1e-9)
+  for step in 0..=20 {
+    expect point.distance_to(nearest) <= point.distance_to(line.at(F64(step) / 20.0)) + 1e-9
+  }
+}
+
 test "a line's pieces join up from end to end" {
   pieces = Line(Vector(0.0, 0.0), Vector(0.0, 15.0)).divide(4.0)
   expect pieces.map(piece => (piece.from.y, piece.to.y))
