@@ -3,11 +3,11 @@ import ./aim { Aim }
 import ./bale { Bale, side_slope, tipping_limit }
 import ./collisions { Happening, breaks_what_it_hits, collide }
 import ./fences { Fences, repair_fee }
-import ./field { Field }
+import ./field { Field, Pond }
 import ./motion { Motion, ticks_per_second }
 import ./vector { Vector }
 
-// A bale has had an end in a pond. Each is known by its place in the field's list.
+// A bale has had an end or its middle in a pond. Each is known by its place in the field's list.
 pub data Visit { bale: Size, pond: Size }
 
 pub type Day {
@@ -17,6 +17,16 @@ pub type Day {
   pub readonly visits: List<Visit> = [],
 }
   claim @fences.is_broken.size == @field.fence_sections.size
+
+  // No bale lies in a pond that the report will leave out.
+  claim every i, bale in @bales {
+    if bale.fate == :sunk {
+      @field.ponds.any(pond => pond.water.has(bale.motion.position))
+        and every j, pond in @field.ponds {
+          if pond.water.has(bale.motion.position) { @visits.has(Visit { bale: i, pond: j }) }
+        }
+    }
+  }
 
   // Only one bale rolls at a time.
   claim every i, first in @bales {
@@ -124,23 +134,61 @@ pub fn Day.tick(edit self) -> List<Happening> {
 
   claim @fences.bill == old @fences.bill + repair_fee * result.count(it => it == :crack)
 
+  // The rolling bale visits each pond that it's now in, and no visit is forgotten.
+  claim every i, earlier in old @bales {
+    if earlier.fate == :rolling {
+      notes_wet_ponds(old @visits, @visits, i, @bales[i].motion, @field.ponds)
+    }
+  }
+
   index = @rolling_bale() else return []
   var moving = copy @bales[index].motion
   moving.roll(@field)
   var happenings = collide(edit moving, edit @fences, @field, @bales)
   @bales[index].move_to(moving, @field)
-
-  if pond_under(moving, @field) is some(pond) and not @visits.has(Visit { bale: index, pond }) {
-    @visits.push(Visit { bale: index, pond })
-    happenings.push(:splash)
-  }
-
+  note_visits(edit @visits, index, moving, @field.ponds, edit happenings)
   happenings
 }
 
-fn pond_under(moving: Motion, field: Field) -> Size? {
+// A bank curves, so a bale that noses over it can get its middle wet and neither end.
+spec fn is_wet(moving: Motion, pond: Pond) -> Bool {
   ends = moving.ends()
-  field.ponds.find_where(pond => ends.any(end => pond.water.has(end)))
+  pond.water.has(ends[0]) or pond.water.has(moving.position) or pond.water.has(ends[1])
+}
+
+spec fn notes_wet_ponds(
+  was: [Visit],
+  now: [Visit],
+  bale: Int,
+  moving: Motion,
+  ponds: [Pond],
+) -> Bool {
+  every visit: Visit {
+    is_new = visit.bale == bale and visit.pond < ponds.size and is_wet(moving, ponds[visit.pond])
+    now.has(visit) == (was.has(visit) or is_new)
+  }
+}
+
+fn note_visits(
+  edit visits: List<Visit>,
+  bale: Size,
+  moving: Motion,
+  ponds: [Pond],
+  edit heard: List<Happening>,
+) {
+  claim notes_wet_ponds(old visits, visits, bale, moving, ponds)
+  claim heard.count(it => it == :crack) == (old heard).count(it => it == :crack)
+
+  [left, right] = moving.ends()
+  for index, pond in ponds {
+    invariant notes_wet_ponds(old visits, visits, bale, moving, ponds[..index])
+
+    visit = Visit { bale, pond: index }
+    if not visits.has(visit) and [left, moving.position, right].any(it => pond.water.has(it)) {
+      visits.push(visit)
+      heard.push(:splash)
+    }
+  }
 }
 
 // Where a push would take a bale, at each fifth of a second. It stops after the first few seconds,

@@ -66,10 +66,29 @@ test "a bale can't get into the barn through a wall, or roll through a tree" {
   expect play(wooded, [Aim(90, 100)]).bales[0].motion.position.x < 17.0
 }
 
-test "one wet end is one visit to a pond" {
-  pond = Pond { name: "Dew Pond", water: Patch(Vector(20.0, 28.0), 3.0, 2.5) }
+test "one wet end, left or right, is one visit to a pond" {
+  pond = Pond { name: "Dew Pond", water: Patch(Vector(20.0, each(22.0, 28.0)), 3.0, 2.5) }
   today = play(Field { ..bare_field(), ponds: [pond] }, [Aim(90, 100)])
-  expect today.visits == [Visit { bale: 0, pond: 0 }]
+  expect today.visits == [Visit { bale: 0, pond: 0 }] and today.is_soggy(0)
+}
+
+// Pushes a bale east from y = 25 for one tick, with a puddle at each of these places on its axle.
+fn puddles_visited(places: [F64]) -> List<Size> {
+  ponds = places.map(y => Pond { name: "Puddle", water: Patch(Vector(10.0, y), 0.2, 0.2) })
+  var today = Day(Field { ..bare_field(), ponds })
+  expect today.push(0, Aim(90, 10))
+  splashes = today.tick().count(it => it == :splash)
+  expect splashes == today.visits.size and today.tick().is_empty()
+  today.visits.map(visit => visit.pond)
+}
+
+test "water wets either end of a bale or its middle, and not from beyond its ends" {
+  for y in [23.8, 25.0, 26.2] { expect puddles_visited([y]) == [0] }
+  expect puddles_visited([23.5, 26.5]).is_empty()
+}
+
+test "a bale with an end in each of two ponds visits both" {
+  expect puddles_visited([23.8, 40.0, 26.2]) == [0, 2]
 }
 
 test "a forecast is where the bale really goes, through a fence too" {

@@ -54,3 +54,14 @@ test "no stretch of fence is laid twice, to be charged for twice" {
     expect sections.count(other => other.nearest_to(middle).distance_to(middle) < 1.0) == 1
   }
 }
+
+test "a bale that sinks with only its middle in The Gutter is in the report" {
+  field = Place.skittle_alley.field()
+  var today = Day(field)
+  for index, start in field.bales { today.turn(index, Aim.from_arrow(field.barn.door - start)) }
+
+  roll_out(edit today, 1, Aim(90, 30))
+  bale = today.bales[1]
+  expect bale.motion.ends().all(end => field.surface_at(end) == :stubble)
+  expect bale.fate == :sunk and Report(today).ponds_visited == ["The Gutter"]
+}

@@ -31,6 +31,11 @@ pub fn Report.new(today: Day) -> Report {
   claim result.hay_value() == hay
   claim result.takings() == hay - 15 * today.fences.is_broken.count(it => it)
 
+  claim result.ponds_visited
+    == range_list(0, today.field.ponds.size)
+      .filter(pond => today.visits.any(visit => visit.pond == pond))
+      .map(pond => today.field.ponds[pond].name)
+
   var dry = 0, soggy = 0
   for index, bale in today.bales {
     if bale.fate != :delivered { continue }
