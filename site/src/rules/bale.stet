@@ -72,4 +72,8 @@ pub fn Bale.move_to(edit self, next: Motion, field: Field) {
 }
 
 // Every bale that's standing in the field is in the way of the one that's rolling.
-pub fn Bale.is_bumper(self) -> Bool { @fate is :waiting | :stranded | :tipped | :sunk }
+pub fn Bale.is_bumper(self) -> Bool {
+  claim result == (@fate != :rolling and @fate != :delivered)
+
+  @fate is :waiting | :stranded | :tipped | :sunk
+}

@@ -1,4 +1,8 @@
-import ./helpers { bare_field }
+import ./aim { Aim }
+import ./bale { Fate }
+import ./field { Barn, Pond }
+import ./helpers { bare_field, play }
+import ./shapes { Patch }
 
 // What's heard when a bale is this far west of a fence that runs from north to south.
 fn at_a_fence(gap: F64, velocity: Vector) -> List<Happening> {
@@ -18,4 +22,46 @@ test "a fence breaks from either side, for a bale that touches it at over 3 mete
 test "a fast bale doesn't break a fence by grazing it, or by leaving it" {
   expect at_a_fence(1.29, Vector(2.0, 9.0)) == [:thump]
   expect at_a_fence(1.29, Vector(-9.0, 0.0)).is_empty()
+}
+
+// A bale that faces east near (10, 25), and has come by this fate in the usual way.
+fn bale_with(fate: Fate) -> Bale {
+  start = Vector(10.0, 25.0)
+  if fate == :waiting { return Bale(start) }
+  field = match fate {
+    :tipped => bare_field(slope: Vector(0.0, 0.3))
+    :sunk => Field { ..bare_field(), ponds: [Pond { name: "Mere", water: Patch(start, 4.0, 4.0) }] }
+    :delivered => Field { ..bare_field(), barn: Barn { door: start, outward: Vector(-1.0, 0.0) } }
+    else => bare_field()
+  }
+
+  bale = play(field, [Aim(90, 10)]).bales[0]
+  expect bale.fate == fate
+  bale
+}
+
+// Sends a bale at another from this far away, at 4 meters a second. The result is how fast it's
+// then going away, which is negative if it's still coming.
+fn rebound(other: Bale, offset: Vector) -> F64 {
+  var moving = Motion { position: other.motion.position + offset, velocity: offset.unit() * -4.0 }
+  var fences = Fences(0)
+  _ = collide(edit moving, edit fences, bare_field(), [other])
+  moving.velocity.dot(offset.unit())
+}
+
+test "every bale that's left in the field is a bumper, from every side" {
+  other = bale_with(each(Fate.waiting, :stranded, :tipped, :sunk))
+  side = Vector.along(each(0.0, 90.0, 180.0, 270.0).to_radians())
+  expect rebound(other, side * 2.39).is_near(3.4, 1e-3)
+  expect rebound(other, side * 2.41).is_near(-4.0, 1e-9)
+}
+
+test "a bale on its side has corners, and one on its end is round" {
+  aslant = Vector(1.9, 1.9)
+  expect rebound(bale_with(each(Fate.waiting, :stranded, :sunk)), aslant) > 0.0
+  expect rebound(bale_with(:tipped), aslant) < 0.0
+}
+
+test "a delivered bale is in nobody's way" {
+  expect rebound(bale_with(:delivered), Vector(2.0, 0.0)) == -4.0
 }

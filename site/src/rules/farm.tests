@@ -1,7 +1,9 @@
+import random
 import ./aim { Aim }
 import ./bale { tipping_limit }
 import ./day { Day }
 import ./helpers { play, roll_out }
+import ./motion { ticks_per_second }
 import ./report { Report }
 
 table perfect_pushes(place: Place) -> List<Aim> {
@@ -64,4 +66,50 @@ test "a bale that sinks with only its middle in The Gutter is in the report" {
   bale = today.bales[1]
   expect bale.motion.ends().all(end => field.surface_at(end) == :stubble)
   expect bale.fate == :sunk and Report(today).ponds_visited == ["The Gutter"]
+}
+
+// A bale that's squeezed between two things sinks into one a little, but never by this much.
+const most_squash = 0.45
+
+fn expect_room_for(today: Day, index: Size) {
+  (field, here) = (today.field, today.bales[index].motion.position)
+  for other, bale in today.bales {
+    if other == index or bale.fate == :delivered { continue }
+    expect bale.motion.position.distance_to(here) > 2.4 - most_squash
+  }
+
+  for number, section in field.fence_sections {
+    if today.fences.is_broken[number] { continue }
+    expect section.nearest_to(here).distance_to(here) > 1.3 - most_squash
+  }
+
+  expect field.barn.walls().all(wall => wall.nearest_to(here).distance_to(here) > 1.4 - most_squash)
+  expect field.trees.all(tree => tree.distance_to(here) > 3.2 - most_squash)
+}
+
+test "in a whole day, no bale goes through anything, and only a section beside it breaks" (
+  seed: u32,
+) {
+  set_time_limit(2m)
+  var chance = random.new(seed)
+  var today = Day(Place.all[chance.below(8)].field())
+  var order = List.filled_by(today.bales.size, index => index)
+  chance.shuffle(edit order)
+  for index in order {
+    expect today.push(index, Aim(chance.below(360), 10 + chance.below(91)))
+    for _ in 0..120 * ticks_per_second {
+      was_broken = copy today.fences.is_broken
+      _ = today.tick()
+      expect_room_for(today, index)
+      here = today.bales[index].motion.position
+      for number, section in today.field.fence_sections {
+        if today.fences.is_broken[number] == was_broken[number] { continue }
+        expect section.nearest_to(here).distance_to(here) < 1.3 + most_squash
+      }
+
+      if today.rolling_bale() is none { break }
+    }
+  }
+
+  expect today.is_over()
 }
