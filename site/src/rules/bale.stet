@@ -1,7 +1,7 @@
 // A bale waits, gets one push, rolls, and meets its fate. No other file can move or change one.
 import ./aim { Aim }
 import ./field { Field }
-import ./ground { Ground }
+import ./ground { Ground, facet_under }
 import ./motion { Motion, tick_seconds, ticks_per_second }
 import ./vector { Vector }
 
@@ -17,6 +17,9 @@ pub type Fate = waiting | rolling | delivered | stranded | tipped | sunk
 
 // How steeply the ground rises from the left end of a bale to its right.
 pub fn side_slope(land: Ground, motion: Motion) -> F64 {
+  spec slope = land.slope_of(facet_under(motion.position))
+  claim identical(result, slope.x * -motion.heading.sin() + slope.y * motion.heading.cos())
+
   land.slope_at(motion.position).dot(motion.forward().right())
 }
 
@@ -25,21 +28,28 @@ pub type Bale {
   pub readonly fate: Fate = :waiting,
   idle_ticks: Int = 0,
 }
+  claim every pub method {
+    if (old self).is_at_rest() { identical(self, old self) }
+  }
+
+pub spec fn Bale.is_at_rest(self) -> Bool { @fate != :waiting and @fate != :rolling }
 
 pub fn Bale.new(position: Vector) -> Bale {
-  claim result.fate == :waiting
+  claim result.fate == :waiting and identical(result.motion.position, position)
 
   Bale { motion: Motion { position } }
 }
 
 pub fn Bale.turn(edit self, heading: F64) {
   claim if old @fate == :waiting { @fate == :waiting } else { identical(self, old self) }
+  claim identical(@motion.position, old @motion.position)
 
   if @fate == :waiting { @motion.heading = heading }
 }
 
 pub fn Bale.push(edit self, aim: Aim) {
   claim if old @fate == :waiting { @fate == :rolling } else { identical(self, old self) }
+  claim identical(@motion.position, old @motion.position)
 
   if @fate != :waiting { return }
   @motion = Motion { position: @motion.position, velocity: aim.velocity(), heading: aim.heading() }
@@ -53,6 +63,15 @@ pub fn Bale.move_to(edit self, next: Motion, field: Field) {
     identical(@motion, next)
       and @fate != :waiting
       and (@fate == :tipped) == (side_slope(field.ground, next).abs() > tipping_limit)
+  }
+
+  // Hay counts as delivered just when it's in the barn, and none is stranded in water.
+  claim if old @fate == :rolling and @fate != :tipped {
+    (@fate == :delivered) == field.barn.has(next.position)
+  }
+
+  claim if old @fate == :rolling and @fate is :stranded | :sunk {
+    (@fate == :sunk) == field.ponds.any(pond => pond.water.has(next.position))
   }
 
   if @fate != :rolling { return }

@@ -1,5 +1,6 @@
 import ./field { Pond }
-import ./helpers { bare_field }
+import ./ground { Facet }
+import ./helpers { bare_field, middle_of, rough_ground }
 import ./shapes { Patch }
 
 fn rolled(field: Field, aim: Aim, ticks: Int, from: Vector = Vector(30.0, 25.0)) -> Bale {
@@ -40,4 +41,17 @@ test "it's delivered as it crosses the barn's threshold" {
 test "it sinks if it stops in a pond" {
   pond = Pond { name: "Dew Pond", water: Patch(Vector(40.0, 25.0), 6.0, 6.0) }
   expect rolled(Field { ..bare_field(), ponds: [pond] }, Aim(90, 60), 600).fate == :sunk
+}
+
+test "the side slope is how fast the ground rises along the axle, toward the right end" (
+  facet: Facet,
+  aim: Aim,
+) {
+  (land, here) = (rough_ground(), middle_of(facet))
+  to_the_right = aim.adjusted(turn: 90).arrow().unit() * 0.1
+  rise = land.height_at(here + to_the_right) - land.height_at(here - to_the_right)
+  lying = Motion { position: here, heading: aim.heading() }
+  expect side_slope(land, lying).is_near(rise / 0.2, 1e-9)
+  expect lying.ends()[0].distance_to(here - to_the_right * 12.0) < 1e-9
+  expect lying.ends()[1].distance_to(here + to_the_right * 12.0) < 1e-9
 }

@@ -35,6 +35,22 @@ pub type Day {
     }
   }
 
+  // Nothing moves a bale that's at rest, mends a fence or changes the field, even a method that's
+  // added later.
+  claim every pub method {
+    @bales.size == old @bales.size and every i, earlier in old @bales {
+      if earlier.is_at_rest() { identical(@bales[i], earlier) }
+    }
+  }
+  claim every pub method {
+    identical(@field, old @field) and every i, was_broken in old @fences.is_broken {
+      if was_broken { @fences.is_broken[i] }
+    }
+  }
+  claim every pub method except [tick] {
+    identical(@fences, old @fences) and @visits == old @visits
+  }
+
 pub fn Day.new(field: Field) -> Day {
   claim identical(result.field, field) and result.fences.bill == 0 and result.visits.is_empty()
   claim result.bales.size == field.bales.size and result.bales.all(it => it.fate == :waiting)

@@ -2,7 +2,7 @@ import ./aim { Aim }
 import ./day { Day }
 import ./motion { ticks_per_second }
 import ./field { Barn, Field }
-import ./ground { Ground }
+import ./ground { Facet, Ground }
 import ./vector { Vector }
 
 // An even slope with nothing on it, and its barn out of the way in the north-east corner.
@@ -26,4 +26,15 @@ pub fn play(field: Field, aims: [Aim]) -> Day {
   var today = Day(field)
   for index, aim in aims { roll_out(edit today, index, aim) }
   today
+}
+
+// Ground whose slope changes from each facet to the next.
+pub fn rough_ground() -> Ground {
+  Ground.survey(point => 0.1 * (point.x * 1.7 + point.y * point.y).sin())
+}
+
+// A point that's well inside a facet.
+pub fn middle_of(facet: Facet) -> Vector {
+  (a, b, c) = facet.corners()
+  (a.position() + b.position() + c.position()) / 3.0
 }

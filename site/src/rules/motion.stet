@@ -2,6 +2,7 @@
 // round when one end is held back. Distances are in meters, times in seconds and angles in radians.
 import math { pi }
 import ./field { Field }
+import ./ground { Ground }
 import ./vector { Vector }
 
 // Time moves in fixed ticks, so that the same push ends the same way at any frame rate.
@@ -55,6 +56,11 @@ fn own_drag(speed: F64) -> F64 { air_drag * speed * speed + sag_drag / (1.0 + sp
 
 // Moves on by one tick, as if nothing were in the way.
 pub fn Motion.roll(edit self, field: Field) {
+  claim Ground.slope_at.calls.size == 1
+  claim before Ground.slope_at(land, point) {
+    identical(land, field.ground) and identical(point, old @position)
+  }
+
   forward = @forward()
   right = forward.right()
   slope = field.ground.slope_at(@position)

@@ -1,4 +1,5 @@
-import ./helpers { bare_field }
+import ./ground { Facet }
+import ./helpers { bare_field, middle_of, rough_ground }
 import ./shapes { Patch }
 
 const start = Vector(10.0, 25.0)
@@ -60,4 +61,23 @@ test "a bounce never adds speed" (angle: u8, heading: u8) {
   var moving = Motion { ..eastward, heading: F64(heading) }
   moving.bounce(start + Vector.along(F64(angle)) * 2.0, radius, 0.8)
   expect moving.velocity.length() <= 6.0
+}
+
+test "it pays in speed for the height that it climbs, whichever way it's going" (
+  facet: Facet,
+  heading: u8,
+) {
+  (land, here) = (rough_ground(), middle_of(facet))
+  var rough = Motion {
+    position: here,
+    velocity: Vector.along(F64(heading)) * 6.0,
+    heading: F64(heading),
+  }
+
+  var level = copy rough
+  rough.roll(Field { ..bare_field(), ground: land })
+  level.roll(bare_field())
+
+  lost = (level.velocity.dot(level.velocity) - rough.velocity.dot(rough.velocity)) / 2.0
+  expect lost.is_near(9.8 * (land.height_at(rough.position) - land.height_at(here)), 1e-3)
 }
