@@ -47,6 +47,8 @@ pub fn shows_straw(tab: BrowserTab, point: Vector) -> Bool {
   color.a == 255 and color.r > color.g > color.b
 }
 
+pub fn is_warning_red(color: TestColor) -> Bool { color.r > 170 and color.g < 100 }
+
 pub fn point_to(tab: BrowserTab, x: F64, y: F64) {
   pixel = pixel_of(tab, Vector(x, y))
   tab.point_at(css("#map"), pixel.x, pixel.y)

@@ -1,5 +1,5 @@
 import test_tabs { TestColor, css, open_tab, wait }
-import ./helpers { color_on, fates, open_game, pick_field, shove, shows_straw }
+import ./helpers { color_on, fates, is_warning_red, open_game, pick_field, shove, shows_straw }
 import ./rules/aim { Aim }
 import ./rules/day { Day }
 import ./rules/farm { Place }
@@ -37,8 +37,6 @@ test "the pond and the barn are drawn where the field has them" {
   expect water.b > water.g > water.r
   expect roof.r > 2 * roof.g
 }
-
-fn is_warning_red(color: TestColor) -> Bool { color.r > 170 and color.g < 100 }
 
 test "a bale that crosses the scarp's red wedges aslant tips, and is drawn there all day" {
   tab = open_game()

@@ -3,7 +3,7 @@ import browser
 import random
 import ../rules/bale { tipping_limit }
 import ../rules/contours { Contour }
-import ../rules/ground { Ground, Peg, extent, to_meters }
+import ../rules/ground { Facet, Ground, Peg, extent, to_meters }
 import ../rules/shapes { Line }
 import ../rules/vector { Vector }
 import ./pen { Pen }
@@ -95,13 +95,33 @@ pub fn draw_steep_ground(pen: Pen, land: Ground) {
   for row in 0..ground.rows {
     for column in 0..ground.columns {
       middle = Vector(F64(column) + 0.5, F64(row) + 0.5)
-      slope = land.slope_at(middle)
-      if slope.length() <= tipping_limit { continue }
+      slope = tipping_slope(land, column, row) else continue
       up = slope.unit() * 0.42
       half_base = up.right() * 0.45
       pen.polygon([middle + up + half_base, middle + up - half_base, middle - up], steep_ink)
     }
   }
+}
+
+// A square has two facets, and either may be the steep one.
+fn tipping_slope(land: Ground, column: Int, row: Int) -> Vector? {
+  require 0 <= column < ground.columns, 0 <= row < ground.rows
+
+  claim if result is some(slope) { slope.length() > tipping_limit }
+  claim if result is none {
+    every point: Vector {
+      under = ground.facet_under(point)
+      is_here = under.column == column and under.row == row
+      not (is_here and land.slope_at(point).length() > tipping_limit)
+    }
+  }
+
+  for is_north_east in [true, false] {
+    slope = land.slope_on(Facet { column, row, is_north_east })
+    if slope.length() > tipping_limit { return slope }
+  }
+
+  none
 }
 
 // Labels keep away from each other, and further away from those on the same contour.

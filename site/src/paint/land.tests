@@ -1,5 +1,7 @@
 import test_tabs { BrowserTab }
-import ../helpers { color_on, open_close_up }
+import ../helpers { color_on, is_warning_red, open_close_up }
+import ../rules/aim { Aim }
+import ../rules/day { Day }
 import ../rules/farm { Place }
 import ../rules/field { Field }
 import ./scenery
@@ -75,4 +77,39 @@ test "in every field, a contour is drawn at each quarter meter that a bale finds
 test "the contours are as true on a phone's turned map" with test_tabs {
   tab = open_close_up(:long_way_home, width: 560)
   expect_true_contours(tab, Place.long_way_home.field())
+}
+
+test "a bale that tips on the south-west half of a square was warned by a wedge" with test_tabs {
+  var today = Day(Place.long_way_home.field())
+  expect today.push(0, Aim(16, 100))
+  while today.rolling_bale() is not none { _ = today.tick() }
+  under = ground.facet_under(today.bales[0].motion.position)
+  other_half = today.field.ground.slope_on(Facet { ..under, is_north_east: true })
+  expect today.bales[0].fate == :tipped and other_half.length() <= 0.25
+
+  middle = Vector(F64(under.column) + 0.5, F64(under.row) + 0.5)
+  expect is_warning_red(color_on(open_close_up(:long_way_home), "#land", middle))
+}
+
+test "across the scarp, just the steep squares have wedges, and those point downhill"
+    with test_tabs {
+  set_time_limit(2m)
+  (tab, land) = (open_close_up(:the_scarp), Place.the_scarp.field().ground)
+  var wedges = 0
+  for row in [26, 33] {
+    for column in 3..77 {
+      middle = Vector(F64(column) + 0.5, F64(row) + 0.5)
+      halves = [0.25, -0.25].map(step => land.slope_at(middle + Vector(step, -step)))
+      steep = halves.first_where(slope => slope.length() > 0.25)
+      expect is_warning_red(color_on(tab, "#land", middle)) == (steep is not none)
+
+      // It's broad at its uphill end, and narrow at the other.
+      up = (steep else continue).unit()
+      expect is_warning_red(color_on(tab, "#land", middle + up * 0.3 + up.right() * 0.1))
+      expect not is_warning_red(color_on(tab, "#land", middle - up * 0.3 + up.right() * 0.1))
+      wedges += 1
+    }
+  }
+
+  expect wedges > 10
 }

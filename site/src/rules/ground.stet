@@ -105,7 +105,10 @@ pub spec fn Ground.slope_of(self, facet: Facet) -> Vector {
 pub fn Ground.slope_at(self, point: Vector) -> Vector {
   claim identical(result, @slope_of(facet_under(point)))
 
-  facet = facet_under(point)
+  @slope_on(facet_under(point))
+}
+
+pub fn Ground.slope_on(self, facet: Facet) -> Vector {
   (first, middle, last) = facet.corners()
   first_rise = to_meters(@height_of(middle) - @height_of(first))
   last_rise = to_meters(@height_of(last) - @height_of(middle))
