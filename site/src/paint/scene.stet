@@ -44,6 +44,12 @@ pub fn draw_bales(pen: Pen, today: Day) {
 }
 
 fn draw_bale(pen: Pen, bale: Bale, number: Int) {
+  // Just a tipped bale stands on its end, and each is drawn where it is.
+  claim bales.draw_on_end.calls.size == if bale.fate == :tipped { 1 } else { 0 }
+  claim bales.draw_on_side.calls.size == if bale.fate is :tipped | :delivered { 0 } else { 1 }
+  claim before bales.draw_on_end(_, center) { identical(center, bale.motion.position) }
+  claim before bales.draw_on_side(_, lying) { identical(lying, bale.motion) }
+
   position = bale.motion.position
   match bale.fate {
     :waiting => {
