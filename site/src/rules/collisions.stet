@@ -97,7 +97,6 @@ pub fn collide(
   var heard = List<Happening>()
   for index, section in field.fence_sections {
     invariant identical(moving, on_reaching(index, old moving, sections, old fences.is_broken))
-    invariant fences.is_broken.size == sections.size
     invariant fences.bill == old fences.bill + repair_fee * heard.count(it => it == :crack)
     invariant if is_clear {
       identical(fences, old fences) and identical(moving, old moving)

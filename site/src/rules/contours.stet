@@ -47,7 +47,6 @@ proof fn meets_the_level(land: Ground, facet: Facet, crossing: Crossing, level: 
 
   rounding.divides(low, level, high, land.height_at(crossing.position()) * 1000.0)
   edges.rises_evenly(land, facet, crossing.below, crossing.above, crossing.share)
-  unfold is_drawn_on_level(land, crossing, level)
 }
 
 spec fn is_true_to(land: Ground, stroke: Stroke, level: Millimeters) -> Bool {
@@ -100,6 +99,7 @@ pub fn trace_level(land: Ground, level: Millimeters) -> Contour {
 
   var strokes = List<Stroke>()
   for row in 0..ground.rows {
+    // The facets that have been passed have no gaps.
     invariant every facet: Facet {
       if facet.row < row { has_no_gap(land, strokes, facet, level) }
     }

@@ -16,7 +16,6 @@ pub proof fn rises_evenly(land: Ground, facet: Facet, from: Peg, to: Peg, share:
   spec under = facet_under(point)
   rounding.interpolates(from.column, to.column, share)
   rounding.interpolates(from.row, to.row, share)
-  prove is_along(point, from, to, share, 1e-13)
   prove identical(millimeters, height_on(land, under, point))
   shares_the_edge(facet, under, from, to, share, point)
   if under.has_corner(from) and under.has_corner(to) {

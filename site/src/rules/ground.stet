@@ -47,8 +47,6 @@ pub proof fn covers_just_its_corners(facet: Facet, peg: Peg) {
 
   prove F64(peg.column) - F64(facet.column) == F64(peg.column - facet.column)
   prove F64(peg.row) - F64(facet.row) == F64(peg.row - facet.row)
-
-  cases facet.is_north_east
 }
 
 pub spec fn is_in_field(point: Vector) -> Bool {

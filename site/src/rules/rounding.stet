@@ -25,7 +25,6 @@ pub proof fn interpolates(from: Int, to: Int, share: F64) {
   claim is_between(number, from, to, share, 1e-13)
 
   prove F64(to) - F64(from) == F64(to - from)
-  cases to - from
 }
 
 pub proof fn place_is_at_an_end(place: F64, from: Int, to: Int, share: F64) {
@@ -61,9 +60,7 @@ pub proof fn keeps_its_ends(place: F64, from: Int, to: Int, share: F64) {
   claim 0 <= from <= 1 or is_at_finish(share)
   claim 0 <= to <= 1 or is_at_start(share)
 
-  prove -1 <= from <= 2 by { cases to - from }
-
-  cases from, to - from
+  prove -1 <= from <= 2
 }
 
 // Likewise, one that's on one side of the diagonal partway along is on that side at both ends.
@@ -132,6 +129,4 @@ pub proof fn divides(low: Int, level: Int, high: Int, height: F64) {
   spec share = F64(level - low) / F64(high - low)
   claim 0.0 <= share <= 1.0
   claim if is_between(height, low, high, share, 2e-4) { (height - F64(level)).abs() <= 0.001 }
-
-  cases level == high
 }
