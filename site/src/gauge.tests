@@ -11,3 +11,14 @@ test "the gauge reads the slope across the bale, and not along it" with test_tab
   set_sliders(tab, 0, 50)
   expect tab.texts(css(".gauge b")) == ["4%"]
 }
+
+// The picture is turned clockwise, by a positive angle, when the ground falls to the right.
+test "the gauge's bale leans downhill" with test_tabs {
+  tab = open_game()
+  pick_field(tab, "Sidelong")
+  tab.click("Bale 3 Waiting")
+  for (bearing, turn) in [(90, "rotate(4."), (270, "rotate(-4.")] {
+    set_sliders(tab, bearing, 50)
+    expect tab.attribute(css(".gauge g"), "transform") is some(text) and text.starts_with(turn)
+  }
+}

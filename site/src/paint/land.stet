@@ -20,11 +20,22 @@ pub fn draw(pen: Pen, land: Ground, is_clear: fn(Vector) -> Bool) {
   claim every contour in contours.trace_all(land) { draw_contour(_, contour) called }
   claim draw_contour.calls.size == contours.trace_all(land).size
 
+  // Each number is written on a contour of that many meters.
+  claim before Pen.label(_, text, spot) {
+    any contour in contours.trace_all(land) {
+      is_label_of(contour, spot, contour.level / 1000) and text == "{contour.level / 1000}"
+    }
+  }
+
   draw_relief(pen, land)
   draw_stubble(pen)
 
   var labels = List<(Vector, Int)>()
   for contour in contours.trace_all(land) {
+    invariant every label in labels {
+      any other in contours.trace_all(land) { is_label_of(other, label.0, label.1) }
+    }
+
     draw_contour(pen, contour)
     if is_whole_meter(contour) { place_labels(edit labels, contour, is_clear) }
   }
@@ -124,8 +135,23 @@ fn tipping_slope(land: Ground, column: Int, row: Int) -> Vector? {
   none
 }
 
+spec fn is_label_of(contour: Contour, spot: Vector, meters: Int) -> Bool {
+  meters * 1000 == contour.level
+    and any stroke in contour.strokes { identical(spot, stroke.from.position()) }
+}
+
 // Labels keep away from each other, and further away from those on the same contour.
 fn place_labels(edit labels: List<(Vector, Int)>, contour: Contour, is_clear: fn(Vector) -> Bool) {
+  proved require contour.level % 1000 == 0
+
+  claim labels.size >= old labels.size and every i, label in labels {
+    if i < old labels.size {
+      identical(label, (old labels)[i])
+    } else {
+      is_label_of(contour, label.0, label.1)
+    }
+  }
+
   meters = contour.level / 1000
   for stroke in contour.strokes {
     spot = stroke.from.position()

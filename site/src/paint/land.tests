@@ -1,5 +1,5 @@
 import test_tabs { BrowserTab }
-import ../helpers { color_on, is_warning_red, open_close_up }
+import ../helpers { color_on, is_warning_red, open_close_up, open_game }
 import ../rules/aim { Aim }
 import ../rules/day { Day }
 import ../rules/farm { Place }
@@ -112,4 +112,12 @@ test "across the scarp, just the steep squares have wedges, and those point down
   }
 
   expect wedges > 10
+}
+
+test "high ground is pale and low ground is green, as the key says" with test_tabs {
+  tab = open_game()
+  (high, low) = (Vector(12.5, 8.5), Vector(76.5, 16.5))
+  land = Place.home_paddock.field().ground
+  expect land.height_at(high) > land.height_at(low) + 3.0
+  expect color_on(tab, "#land", high).r > 200 and color_on(tab, "#land", low).r < 180
 }
