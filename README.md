@@ -12,31 +12,45 @@ It's a web page that draws on a 2D canvas, written in Stet. Stet's pages are exp
 
 - **Drag on the map** to aim, and press **Push!** A longer arrow is a harder push, and the dots show how the roll will begin. The sliders do the same, and so do the arrow keys and Space.
 - **Click another bale** to send it first, or to turn it so that the others bounce off its side. A bumper never moves.
-- A bale in the barn earns £40, or £20 if it has touched a pond. A section of fence costs £15, and only a fast bale breaks one. A pond counts once in the report, however many bales visit it.
+- A bale in the barn earns £40, or £20 if an end or its middle has touched a pond. A section of fence costs £15, and only a fast bale breaks one. A pond counts once in the report, however many bales visit it.
 - Any profit earns a star, half of a perfect day's takings earns two, and a perfect day three.
 - **Start over** keeps your aims and shows each bale's last path. The browser remembers your field and your best days, but a reload starts the day afresh.
 
 ## The rules that it keeps
 
 **The contours come from the ground that the bales roll on.** A field has one mesh of flat triangles. Bales take their slope from it, and contours are cut from it.
-- Proved: both ends of every piece of contour lie on a triangle's edges, within a micron of the contour's height. Every triangle that spans that height has a piece.
-- Only tested: which heights get a contour, that a bale finds the same height along the line and a slope square to it, and that the canvas shows the line there.
+- Proved: the slope that a bale takes is that of the triangle under its middle.
+- Proved: there's a contour at every 25 cm that the ground passes through, and at no other height. Each has a piece on every triangle that spans its height.
+- Proved: both ends of each piece are on that triangle's edges, and a bale at either would find the ground within a micron of the contour's height.
+- Proved: the pen is given every piece of every contour, unmoved, and each number is written on a contour of that many meters. The proofs stop at the pen.
+- Only tested: that the canvas then shows the lines there. The tests read thick lines, thin ones and the gaps between along eight walks across each field, and across one on a phone.
+- Only tested: the height between a piece's ends, and how the slope changes a bale's speed.
 
 **A bale tips onto its end when the side slope is over 25%, and then stays put.**
-- Proved: after each step of a roll, the bale has tipped if and only if the side slope under it is over the limit. Once it has tipped or otherwise come to rest, no turn, push or collision changes it for the rest of the day.
-- Only tested: working out the side slope from the ground and the bale's heading.
+- Proved: after each step of a roll, the bale has tipped if and only if the side slope is over the limit. That's the slope of the triangle under it, taken along its axle.
+- Proved: once it has tipped or otherwise come to rest, nothing changes it for the rest of the day.
+- Proved: when a bale is drawn, it's at its own position, and on its end if and only if it has tipped. A square of the map is chosen for a red wedge if either of its triangles is steeper than the limit.
+- Only tested: that the limit is 25%, the gauge, and how the bales and wedges look on the canvas.
 
 **Each broken section of fence is charged exactly once.**
-- Proved: the bill is always one fee for each broken section, no section stands up again during a day, and the report has that same count and bill.
-- Only tested: which sections a bale breaks, taking the bill off the takings, and the figures on the page.
+- Proved: a day begins with no bill, the bill is always one fee for each broken section, and no section stands up again.
+- Proved: a section breaks if and only if the rolling bale touches it while heading for it at over 3 m/s. If it meets several at once, each slows it or turns it before the next.
+- Proved: the report has that same count and bill. Its takings are £40 for each dry bale delivered and £20 for each soggy one, less £15 for each broken section.
+- Only tested: working out how near a bale is to a section and how fast it's closing, that no field has a section laid twice, and the figures on the page.
 
-It's also proved that a bale gets only one push, that only one rolls at a time, and that the report counts just the bales that were delivered.
+It's also proved that:
+- A bale gets only one push, and only one rolls at a time.
+- A rolling bale that hasn't tipped is delivered just when its middle is in the barn.
+- A bale visits a pond just when either end or its middle is in the water. The report lists just the ponds that were visited, and so any in which a bale has sunk.
+- Every bale that's neither rolling nor delivered counts as a bumper. Bouncing off one is only tested.
+- It takes every bale home dry, and no repairs, to earn three stars.
 
-The rest is only tested: rolling, skidding, swinging and bouncing, that rolls end inside the hedges, that every field can be won with three stars, the controls, and the saved records. No test listens to the sounds.
+The rest is only tested: which points are in the barn or a pond, rolling, skidding, swinging and bouncing, that no bale goes through anything, that rolls end inside the hedges, and that every field can be won with three stars. So are the controls, the saved records, and that ponds, mud, molehills, trees, hedges, fences and the barn are drawn where a bale meets them, to within a meter. No test listens to the sounds.
 
 ## The code
 
 - site/src/rules/ has the game, with no vars or views. Start at day.stet. The fields are in layouts.stet. If you change one, or the physics, farm.tests may need new winning pushes.
+- edges.stet and rounding.stet, in that folder, never run. They prove that rounding can't take a contour off the ground.
 - site/src/paint/ draws on the canvas.
 - The rest of site/src/ is the page. game.stet has its state and its clock.
 
