@@ -113,3 +113,16 @@ test "in a whole day, no bale goes through anything, and only a section beside i
 
   expect today.is_over()
 }
+
+test "a bale that glances off Skittle Alley's fence beside a post pays nothing" {
+  var today = Day(Place.skittle_alley.field())
+
+  // It closes on the rails at 2.5 meters a second.
+  roll_out(edit today, 3, Aim(293, 86))
+  expect today.fences.bill == 0
+}
+
+test "a bale that hits Gate Close's fence beside a post breaks that section, and not the next" {
+  today = play(Place.gate_close.field(), [Aim(277, 48)])
+  expect today.fences.is_broken[2] and today.fences.bill == 15
+}
