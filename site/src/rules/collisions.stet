@@ -70,6 +70,19 @@ pub spec fn breaks_what_it_hits(
   }
 }
 
+pub spec fn gap_to(moving: Motion, section: Line) -> F64 {
+  moving.position.distance_to(section.nearest_to(moving.position))
+}
+
+// No section has broken while another that was standing was nearer to the bale.
+pub spec fn spares_the_rest(moving: Motion, sections: [Line], was: [Bool], now: [Bool]) -> Bool {
+  was.size == sections.size and now.size == sections.size and every i, broken in sections {
+    every j, other in sections {
+      not (now[i] and not was[i] and not was[j] and gap_to(moving, other) < gap_to(moving, broken))
+    }
+  }
+}
+
 // Bounces the bale off whatever it has met, unless that's a fence and it's going fast enough.
 pub fn collide(
   edit moving: Motion,
@@ -86,6 +99,7 @@ pub fn collide(
   }
 
   claim breaks_what_it_hits(old moving, sections, old fences.is_broken, fences.is_broken)
+  claim spares_the_rest(old moving, sections, old fences.is_broken, fences.is_broken)
 
   // A bale that's clear of every fence costs nothing.
   spec is_clear = every fence in sections { not is_touching(old moving, fence) }

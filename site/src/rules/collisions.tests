@@ -24,6 +24,52 @@ test "a fast bale doesn't break a fence by grazing it, or by leaving it" {
   expect at_a_fence(1.29, Vector(-9.0, 0.0)).is_empty()
 }
 
+// A bale that has just sunk into something that runs from north to south, coming from the west.
+// It's at most 60 cm from `corner`, and at any speed and slant.
+fn arriving_near(corner: Vector, girth: F64, offset: i8, closing: u8, sliding: i8) -> Motion {
+  velocity = Vector(0.25 + F64(closing % 16) / 2.0, F64(sliding % 10))
+  gap = motion.radius + girth - velocity.x / 120.0
+  Motion { position: corner + Vector(-gap, F64(offset % 30) / 50.0 + 0.01), velocity }
+}
+
+test "beside a post, a fence breaks or turns a bale just as one long rail would" (
+  offset: i8,
+  closing: u8,
+  sliding: i8,
+) {
+  (north, post, south) = (Vector(20.0, 21.0), Vector(20.0, 25.0), Vector(20.0, 29.0))
+  rail = each(Line(north, south), Line(south, north))
+  start = arriving_near(post, 0.1, offset, closing, sliding)
+  var (at_rail, at_fence) = (copy start, copy start)
+  var (whole, jointed) = (Fences(1), Fences(2))
+  field = Field { ..bare_field(), fence_sections: rail.divide(4.0) }
+  _ = collide(edit at_rail, edit whole, Field { ..field, fence_sections: [rail] }, [])
+  _ = collide(edit at_fence, edit jointed, field, [])
+
+  beside = if (start.position.y < post.y) == (rail.from == north) { 0 } else { 1 }
+  expect jointed.is_broken[beside] == (start.velocity.x > 3.0) and jointed.bill == whole.bill
+  expect at_fence.velocity.distance_to(at_rail.velocity) < 1e-9
+}
+
+test "beside a corner of the barn, a wall turns a bale just as its middle would" (
+  offset: i8,
+  closing: u8,
+  sliding: i8,
+) {
+  // The back wall runs from (30, 20) to (30, 30).
+  field = Field {
+    ..bare_field(),
+    barn: Barn { door: Vector(37.0, 25.0), outward: Vector(1.0, 0.0) },
+  }
+
+  var at_end = arriving_near(Vector(30.0, each(20.6, 29.4)), 0.2, offset, closing, sliding)
+  var at_middle = arriving_near(Vector(30.0, 25.0), 0.2, offset, closing, sliding)
+  var fences = Fences(0)
+  _ = collide(edit at_end, edit fences, field, [])
+  _ = collide(edit at_middle, edit fences, field, [])
+  expect at_end.velocity.x < 0.0 and at_end.velocity.distance_to(at_middle.velocity) < 1e-9
+}
+
 // A bale that faces east near (10, 25), and has come by this fate in the usual way.
 fn bale_with(fate: Fate) -> Bale {
   start = Vector(10.0, 25.0)
