@@ -34,9 +34,9 @@ It's a web page that draws on a 2D canvas, written in Stet. Stet's pages are exp
 
 **Each broken section of fence is charged exactly once.**
 - Proved: a day begins with no bill, the bill is always one fee for each broken section, and no section stands up again.
-- Proved: a section breaks if and only if the rolling bale touches it while heading for it at over 3 m/s. If it meets several at once, each slows it or turns it before the next.
+- Proved: in each step of a roll, a bale meets the nearest standing section that it touches. That one breaks if and only if the bale is heading for it at over 3 m/s, and no other does.
 - Proved: the report has that same count and bill. Its takings are £40 for each dry bale delivered and £20 for each soggy one, less £15 for each broken section.
-- Only tested: working out how near a bale is to a section and how fast it's closing, that no field has a section laid twice, and the figures on the page.
+- Only tested: working out how near a bale is to a section and how fast it's closing, that a joint in a fence makes no difference to a bounce, that no field has a section laid twice, and the figures on the page.
 
 It's also proved that:
 - A bale gets only one push, and only one rolls at a time.

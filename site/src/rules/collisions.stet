@@ -34,31 +34,27 @@ table Solid    | girth: F64    | spring: F64 {
 // Something worth a sound or a puff of dust.
 pub type Happening = thump | crack | splash
 
-pub spec fn is_touching(moving: Motion, section: Line) -> Bool {
-  moving.position.distance_to(section.nearest_to(moving.position)) < 1.3
+spec fn gap_to(moving: Motion, section: Line) -> F64 {
+  moving.position.distance_to(section.nearest_to(moving.position))
 }
 
-pub spec fn hits_hard(moving: Motion, section: Line) -> Bool {
+spec fn is_touching(moving: Motion, section: Line) -> Bool { gap_to(moving, section) < 1.3 }
+
+spec fn hits_hard(moving: Motion, section: Line) -> Bool {
   is_touching(moving, section) and moving.speed_toward(section.nearest_to(moving.position)) > 3.0
 }
 
-// A bale can meet several sections in one tick, and each slows it or turns it before the next.
-// This is how it's moving when the section at `index` has its turn.
-pub spec fn on_reaching(index: Int, moving: Motion, sections: [Line], is_broken: [Bool]) -> Motion {
-  if not (0 < index <= min(sections.size, is_broken.size)) { return moving }
-  var next = on_reaching(index - 1, moving, sections, is_broken)
-  section = sections[index - 1]
-  if is_broken[index - 1] or not is_touching(next, section) { return next }
-  if hits_hard(next, section) {
-    next.velocity *= speed_kept_through_fence
-  } else {
-    next.bounce(section.nearest_to(next.position), Solid.fence.girth, Solid.fence.spring)
+// Of the standing sections that the bale touches, this is the nearest, or the first if they tie.
+spec fn is_met(index: Int, moving: Motion, sections: [Line], is_broken: [Bool]) -> Bool {
+  if not (0 <= index < sections.size <= is_broken.size) { return false }
+  gap = gap_to(moving, sections[index])
+  not is_broken[index] and is_touching(moving, sections[index]) and every i, other in sections {
+    is_ahead = if i < index { gap_to(moving, other) <= gap } else { gap_to(moving, other) < gap }
+    is_broken[i] or not is_ahead
   }
-
-  next
 }
 
-// Of the sections that were standing, just those that the bale hit hard are now down.
+// The section that the bale met is now down if it was hit hard, and the others are as they were.
 pub spec fn breaks_what_it_hits(
   moving: Motion,
   sections: [Line],
@@ -66,16 +62,12 @@ pub spec fn breaks_what_it_hits(
   now: [Bool],
 ) -> Bool {
   was.size == sections.size and now.size == sections.size and every i, section in sections {
-    now[i] == (was[i] or hits_hard(on_reaching(i, moving, sections, was), section))
+    now[i] == (was[i] or (is_met(i, moving, sections, was) and hits_hard(moving, section)))
   }
 }
 
-pub spec fn gap_to(moving: Motion, section: Line) -> F64 {
-  moving.position.distance_to(section.nearest_to(moving.position))
-}
-
 // No section has broken while another that was standing was nearer to the bale.
-pub spec fn spares_the_rest(moving: Motion, sections: [Line], was: [Bool], now: [Bool]) -> Bool {
+spec fn spares_the_rest(moving: Motion, sections: [Line], was: [Bool], now: [Bool]) -> Bool {
   was.size == sections.size and now.size == sections.size and every i, broken in sections {
     every j, other in sections {
       not (now[i] and not was[i] and not was[j] and gap_to(moving, other) < gap_to(moving, broken))
@@ -109,22 +101,8 @@ pub fn collide(
   claim fences.bill == old fences.bill + repair_fee * result.count(it => it == :crack)
 
   var heard = List<Happening>()
-  for index, section in field.fence_sections {
-    invariant identical(moving, on_reaching(index, old moving, sections, old fences.is_broken))
-    invariant fences.bill == old fences.bill + repair_fee * heard.count(it => it == :crack)
-    invariant if is_clear {
-      identical(fences, old fences) and identical(moving, old moving)
-    }
-
-    invariant every i, was_broken in old fences.is_broken {
-      fences.is_broken[i]
-        == (was_broken
-          or (i < index
-            and hits_hard(on_reaching(i, old moving, sections, old fences.is_broken), sections[i])))
-    }
-
-    contact = section.nearest_to(moving.position)
-    if fences.is_broken[index] or not moving.touches(contact, Solid.fence.girth) { continue }
+  if section_met(moving, field.fence_sections, fences.is_broken) is some(index) {
+    contact = field.fence_sections[index].nearest_to(moving.position)
     if moving.speed_toward(contact) > breaking_speed {
       fences.flatten(index)
       moving.velocity *= speed_kept_through_fence
@@ -136,6 +114,34 @@ pub fn collide(
 
   meet_unbreakable(edit moving, field, bales, edit heard)
   heard
+}
+
+// A bale sinks in a little during a tick, and may then touch the next section's post too. It's
+// heading for that post at a different speed, so only the nearest section counts.
+fn section_met(moving: Motion, sections: [Line], is_broken: [Bool]) -> Size? {
+  proved require is_broken.size == sections.size
+
+  claim if result is some(index) { is_met(index, moving, sections, is_broken) }
+  claim if result is none {
+    every i, section in sections { is_broken[i] or not is_touching(moving, section) }
+  }
+
+  var nearest: Size? = none, least_gap = motion.radius + Solid.fence.girth
+  for index, section in sections {
+    invariant if nearest is some(best) {
+      best < index
+        and is_met(best, moving, sections[..index], is_broken)
+        and least_gap == gap_to(moving, sections[best])
+    } else {
+      least_gap == 1.3
+        and every i in 0..index { is_broken[i] or not is_touching(moving, sections[i]) }
+    }
+
+    gap = moving.position.distance_to(section.nearest_to(moving.position))
+    if not is_broken[index] and gap < least_gap { (nearest, least_gap) = (index, gap) }
+  }
+
+  nearest
 }
 
 fn meet_unbreakable(edit moving: Motion, field: Field, bales: [Bale], edit heard: List<Happening>) {
@@ -150,8 +156,11 @@ fn meet_unbreakable(edit moving: Motion, field: Field, bales: [Bale], edit heard
   }
 
   for tree in field.trees { meet(edit moving, tree, :tree, edit heard) }
-  for wall in field.barn.walls() {
-    meet(edit moving, wall.nearest_to(moving.position), :wall, edit heard)
+
+  // As with a fence, only the nearest wall counts, and not the end of the next.
+  contacts = field.barn.walls().map(wall => wall.nearest_to(moving.position))
+  if contacts.min_by(contact => contact.distance_to(moving.position)) is some(contact) {
+    meet(edit moving, contact, :wall, edit heard)
   }
 
   // The hedges come last, so that nothing else can shove a bale out of the field.
