@@ -57,11 +57,17 @@ test "no stretch of fence is laid twice, to be charged for twice" {
   }
 }
 
-test "a bale that sinks with only its middle in The Gutter is in the report" {
-  field = Place.skittle_alley.field()
+// The page begins a field with each bale facing the barn's door.
+fn first_morning(field: Field) -> Day {
   var today = Day(field)
   for index, start in field.bales { today.turn(index, Aim.from_arrow(field.barn.door - start)) }
 
+  today
+}
+
+test "a bale that sinks with only its middle in The Gutter is in the report" {
+  field = Place.skittle_alley.field()
+  var today = first_morning(field)
   roll_out(edit today, 1, Aim(90, 30))
   bale = today.bales[1]
   expect bale.motion.ends().all(end => field.surface_at(end) == :stubble)
@@ -125,4 +131,14 @@ test "a bale that glances off Skittle Alley's fence beside a post pays nothing" 
 test "a bale that hits Gate Close's fence beside a post breaks that section, and not the next" {
   today = play(Place.gate_close.field(), [Aim(277, 48)])
   expect today.fences.is_broken[2] and today.fences.bill == 15
+}
+
+test "a bale that another has stopped against doesn't leap when it's given a gentle push" {
+  var today = first_morning(Place.the_scarp.field())
+  roll_out(edit today, 0, Aim(221, 35))
+  expect today.push(2, Aim(238, 11))
+  _ = today.tick()
+
+  // At this speed it rolls about a centimeter in a tick.
+  expect today.bales[2].motion.position.distance_to(today.field.bales[2]) < 0.02
 }
