@@ -1,7 +1,7 @@
 import ./aim { Aim }
 import ./bale { Fate }
 import ./field { Barn, Pond }
-import ./helpers { bare_field, play }
+import ./helpers { bare_field, expect_no_leap, play }
 import ./shapes { Patch }
 
 // What's heard when a bale is this far west of a fence that runs from north to south.
@@ -106,6 +106,30 @@ test "a bale on its side has corners, and one on its end is round" {
   aslant = Vector(1.9, 1.9)
   expect rebound(bale_with(each(Fate.waiting, :stranded, :sunk)), aslant) > 0.0
   expect rebound(bale_with(:tipped), aslant) < 0.0
+}
+
+test "however it lies against another, a bale moves off without a leap, and never through it" (
+  lying: Aim,
+  side: Aim,
+  push: Aim,
+) {
+  field = bare_field()
+  var other = Bale(Vector(30.0, 25.0))
+  other.turn(lying.heading())
+  var moving = Motion {
+    position: other.motion.position + side.arrow().unit() * 2.4,
+    velocity: push.velocity(),
+    heading: push.heading(),
+  }
+
+  var fences = Fences(0)
+  for _ in 0..120 {
+    before = copy moving
+    moving.roll(field)
+    _ = collide(edit moving, edit fences, field, [other])
+    expect_no_leap(before, moving)
+    expect moving.position.distance_to(other.motion.position) > 2.39
+  }
 }
 
 test "a delivered bale is in nobody's way" {

@@ -2,7 +2,7 @@ import random
 import ./aim { Aim }
 import ./bale { tipping_limit }
 import ./day { Day }
-import ./helpers { play, roll_out }
+import ./helpers { expect_no_leap, play, roll_out }
 import ./motion { ticks_per_second }
 import ./report { Report }
 
@@ -93,7 +93,7 @@ fn expect_room_for(today: Day, index: Size) {
   expect field.trees.all(tree => tree.distance_to(here) > 3.2 - most_squash)
 }
 
-test "in a whole day, no bale goes through anything, and only a section beside it breaks" (
+test "in a whole day, no bale leaps or goes through anything, and only a section beside it breaks" (
   seed: u32,
 ) {
   set_time_limit(2m)
@@ -105,7 +105,9 @@ test "in a whole day, no bale goes through anything, and only a section beside i
     expect today.push(index, Aim(chance.below(360), 10 + chance.below(91)))
     for _ in 0..120 * ticks_per_second {
       was_broken = copy today.fences.is_broken
+      before = copy today.bales[index].motion
       _ = today.tick()
+      expect_no_leap(before, today.bales[index].motion)
       expect_room_for(today, index)
       here = today.bales[index].motion.position
       for number, section in today.field.fence_sections {

@@ -1,6 +1,6 @@
 import ./aim { Aim }
 import ./day { Day }
-import ./motion { ticks_per_second }
+import ./motion { Motion, tick_seconds, ticks_per_second }
 import ./field { Barn, Field }
 import ./ground { Facet, Ground }
 import ./vector { Vector }
@@ -26,6 +26,12 @@ pub fn play(field: Field, aims: [Aim]) -> Day {
   var today = Day(field)
   for index, aim in aims { roll_out(edit today, index, aim) }
   today
+}
+
+// In one tick a bale rolls as far as its speed takes it, and may be shoved about as far again.
+pub fn expect_no_leap(before: Motion, after: Motion) {
+  most = 2.0 * before.velocity.length() * tick_seconds + 0.001
+  expect before.position.distance_to(after.position) <= most
 }
 
 // Ground whose slope changes from each facet to the next.
