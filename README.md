@@ -45,7 +45,7 @@ It's also proved that:
 - Every bale that's neither rolling nor delivered counts as a bumper. Bouncing off one is only tested.
 - It takes every bale home dry, and no repairs, to earn three stars.
 
-The rest is only tested: which points are in the barn or a pond, rolling, skidding, swinging and bouncing, that no bale goes through anything, that rolls end inside the hedges, and that every field can be won with three stars. So are the controls, the saved records, and that ponds, mud, molehills, trees, hedges, fences and the barn are drawn where a bale meets them, to within a meter. No test listens to the sounds.
+The rest is only tested: which points are in the barn or a pond, rolling, skidding, swinging and bouncing, that no bale leaps or goes through anything, that rolls end inside the hedges, and that every field can be won with three stars. So are the controls, the saved records, and that ponds, mud, molehills, trees, hedges, fences and the barn are drawn where a bale meets them, to within a meter. No test listens to the sounds.
 
 ## The code
 

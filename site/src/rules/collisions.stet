@@ -3,7 +3,7 @@ import ./bale { Bale }
 import ./fences { Fences, repair_fee }
 import ./field { Field, hedge_width, tree_radius }
 import ./ground { extent }
-import ./motion { Motion, corner_radius }
+import ./motion { Motion, corner_radius, tick_seconds }
 import ./shapes { Line }
 import ./vector { Vector }
 
@@ -147,6 +147,7 @@ fn section_met(moving: Motion, sections: [Line], is_broken: [Bool]) -> Size? {
 fn meet_unbreakable(edit moving: Motion, field: Field, bales: [Bale], edit heard: List<Happening>) {
   claim heard.count(it => it == :crack) == (old heard).count(it => it == :crack)
 
+  (arrived, step) = (moving.position, moving.velocity.length() * tick_seconds)
   for other in bales {
     if other.fate == :tipped {
       meet(edit moving, other.motion.position, :bale_on_end, edit heard)
@@ -154,6 +155,11 @@ fn meet_unbreakable(edit moving: Motion, field: Field, bales: [Bale], edit heard
       meet(edit moving, nearest_in_core(other.motion, moving.position), :bale_on_side, edit heard)
     }
   }
+
+  // A bale can begin its roll inside the corner of one that stopped against it. It's eased out no
+  // faster than it's rolling.
+  shove = moving.position - arrived
+  if shove.length() > step { moving.position = arrived + shove.unit() * step }
 
   for tree in field.trees { meet(edit moving, tree, :tree, edit heard) }
 

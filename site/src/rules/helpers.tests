@@ -28,9 +28,10 @@ pub fn play(field: Field, aims: [Aim]) -> Day {
   today
 }
 
-// In one tick a bale rolls as far as its speed takes it, and may be shoved about as far again.
+// In one tick a bale rolls as far as its speed takes it, and may be shoved about as far again. One
+// that has stopped between a tree and a hedge then settles by up to half a centimeter.
 pub fn expect_no_leap(before: Motion, after: Motion) {
-  most = 2.0 * before.velocity.length() * tick_seconds + 0.001
+  most = 2.0 * before.velocity.length() * tick_seconds + 0.01
   expect before.position.distance_to(after.position) <= most
 }
 
