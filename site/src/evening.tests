@@ -1,6 +1,7 @@
 import test_tabs { becomes_true, css, role, wait }
 import ./helpers {
-  color_on, fates, open_game, play_perfect_day, play_poor_day, set_sliders, settings, shove,
+  color_on, fates, finish_roll, open_game, play_perfect_day, play_poor_day, set_sliders, settings,
+  shove,
 }
 import ./rules/vector { Vector }
 
@@ -78,4 +79,16 @@ test "soggy hay and several ponds are spelled out" {
     "Fences flattened: 7 | £15 a section | −£105",
     "Ponds visited: 2 | Duck Pond, The Dip | ",
   ]
+}
+
+test "holding Space through the last roll doesn't skip the report" {
+  set_time_limit(2m)
+  tab = open_game()
+  for _ in 0..2 { shove(tab, 90, 100) }
+  set_sliders(tab, 90, 100)
+  tab.key_down("space")
+  finish_roll(tab)
+  tab.key_repeat("space")
+  tab.key_up("space")
+  expect tab.texts(css("h2")) == ["Home Paddock", "Evening report"]
 }
