@@ -92,3 +92,23 @@ test "holding Space through the last roll doesn't skip the report" {
   tab.key_up("space")
   expect tab.texts(css("h2")) == ["Home Paddock", "Evening report"]
 }
+
+test "only a fresh press of a key leaves the report, and not one that was down as it opened" {
+  set_time_limit(2m)
+  (key, is_good_day) = (each("space", "enter"), each(true, false))
+  tab = open_game()
+  for _ in 0..2 {
+    shove(tab, if is_good_day { 90 } else { 270 }, 100)
+  }
+
+  tab.click("Push!")
+  tab.key_down(key)
+  finish_roll(tab)
+  for _ in 0..3 { tab.key_repeat(key) }
+  tab.key_up(key)
+  expect tab.is_visible("Evening report") and not fates(tab).has("Waiting")
+
+  tab.press(key)
+  expect fates(tab) == ["Waiting", "Waiting", "Waiting"]
+  expect tab.texts(css("h2")) == [if is_good_day { "Sidelong" } else { "Home Paddock" }]
+}
