@@ -1,5 +1,5 @@
 import test_tabs { css, open_blank_tab }
-import ./helpers { fates, open_game, pick_field, play_perfect_day, play_poor_day, shove }
+import ./helpers { fates, open_game, pick_field, play_perfect_day, play_poor_day, settings, shove }
 
 with test_tabs
 
@@ -54,4 +54,13 @@ test "a diary that can't be read doesn't stop the game" {
   tab.store(:local, "hay-bale-diary", `{"place":"the_moon"}`)
   tab.visit("/")
   expect tab.texts(css("h2")) == ["Home Paddock"]
+}
+
+test "picking the same field in the evening keeps the aims" {
+  set_time_limit(2m)
+  tab = open_game()
+  play_perfect_day(tab)
+  tab.click("See the field")
+  pick_field(tab, "Home Paddock")
+  expect fates(tab) == ["Waiting", "Waiting", "Waiting"] and settings(tab) == ["90° E", "100%"]
 }
