@@ -50,6 +50,9 @@ fn morning(field: Field, bale_aims: [Aim]) -> Day {
 }
 
 pub fn go_to(next: Place) {
+  // The aims and the tracks are only ever thrown away on leaving their field.
+  claim if next == old @place { @aims == old @aims and identical(@tracks, old @tracks) }
+
   field = next.field()
   @place = next
   @aims = opening_aims(field)
@@ -58,7 +61,11 @@ pub fn go_to(next: Place) {
   records.note_visit(next)
 }
 
-pub fn start_over() { begin_day(@today.field) }
+pub fn start_over() {
+  claim @aims == old @aims and identical(@tracks, old @tracks)
+
+  begin_day(@today.field)
+}
 
 fn begin_day(field: Field) {
   @today = morning(field, @aims)
