@@ -53,6 +53,12 @@ pub fn go_to(next: Place) {
   // The aims and the tracks are only ever thrown away on leaving their field.
   claim if next == old @place { @aims == old @aims and identical(@tracks, old @tracks) }
 
+  // A day that's under way goes on.
+  if next == @place {
+    if @is_evening { start_over() }
+    return
+  }
+
   field = next.field()
   @place = next
   @aims = opening_aims(field)

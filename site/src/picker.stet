@@ -14,8 +14,7 @@ import ./words
 
 pub view FieldPicker(on.close) {
   fn pick(place: Place) {
-    // Picking the field that's under way mustn't throw away the day so far.
-    if place != game.place or game.is_evening { game.go_to(place) }
+    game.go_to(place)
     on.close()
   }
 
