@@ -1,5 +1,5 @@
 import test_tabs { css }
-import ./helpers { open_game, pick_field, set_sliders }
+import ./helpers { fates, open_game, pick_field, set_sliders, shove }
 
 // Under Sidelong's third bale, the field falls by 4% to the east and by 8.6% to the south.
 test "the gauge reads the slope across the bale, and not along it" with test_tabs {
@@ -21,4 +21,15 @@ test "the gauge's bale leans downhill" with test_tabs {
     set_sliders(tab, bearing, 50)
     expect tab.attribute(css(".gauge g"), "transform") is some(text) and text.starts_with(turn)
   }
+}
+
+// The last bale tips on a side slope of 25.04%.
+test "the gauge of a bale that has only just tipped reads over the limit" with test_tabs {
+  set_time_limit(2m)
+  tab = open_game()
+  pick_field(tab, "The Scarp")
+  for (bearing, strength) in [(102, 60), (102, 60), (84, 70)] { shove(tab, bearing, strength) }
+  tab.click("See the field")
+  expect fates(tab)[2] == "On its end" and tab.is_visible("Tips above 25%")
+  expect tab.texts(css(".gauge b")) == ["26%"]
 }
