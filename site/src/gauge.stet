@@ -3,6 +3,13 @@ import ./game
 import ./rules/bale { side_slope, tipping_limit }
 import ./words { percent }
 
+// The side slope as a whole percentage.
+fn reading(slope: F64) -> Int {
+  claim (result > 25) == (slope.abs() > tipping_limit)
+
+  (slope.abs() * 100.0).round().to_int_clamped()
+}
+
 pub view LeanGauge() {
   live slope = side_slope(game.today.field.ground, game.chosen_bale.motion)
 
@@ -16,7 +23,7 @@ pub view LeanGauge() {
       </g>
     </svg>
     <div>
-      <p>"Side slope " <b>{percent(@slope.abs())}</b></p>
+      <p>"Side slope " <b>"{reading(@slope)}%"</b></p>
       <div class="bar" class.near={@slope.abs() > 0.7 * tipping_limit}>
         <div style.width="{min(@slope.abs() / tipping_limit, 1.0) * 100.0}%"></div>
       </div>
