@@ -3,11 +3,12 @@ import ./game
 import ./rules/bale { side_slope, tipping_limit }
 import ./words { percent }
 
-// The side slope as a whole percentage.
+// The side slope as a whole percentage. One that's just over the limit isn't rounded down to it.
 fn reading(slope: F64) -> Int {
   claim (result > 25) == (slope.abs() > tipping_limit)
 
-  (slope.abs() * 100.0).round().to_int_clamped()
+  nearest = (slope.abs() * 100.0).round().to_int_clamped()
+  if slope.abs() > tipping_limit { max(nearest, 26) } else { nearest }
 }
 
 pub view LeanGauge() {
