@@ -41,3 +41,10 @@ test "random use doesn't break the page" {
   set_time_limit(2m)
   open_game().run_random_steps(60)
 }
+
+test "the map is still there in a window that's zoomed to 400%" {
+  tab = open_game()
+  tab.resize(320, 200)
+  wait(500ms)
+  expect tab.bounding_box(css("#map")).width > 280.0
+}
