@@ -48,3 +48,17 @@ test "the map is still there in a window that's zoomed to 400%" {
   wait(500ms)
   expect tab.bounding_box(css("#map")).width > 280.0
 }
+
+test "in a window of any shape, the map is large enough to use, and nothing is off the side" {
+  set_time_limit(2m)
+  tab = open_game()
+  for width in [320, 400, 480, 540, 541, 600, 601, 760, 900, 901, 1400] {
+    for height in [200, 320, 500, 530, 800, 1200] {
+      tab.resize(width, height)
+      map = tab.bounding_box(css("#map"))
+      (long, short) = (max(map.width, map.height), min(map.width, map.height))
+      expect (width, height, long >= 220.0) == (width, height, true)
+      expect (long / short).is_near(1.6, 0.01) and not tab.overflows_horizontally(css("html"))
+    }
+  }
+}
