@@ -25,7 +25,7 @@ h1 { margin: 0 auto 0 0; color: #8f2f1f; font-size: 1.9rem; letter-spacing: -0.0
   .advice h2 { font-size: 1rem }
 }
 
-@media (max-width: 900px) and (orientation: portrait) {
+@media (max-width: 900px) and (orientation: portrait), (max-width: 540px) {
   main { grid-template-columns: minmax(0, 1fr); gap: 0.4rem; padding: 0.25rem 0.6rem 1rem }
 }
 

@@ -59,7 +59,7 @@ aside {
 .tally dd { margin: 0; font: bold 1.25rem var(--font-heading) }
 
 /* Where the panel doesn't fit in the window, Push stays beside the map. */
-@media (max-width: 900px) and (orientation: portrait), (max-height: 500px) {
+@media (max-width: 900px) and (orientation: portrait), (max-width: 540px), (max-height: 500px) {
   aside { padding: 0.6rem }
   .go { order: -2 }
   .news { order: -1 }
