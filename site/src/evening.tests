@@ -1,4 +1,4 @@
-import test_tabs { becomes_true, css, role, wait }
+import test_tabs { BrowserTab, becomes_true, css, role, wait }
 import ./helpers {
   color_on, fates, finish_roll, open_game, play_perfect_day, play_poor_day, set_sliders, settings,
   shove,
@@ -52,13 +52,19 @@ test "the amounts aren't cut off on a phone" {
   expect tab.bounding_boxes(css("td")).all(cell => cell.x + cell.width < frame.x + frame.width)
 }
 
-test "starting over just before the report opens calls it off" {
-  set_time_limit(2m)
+// Returns as soon as the last bale has stopped, which is before the report opens by itself.
+fn reach_dusk() -> BrowserTab {
   tab = open_game()
   for _ in 0..2 { shove(tab, 90, 100) }
   set_sliders(tab, 90, 100)
   tab.click("Push!")
   expect becomes_true(1m, () => tab.is_visible("Read the report"))
+  tab
+}
+
+test "starting over just before the report opens calls it off" {
+  set_time_limit(2m)
+  tab = reach_dusk()
   tab.click("Start over")
   wait(3s)
   expect not tab.is_visible(role(:dialog))
@@ -111,4 +117,13 @@ test "only a fresh press of a key leaves the report, and not one that was down a
   tab.press(key)
   expect fates(tab) == ["Waiting", "Waiting", "Waiting"]
   expect tab.texts(css("h2")) == [if is_good_day { "Sidelong" } else { "Home Paddock" }]
+}
+
+test "a report that's opened early and closed stays closed" {
+  set_time_limit(2m)
+  tab = reach_dusk()
+  tab.click("Read the report")
+  tab.click("See the field")
+  wait(3s)
+  expect not tab.is_visible(role(:dialog))
 }
