@@ -127,3 +127,16 @@ test "a report that's opened early and closed stays closed" {
   wait(3s)
   expect not tab.is_visible(role(:dialog))
 }
+
+test "the report opens by itself just if it hasn't been read, on each evening" {
+  set_time_limit(2m)
+  tab = reach_dusk()
+  wait(each(0ms, 2s))
+  if not tab.is_visible(role(:dialog)) { tab.click("Read the report") }
+  if each(true, false) { tab.press("escape") } else { tab.click("See the field") }
+  expect not becomes_true(3s, () => tab.is_visible(role(:dialog)))
+
+  tab.click("Start over")
+  play_perfect_day(tab)
+  expect tab.is_visible(role(:dialog))
+}
