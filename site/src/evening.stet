@@ -8,17 +8,19 @@ import ./rules/report { Report, dry_price, soggy_price }
 import ./stars { StarRow }
 import ./words
 
-var is_open = false
+type Stage = unread | open | closed
 
-pub fn open() { @is_open = true }
+var stage = Stage.unread
+
+pub fn open() { @stage = :open }
 
 task open_at_dusk {
   restart on game.is_evening
 
-  @is_open = false
+  @stage = :unread
   if not game.is_evening { return }
   await sleep(900ms)
-  open()
+  if @stage == :unread { open() }
 }
 
 pub data Entry { item: Text, details: Text, amount: Text }
@@ -63,11 +65,11 @@ fn ignore_held_key(event: KeyEvent) {
 }
 
 pub view EveningReport() {
-  if @is_open and game.is_evening {
+  if @stage == :open and game.is_evening {
     <dialog.Dialog
       class="evening light"
       aria-label="Evening report"
-      on.close={@is_open = false}
+      on.close={@stage = :closed}
       on.keydown={ignore_held_key(event)}
     >
       <div class="dusk">
@@ -109,7 +111,7 @@ view Choices() {
   live moves_on = game.tally.stars() >= 2 and game.place.next() is not none
 
   <footer>
-    <button class="ghost" on.click={@is_open = false}>"See the field"</button>
+    <button class="ghost" on.click={@stage = :closed}>"See the field"</button>
     <button class.primary={not @moves_on} autofocus={not @moves_on} on.click={game.start_over()}>
       "Try again"
     </button>
