@@ -64,3 +64,12 @@ test "picking the same field in the evening keeps the aims" {
   pick_field(tab, "Home Paddock")
   expect fates(tab) == ["Waiting", "Waiting", "Waiting"] and settings(tab) == ["90° E", "100%"]
 }
+
+test "a best day that was edited by hand, to the greatest loss there is, can still be shown" {
+  tab = open_blank_tab()
+  diary = `{"bests":{"home_paddock":{"takings":-9223372036854775808,"stars":0}}}`
+  tab.store(:local, "hay-bale-diary", diary)
+  tab.visit("/")
+  tab.click("Fields")
+  expect tab.texts(css(".best"))[0] == "Best −£9223372036854775808 ☆☆☆"
+}
