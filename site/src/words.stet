@@ -31,6 +31,9 @@ pub table verdict(stars: Stars) -> Str {
 }
 
 pub fn money(pounds: Int) -> Text {
+  // A best day comes from the browser's storage, where it could be anything.
+  claim never panics
+
   if pounds < 0 { "−£{-pounds}" } else { "£{pounds}" }
 }
 
