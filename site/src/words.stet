@@ -34,7 +34,7 @@ pub fn money(pounds: Int) -> Text {
   // A best day comes from the browser's storage, where it could be anything.
   claim never panics
 
-  if pounds < 0 { "−£{-pounds}" } else { "£{pounds}" }
+  if pounds < 0 { "−£{-i128(pounds)}" } else { "£{pounds}" }
 }
 
 pub fn percent(share: F64) -> Text { "{(share * 100.0).to_fixed(0)}%" }
