@@ -34,6 +34,10 @@ pub type Bale {
 
 pub spec fn Bale.is_at_rest(self) -> Bool { @fate != :waiting and @fate != :rolling }
 
+pub spec fn Bale.sets_off_along(self, aim: Aim) -> Bool {
+  identical(@motion.velocity, aim.velocity()) and identical(@motion.heading, aim.heading())
+}
+
 pub fn Bale.new(position: Vector) -> Bale {
   claim result.fate == :waiting and identical(result.motion.position, position)
 
@@ -43,6 +47,7 @@ pub fn Bale.new(position: Vector) -> Bale {
 pub fn Bale.turn(edit self, heading: F64) {
   claim if old @fate == :waiting { @fate == :waiting } else { identical(self, old self) }
   claim identical(@motion.position, old @motion.position)
+  claim if old @fate == :waiting { identical(@motion.heading, heading) }
 
   if @fate == :waiting { @motion.heading = heading }
 }
@@ -50,6 +55,7 @@ pub fn Bale.turn(edit self, heading: F64) {
 pub fn Bale.push(edit self, aim: Aim) {
   claim if old @fate == :waiting { @fate == :rolling } else { identical(self, old self) }
   claim identical(@motion.position, old @motion.position)
+  claim if old @fate == :waiting { @sets_off_along(aim) }
 
   if @fate != :waiting { return }
   @motion = Motion { position: @motion.position, velocity: aim.velocity(), heading: aim.heading() }

@@ -54,6 +54,7 @@ pub type Day {
 pub fn Day.new(field: Field) -> Day {
   claim identical(result.field, field) and result.fences.bill == 0 and result.visits.is_empty()
   claim result.bales.size == field.bales.size and result.bales.all(it => it.fate == :waiting)
+  claim every i, bale in result.bales { identical(bale.motion.position, field.bales[i]) }
 
   Day {
     field,
@@ -75,8 +76,10 @@ pub fn Day.turn(edit self, index: Size, aim: Aim) {
   claim @bales.size == old @bales.size
   claim identical(@fences, old @fences) and identical(@field, old @field)
   claim every i, earlier in old @bales {
-    if earlier.fate == :waiting {
+    if i == index and earlier.fate == :waiting {
       @bales[i].fate == :waiting
+        and identical(@bales[i].motion.position, earlier.motion.position)
+        and identical(@bales[i].motion.heading, aim.heading())
     } else {
       identical(@bales[i], earlier)
     }
@@ -91,6 +94,8 @@ pub fn Day.push(edit self, index: Size, aim: Aim) -> Bool {
 
   claim result == old (@bales[index].fate == :waiting and @bales.all(it => it.fate != :rolling))
   claim if result { @bales[index].fate == :rolling } else { identical(self, old self) }
+  claim if result { @bales[index].sets_off_along(aim) }
+  claim identical(@bales[index].motion.position, old @bales[index].motion.position)
   claim @bales.size == old @bales.size
   claim identical(@fences, old @fences) and identical(@field, old @field)
   claim every i, earlier in old @bales {
@@ -126,6 +131,20 @@ pub fn Day.tick(edit self) -> List<Happening> {
     if earlier.fate == :rolling {
       (@bales[i].fate == :tipped)
         == (side_slope(@field.ground, @bales[i].motion).abs() > tipping_limit)
+    }
+  }
+
+  // Otherwise it's delivered just when it's in this field's barn. It isn't given up as stopped
+  // unless it has moved less than a fifth of a millimeter.
+  claim every i, earlier in old @bales {
+    if earlier.fate == :rolling and @bales[i].fate != :tipped {
+      (@bales[i].fate == :delivered) == @field.barn.has(@bales[i].motion.position)
+    }
+  }
+
+  claim every i, earlier in old @bales {
+    if earlier.fate == :rolling and @bales[i].fate is :stranded | :sunk {
+      earlier.motion.position.distance_to(@bales[i].motion.position) < 0.0002
     }
   }
 

@@ -76,6 +76,7 @@ pub fn Report.stars(self) -> Stars {
   }
 
   claim (result == 0) == (@takings() <= 0)
+  claim if @bales > 0 { (result >= 2) == (@takings() >= 20 * @bales) }
 
   perfect = dry_price * @bales
   if @takings() <= 0 { return 0 }
