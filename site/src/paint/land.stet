@@ -103,15 +103,37 @@ fn draw_stubble(pen: Pen) {
 
 // Red wedges point downhill wherever it's steep enough to tip a bale that's side-on.
 pub fn draw_steep_ground(pen: Pen, land: Ground) {
-  for row in 0..ground.rows {
-    for column in 0..ground.columns {
-      middle = Vector(F64(column) + 0.5, F64(row) + 0.5)
-      slope = tipping_slope(land, column, row) else continue
-      up = slope.unit() * 0.42
-      half_base = up.right() * 0.45
-      pen.polygon([middle + up + half_base, middle + up - half_base, middle - up], steep_ink)
+  claim every facet: Facet {
+    if land.slope_on(facet).length() > tipping_limit {
+      draw_wedge(_, facet.column, facet.row) called
     }
   }
+
+  for row in 0..ground.rows {
+    invariant every facet: Facet {
+      if facet.row < row and land.slope_on(facet).length() > tipping_limit {
+        draw_wedge(_, facet.column, facet.row) called
+      }
+    }
+
+    for column in 0..ground.columns {
+      invariant every facet: Facet {
+        if (facet.row, facet.column) < (row, column)
+            and land.slope_on(facet).length() > tipping_limit {
+          draw_wedge(_, facet.column, facet.row) called
+        }
+      }
+
+      if tipping_slope(land, column, row) is some(slope) { draw_wedge(pen, column, row, slope) }
+    }
+  }
+}
+
+fn draw_wedge(pen: Pen, column: Int, row: Int, slope: Vector) {
+  middle = Vector(F64(column) + 0.5, F64(row) + 0.5)
+  up = slope.unit() * 0.42
+  half_base = up.right() * 0.45
+  pen.polygon([middle + up + half_base, middle + up - half_base, middle - up], steep_ink)
 }
 
 // A square has two facets, and either may be the steep one.
