@@ -7,6 +7,8 @@ import ./records
 var audio: AudioContext? = none
 
 pub fn play(cue: Cue) {
+  claim if old records.is_muted { slide never called }
+
   if records.is_muted or not window.supports("AudioContext") { return }
   match cue {
     :shove => slide(150.0, 70.0, 0.18)
