@@ -8,13 +8,22 @@ It's a web page that draws on a 2D canvas, written in Stet. Stet's pages are exp
     stet test           # runs the tests, some of them in Chromium
     stet prove          # proves the claims
 
+## Questions for the owner
+
+The spec doesn't settle these.
+- **Should a day be kept?** A reload, or a visit to another field, throws away the day and its aims without asking. Only the best days are saved. The aims could be saved too.
+- **Should a creeping bale be stopped?** On a slope that just matches its drag, a bale can creep for most of a minute of the player's time before it runs away, as Sidelong's second does at 264° and 37%. Hurry helps. It could be called stranded sooner, which would change where some slow bales end up.
+- **Should a molehill slow a bale's middle?** Only the ends feel the ground, so a bale that straddles a molehill rolls over it untouched.
+- **Should a rolling bale have corners?** It collides as a circle and is drawn as a square, so its corners can overlap what it stops against by about half a meter. Corners would change every bounce.
+- **Should Space always push?** After a click on a button, such as Start over, Space presses that button again, until the map is clicked or another of the game's keys is used.
+
 ## How to play
 
 - **Drag on the map** to aim, and press **Push!** A longer arrow is a harder push, and the dots show how the roll will begin. The sliders do the same, and so do the arrow keys and Space.
 - **Click another bale** to send it first, or to turn it so that the others bounce off its side. A bumper never moves.
 - A bale in the barn earns £40, or £20 if an end or its middle has touched a pond. A section of fence costs £15, and only a fast bale breaks one. A pond counts once in the report, however many bales visit it.
 - Any profit earns a star, half of a perfect day's takings earns two, and a perfect day three.
-- **Start over** keeps your aims and shows each bale's last path. The browser remembers your field and your best days, but a reload starts the day afresh.
+- **Start over** keeps your aims and shows each bale's last path. So does picking the same field in the evening. The browser remembers your field and your best days, but a reload starts the day afresh.
 
 ## The rules that it keeps
 
@@ -23,28 +32,31 @@ It's a web page that draws on a 2D canvas, written in Stet. Stet's pages are exp
 - Proved: there's a contour at every 25 cm that the ground passes through, and at no other height. Each has a piece on every triangle that spans its height.
 - Proved: both ends of each piece are on that triangle's edges, and a bale at either would find the ground within a micron of the contour's height.
 - Proved: the pen is given every piece of every contour, unmoved, and each number is written on a contour of that many meters. The proofs stop at the pen.
-- Only tested: that the canvas then shows the lines there. The tests read thick lines, thin ones and the gaps between along eight walks across each field, and across one on a phone.
+- Only tested: that the page paints the field that's being played, and that the canvas then shows the lines there. The tests read thick lines, thin ones and the gaps between along eight walks across each field, and across one on a phone.
 - Only tested: the height between a piece's ends, and how the slope changes a bale's speed.
 
 **A bale tips onto its end when the side slope is over 25%, and then stays put.**
 - Proved: after each step of a roll, the bale has tipped if and only if the side slope is over the limit. That's the slope of the triangle under it, taken along its axle.
 - Proved: once it has tipped or otherwise come to rest, nothing changes it for the rest of the day.
-- Proved: when a bale is drawn, it's at its own position, and on its end if and only if it has tipped. A square of the map is chosen for a red wedge if either of its triangles is steeper than the limit.
+- Proved: when a bale is drawn, it's at its own position, and on its end if and only if it has tipped. A red wedge is asked for on every square of the map that has a triangle steeper than the limit.
 - Proved: the gauge's figure for a slope is over 25% if and only if that slope is over the limit.
 - Only tested: that the limit is 25%, which slope the gauge is given, and how the bales and wedges look on the canvas.
 
 **Each broken section of fence is charged exactly once.**
 - Proved: a day begins with no bill, the bill is always one fee for each broken section, and no section stands up again.
-- Proved: in each step of a roll, a bale meets the nearest standing section that it touches. That one breaks if and only if the bale is heading for it at over 3 m/s, and no other does.
+- Proved: in each step of a roll, the only section that can break is the nearest standing one that the bale touches. It breaks if and only if the bale is heading for it at over 3 m/s.
 - Proved: the report has that same count and bill. Its takings are £40 for each dry bale delivered and £20 for each soggy one, less £15 for each broken section.
 - Only tested: working out how near a bale is to a section and how fast it's closing, that a joint in a fence makes no difference to a bounce, that no field has a section laid twice, and the figures on the page.
 
 It's also proved that:
-- A bale gets only one push, and only one rolls at a time.
+- A bale gets only one push, and only one rolls at a time. It sets off from where the field has it, with the speed and heading of its aim. Working those out from a bearing and a strength is only tested.
+- A bale is stranded or sunk only after a step in which it moved less than a fifth of a millimeter.
 - A rolling bale that hasn't tipped is delivered just when its middle is in the barn.
 - A bale visits a pond just when either end or its middle is in the water. The report lists just the ponds that were visited, and so any in which a bale has sunk.
 - Every bale that's neither rolling nor delivered counts as a bumper. Bouncing off one is only tested.
-- It takes every bale home dry, and no repairs, to earn three stars.
+- It takes every bale home dry, and no repairs, to earn three stars. It takes half of a perfect day's takings to earn two, and a profit to earn one.
+- Starting over, or picking the same field, keeps the aims and the last paths.
+- No tone is started for something that happens while the game is muted.
 
 The rest is only tested: which points are in the barn or a pond, rolling, skidding, swinging and bouncing, that no bale leaps or goes through anything, that rolls end inside the hedges, and that every field can be won with three stars. So are the controls, the saved records, and that ponds, mud, molehills, trees, hedges, fences and the barn are drawn where a bale meets them, to within a meter. No test listens to the sounds.
 

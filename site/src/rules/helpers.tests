@@ -14,7 +14,7 @@ pub fn bare_field(slope: Vector = Vector {}) -> Field {
   }
 }
 
-// The longest rolls, which rock to and fro in a hollow, take about a minute.
+// The longest rolls, which creep for a while before they run away, take a minute and a half.
 pub fn roll_out(edit today: Day, index: Size, aim: Aim) {
   expect today.push(index, aim)
   for _ in 0..120 * ticks_per_second { _ = today.tick() }

@@ -16,7 +16,7 @@ pub const corner_radius = 0.25
 const gravity = 9.8
 const air_drag = 0.004
 
-// Hay sags as it slows, so a bale either stops or runs away, and never creeps on for minutes.
+// Hay sags as it slows, so a bale either stops or runs away, and seldom creeps for long.
 const sag_drag = 0.35
 
 // Sideways, a bale at rest grips any slope that it can stand on. The grip loosens as it rolls.
