@@ -110,12 +110,6 @@ pub fn draw_steep_ground(pen: Pen, land: Ground) {
   }
 
   for row in 0..ground.rows {
-    invariant every facet: Facet {
-      if facet.row < row and land.slope_on(facet).length() > tipping_limit {
-        draw_wedge(_, facet.column, facet.row) called
-      }
-    }
-
     for column in 0..ground.columns {
       invariant every facet: Facet {
         if (facet.row, facet.column) < (row, column)
