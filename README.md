@@ -8,22 +8,19 @@ It's a web page that draws on a 2D canvas, written in Stet. Stet's pages are exp
     stet test           # runs the tests, some of them in Chromium
     stet prove          # proves the claims
 
-## Questions for the owner
-
-The spec doesn't settle these.
-- **Should a day be kept?** A reload, or a visit to another field, throws away the day and its aims without asking. Only the best days are saved. The aims could be saved too.
-- **Should a creeping bale be stopped?** On a slope that just matches its drag, a bale can creep for most of a minute of the player's time before it runs away, as Sidelong's second does at 264° and 37%. Hurry helps. It could be called stranded sooner, which would change where some slow bales end up.
-- **Should a molehill slow a bale's middle?** Only the ends feel the ground, so a bale that straddles a molehill rolls over it untouched.
-- **Should a rolling bale have corners?** It collides as a circle and is drawn as a square, so its corners can overlap what it stops against by about half a meter. Corners would change every bounce.
-- **Should Space always push?** After a click on a button, such as Start over, Space presses that button again, until the map is clicked or another of the game's keys is used.
-
 ## How to play
 
 - **Drag on the map** to aim, and press **Push!** A longer arrow is a harder push, and the dots show how the roll will begin. The sliders do the same, and so do the arrow keys and Space.
-- **Click another bale** to send it first, or to turn it so that the others bounce off its side. A bumper never moves.
+- **Space** pushes the chosen bale, whichever button you last clicked or tapped. A button that you reach by the keyboard keeps its Space and Enter. Space never pushes while a dialog is open, and holding it pushes one bale at most.
+- **Click another bale** to send it first, or to turn it so that the others bounce off its side. A bumper never moves. A rolling bale collides as a circle, so the corners that it's drawn with can overlap what it stops against.
+- Only a bale's ends feel the ground, so one that straddles a molehill rolls over it untouched.
+- A bale that creeps is left to creep, which can take most of a minute. **Hurry** speeds it up.
 - A bale in the barn earns £40, or £20 if an end or its middle has touched a pond. A section of fence costs £15, and only a fast bale breaks one. A pond counts once in the report, however many bales visit it.
 - Any profit earns a star, half of a perfect day's takings earns two, and a perfect day three.
-- **Start over** keeps your aims and shows each bale's last path. So does picking the same field in the evening. The browser remembers your field and your best days, but a reload starts the day afresh.
+- **Start over** keeps your aims and shows each bale's last path. So does picking the same field in the evening.
+- **The browser remembers** your field, your best days, Mute, and every bale's aim in every field, as you last set it. It doesn't keep the day. After a reload or a visit to another field, every bale is waiting at its kept aim, every fence stands, and there are no last paths.
+- A field whose saved aims are damaged, out of range or for the wrong number of bales gets its opening aims, and nothing else is lost. If the browser can't save, aims are kept until the reload.
+- Aiming in a second tab never turns a bale in the first tab's day, even on starting over. The first tab takes up those aims when it reloads or next comes to that field.
 
 ## The rules that it keeps
 
