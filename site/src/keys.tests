@@ -1,5 +1,5 @@
-import test_tabs
-import ./helpers { fates, finish_roll, open_game, point_to, settings }
+import test_tabs { css, role }
+import ./helpers { fates, finish_roll, open_game, pick_field, point_to, settings }
 
 with test_tabs
 
@@ -38,4 +38,36 @@ test "a drag that outlasts its bale doesn't aim the next" {
   finish_roll(tab)
   point_to(tab, 13.0, 40.0)
   expect fates(tab)[0] == "In the barn" and settings(tab) == ["99° E", "50%"]
+}
+
+test "Space pushes after a click on Start over, or on a bale in the list" {
+  tab = open_game()
+  tab.click("Start over")
+  tab.press("space")
+  expect fates(tab) == ["Rolling", "Waiting", "Waiting"]
+  tab.click("Start over")
+  tab.click("Bale 2 Waiting")
+  tab.press("space")
+  expect fates(tab) == ["Waiting", "Rolling", "Waiting"]
+}
+
+test "Space pushes after a click on Mute, or on a field" {
+  tab = open_game()
+  tab.click("Mute")
+  tab.press("space")
+  expect fates(tab) == ["Rolling", "Waiting", "Waiting"] and tab.is_visible("Unmute")
+  pick_field(tab, "The Scarp")
+  tab.press("space")
+  expect fates(tab) == ["Rolling", "Waiting", "Waiting"] and not tab.is_visible(role(:dialog))
+  expect tab.texts(css("h2")) == ["The Scarp"]
+}
+
+test "Space opens Help that was reached by Tab, and pushes nothing" {
+  tab = open_game()
+  for _ in 0..3 { tab.press("tab") }
+  tab.press("space")
+  expect tab.is_visible(role(:dialog, "How to play"))
+  expect fates(tab) == ["Waiting", "Waiting", "Waiting"]
+  tab.press("space")
+  expect fates(tab) == ["Waiting", "Waiting", "Waiting"]
 }
