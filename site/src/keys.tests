@@ -1,5 +1,5 @@
-import test_tabs { css, role }
-import ./helpers { fates, finish_roll, open_game, pick_field, point_to, settings }
+import test_tabs { BrowserTab, css, role, wait }
+import ./helpers { fates, finish_roll, open_game, pick_field, play_perfect_day, point_to, settings }
 
 with test_tabs
 
@@ -70,4 +70,145 @@ test "Space opens Help that was reached by Tab, and pushes nothing" {
   expect fates(tab) == ["Waiting", "Waiting", "Waiting"]
   tab.press("space")
   expect fates(tab) == ["Waiting", "Waiting", "Waiting"]
+}
+
+fn touch(tab: BrowserTab, target: Str, is_tap: Bool) {
+  if is_tap { tab.tap(target) } else { tab.click(target) }
+}
+
+// Space sends the chosen bale, and no button takes it as well.
+fn expect_space_only_pushes(tab: BrowserTab) {
+  header = tab.texts(css("header button"))
+  chosen = tab.texts(css(".bale[aria-pressed=true] b"))
+  tab.press("space")
+  expect chosen.size == 1 and tab.texts(css(".fate-rolling b")) == chosen
+  expect tab.texts(css("header button")) == header and not tab.is_visible(role(:dialog))
+}
+
+// The buttons are read from the page, so one that's added later is tried too.
+test "after a click or a tap on any button, Space pushes, even if the button had the focus" {
+  set_time_limit(2m)
+  (tab, is_tap, had_focus) = (open_game(), each(true, false), each(true, false))
+  for index in 0..tab.count(css("button:enabled")) {
+    button = tab.texts(css("button:enabled"))[index]
+    if had_focus { tab.focus(button) }
+    touch(tab, button, is_tap)
+    if tab.is_visible(role(:dialog)) { touch(tab, "Close", is_tap) }
+    if fates(tab).has("Rolling") {
+      touch(tab, "Hurry", is_tap)
+      finish_roll(tab)
+    }
+
+    expect_space_only_pushes(tab)
+    tab.press("r")
+  }
+}
+
+test "after a click on the button that opened a dialog, Space pushes, however that was closed" {
+  tab = open_game()
+  for (opener, key) in [("Help", "escape"), ("Help", "space"), ("Fields", "enter")] {
+    tab.click(opener)
+    tab.press(key)
+    expect_space_only_pushes(tab)
+    tab.press("r")
+  }
+}
+
+test "after a click that closed a dialog, Space pushes, though the keyboard opened it" {
+  tab = open_game()
+  for (opener, closer) in [("Help", "Close"), ("Fields", css(".place", showing: "Sidelong"))] {
+    tab.press_in(opener, "enter")
+    tab.click(closer)
+    expect_space_only_pushes(tab)
+    tab.press("r")
+  }
+}
+
+test "after a click that left the evening report, Space pushes" {
+  set_time_limit(2m)
+  tab = open_game()
+  play_perfect_day(tab)
+  tab.press("escape")
+  tab.press_in("Read the report", "enter")
+  tab.click(each("Try again", "Next field"))
+  expect_space_only_pushes(tab)
+}
+
+test "a button that's reached by the keyboard keeps its Space and Enter, after a click too" {
+  (tab, key) = (open_game(), each("space", "enter"))
+  tab.click("Start over")
+  for _ in 0..12 {
+    if not tab.is_focused("Mute") { tab.press("shift+tab") }
+  }
+
+  for label in ["Unmute", "Mute"] {
+    tab.press(key)
+    expect tab.is_focused(label)
+  }
+
+  tab.press("shift+tab")
+  for is_open in [true, false, true] {
+    tab.press(key)
+    expect tab.is_visible(role(:dialog)) == is_open
+  }
+
+  expect fates(tab) == ["Waiting", "Waiting", "Waiting"]
+}
+
+test "Space doesn't push while a dialog is open, even after a click on its words" {
+  tab = open_game()
+  tab.click(each("Help", "Fields"))
+  tab.click(css("dialog h2"))
+  tab.press("space")
+  expect fates(tab) == ["Waiting", "Waiting", "Waiting"]
+}
+
+test "a Space that has pushed doesn't go on to press a button in a dialog" {
+  tab = open_game()
+  tab.key_down("space")
+  tab.click(each("Help", "Fields"))
+  tab.key_repeat("space")
+  tab.key_up("space")
+  expect tab.is_visible(role(:dialog)) and fates(tab) == ["Rolling", "Waiting", "Waiting"]
+}
+
+test "a Space that has pushed doesn't go on to press a button that Tab reaches" {
+  tab = open_game()
+  tab.key_down("space")
+  tab.focus("Start over")
+  tab.key_repeat("space")
+  tab.key_up("space")
+  expect fates(tab) == ["Rolling", "Waiting", "Waiting"]
+}
+
+test "holding Space on the Push button pushes one bale, when it's let go" {
+  tab = open_game()
+  tab.focus("Push!")
+  tab.key_down("space")
+  for _ in 0..2 {
+    tab.key_repeat("space")
+    wait(10s)
+  }
+
+  tab.key_up("space")
+  finish_roll(tab)
+  expect fates(tab) == ["In the barn", "Waiting", "Waiting"]
+}
+
+test "a slider that's clicked keeps its arrows, and Space still pushes" {
+  tab = open_game()
+  tab.click("Strength")
+  tab.press("right")
+  expect settings(tab) == ["90° E", "56%"]
+  expect_space_only_pushes(tab)
+}
+
+test "a tap on a button below the map doesn't scroll the page" {
+  tab = open_game()
+  tab.resize(390, 400)
+  tab.focus("Bale 3 Waiting")
+  before = tab.bounding_box(css("#map")).y
+  tab.tap("Bale 3 Waiting")
+  wait(500ms)
+  expect before < 0.0 and tab.bounding_box(css("#map")).y == before
 }
