@@ -15,7 +15,7 @@ var is_picking = false
 var shows_help = false
 
 view Page() {
-  <main class="light" on.keydown={keys.press(event)}>
+  <main class="light" on.keydown={keys.press(event)} on.mount={keys.watch_buttons()}>
     <header>
       <h1>"The Runaway Hay Bale"</h1>
       <button class="ghost" on.click={game.start_over()}>

@@ -59,19 +59,9 @@ fn hay_details(report: Report) -> Text {
   }
 }
 
-// A key that's still down from the last push mustn't press the button that gets the focus.
-fn ignore_held_key(event: KeyEvent) {
-  if event.repeat and event.key is " " | "Enter" { event.prevent_default() }
-}
-
 pub view EveningReport() {
   if @stage == :open and game.is_evening {
-    <dialog.Dialog
-      class="evening light"
-      aria-label="Evening report"
-      on.close={@stage = :closed}
-      on.keydown={ignore_held_key(event)}
-    >
+    <dialog.Dialog class="evening light" aria-label="Evening report" on.close={@stage = :closed}>
       <div class="dusk">
         <p>{game.place.title}</p>
         <h2>"Evening report"</h2>

@@ -39,13 +39,45 @@ pub fn press(event: KeyEvent) {
     :start_over => game.start_over()
   }
 
-  // Otherwise the next Space would go to whichever button was last clicked.
+  // Otherwise the next Space would go to whichever button has the focus.
   Window.focus("map")
 }
 
+// These listen on the document, since the page's own handlers don't hear what happens in a dialog.
+pub fn watch_buttons() {
+  document.on_keydown(event => ignore_held_key(event), capture: true)
+
+  // A button that's pressed by a key gets a click too, whose count is 0.
+  document.on_click(event => if event.detail > 0 { free_space() }, capture: true)
+}
+
+// A key that's still down from a push mustn't press a button that has since got the focus.
+fn ignore_held_key(event: KeyboardEvent) {
+  if event.repeat and event.key is " " | "Enter" and focused_tag() == "BUTTON" {
+    event.prevent_default()
+  }
+}
+
+// A click or a tap never leaves the focus on a button, so the next Space pushes.
+action free_space() {
+  restart if running
+
+  // A dialog that closes gives the focus back to where it was when it opened. So this is done
+  // before the click can open one, and again once all of its handlers have run.
+  move_focus_off_button()
+  await sleep(0ms)
+  move_focus_off_button()
+}
+
+fn move_focus_off_button() {
+  if focused_tag() == "BUTTON" { document.element("div#map").focus(prevent_scroll: true) }
+}
+
+fn focused_tag() -> Text { document.active_element?.tag_name else "" }
+
 // A button keeps its Space, and a slider its arrows.
 fn is_for_focused_control(event: KeyEvent) -> Bool {
-  match document.active_element?.tag_name else "" {
+  match focused_tag() {
     "BUTTON" => event.key == " "
     "INPUT" => event.key.starts_with("Arrow")
     else => false

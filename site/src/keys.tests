@@ -212,3 +212,14 @@ test "a tap on a button below the map doesn't scroll the page" {
   wait(500ms)
   expect before < 0.0 and tab.bounding_box(css("#map")).y == before
 }
+
+test "after a click on a button that's disabled, Space pushes" {
+  tab = open_game()
+  tab.focus("Mute")
+
+  // Hurry is at the end of this row.
+  tab.point_at(css(".go"), tab.bounding_box(css(".go")).width - 20.0, 20.0)
+  tab.pointer_down()
+  tab.pointer_up()
+  expect_space_only_pushes(tab)
+}
