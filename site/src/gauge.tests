@@ -33,3 +33,11 @@ test "the gauge of a bale that has only just tipped reads over the limit" with t
   expect fates(tab)[2] == "On its end" and tab.is_visible("Tips above 25%")
   expect tab.texts(css(".gauge b")) == ["26%"]
 }
+
+test "the news of a tip gives its slope, and the gauge says that it has moved on" with test_tabs {
+  tab = open_game()
+  pick_field(tab, "The Scarp")
+  shove(tab, 70, 80)
+  expect tab.texts(css(".news")) == ["Bale 1 tipped on a side slope of 27%."]
+  expect tab.texts(css(".gauge p")) == ["Bale 2's side slope 1%"]
+}
