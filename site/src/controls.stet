@@ -3,6 +3,7 @@ import ./evening
 import ./game
 import ./gauge { LeanGauge }
 import ./rules/aim { Aim, strongest, weakest }
+import ./rules/bale { side_slope }
 import ./words
 
 pub view Controls() {
@@ -80,7 +81,9 @@ view PushButton() {
 
 view News() {
   live index = if game.is_rolling { game.chosen } else { game.last_settled else game.chosen }
-  live news = words.fate_news(game.today.bales[@index].fate, game.today.is_soggy(@index))
+  live bale = game.today.bales[@index]
+  live slope = side_slope(game.today.field.ground, @bale.motion)
+  live news = words.fate_news(@bale.fate, game.today.is_soggy(@index), @slope)
 
   <p class="news" role="status">"Bale {@index + 1} {@news}"</p>
 }

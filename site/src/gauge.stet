@@ -1,15 +1,7 @@
 // The chosen bale, seen from behind, leaning as the ground under it does.
 import ./game
 import ./rules/bale { side_slope, tipping_limit }
-import ./words { percent }
-
-// The side slope as a whole percentage. One that's just over the limit isn't rounded down to it.
-fn reading(slope: F64) -> Int {
-  claim (result > 25) == (slope.abs() > tipping_limit)
-
-  nearest = (slope.abs() * 100.0).round().to_int_clamped()
-  if slope.abs() > tipping_limit { max(nearest, 26) } else { nearest }
-}
+import ./words { percent, slope_reading }
 
 pub view LeanGauge() {
   live slope = side_slope(game.today.field.ground, game.chosen_bale.motion)
@@ -24,7 +16,7 @@ pub view LeanGauge() {
       </g>
     </svg>
     <div>
-      <p>"Side slope " <b>"{reading(@slope)}%"</b></p>
+      <p>"Bale {game.chosen + 1}'s side slope " <b>"{slope_reading(@slope)}%"</b></p>
       <div class="bar" class.near={@slope.abs() > 0.7 * tipping_limit}>
         <div style.width="{min(@slope.abs() / tipping_limit, 1.0) * 100.0}%"></div>
       </div>

@@ -1,5 +1,5 @@
 // How the page puts things into words.
-import ./rules/bale { Fate }
+import ./rules/bale { Fate, tipping_limit }
 import ./rules/report { Stars }
 
 pub table fate_label(fate: Fate, is_soggy: Bool) -> Str {
@@ -13,14 +13,16 @@ pub table fate_label(fate: Fate, is_soggy: Bool) -> Str {
 }
 
 // What follows the bale's name in the news.
-pub table fate_news(fate: Fate, is_soggy: Bool) -> Str {
-  :waiting   | _     => "is ready for its one push."
-  :rolling   | _     => "is away!"
-  :delivered | false => "is home and dry."
-  :delivered | true  => "is home, but soggy hay fetches half price."
-  :stranded  | _     => "is stranded. It stays there as a bumper."
-  :tipped    | _     => "met too steep a side slope, and tipped onto its end."
-  :sunk      | _     => "has gone to live with the ducks."
+pub fn fate_news(fate: Fate, is_soggy: Bool, side_slope: F64) -> Text {
+  match fate {
+    :waiting => "is ready for its one push."
+    :rolling => "is away!"
+    :delivered if is_soggy => "is home, but soggy hay fetches half price."
+    :delivered => "is home and dry."
+    :stranded => "is stranded. It stays there as a bumper."
+    :tipped => "tipped on a side slope of {slope_reading(side_slope)}%."
+    :sunk => "has gone to live with the ducks."
+  }
 }
 
 pub table verdict(stars: Stars) -> Str {
@@ -38,6 +40,14 @@ pub fn money(pounds: Int) -> Text {
 }
 
 pub fn percent(share: F64) -> Text { "{(share * 100.0).to_fixed(0)}%" }
+
+// The side slope as a whole percentage. One that's just over the limit isn't rounded down to it.
+pub fn slope_reading(slope: F64) -> Int {
+  claim (result > 25) == (slope.abs() > tipping_limit)
+
+  nearest = (slope.abs() * 100.0).round().to_int_clamped()
+  if slope.abs() > tipping_limit { max(nearest, 26) } else { nearest }
+}
 
 const compass_points = ["N", "NE", "E", "SE", "S", "SW", "W", "NW"]
 
