@@ -1,5 +1,5 @@
-import test_tabs { BrowserTab }
-import ../helpers { color_on, is_warning_red, open_close_up, open_game }
+import test_tabs { BrowserTab, TestColor, css }
+import ../helpers { color_on, is_warning_red, open_close_up, open_game, pixel_of }
 import ../rules/aim { Aim }
 import ../rules/day { Day }
 import ../rules/farm { Place }
@@ -49,12 +49,17 @@ fn is_near_a_wedge(land: Ground, point: Vector) -> Bool {
   (around + [point]).any(spot => land.slope_at(spot).length() > 0.24)
 }
 
-fn expect_true_contours(tab: BrowserTab, field: Field) {
+fn labels_in(field: Field) -> List<(Vector, Int)> {
   var labels = List<(Vector, Int)>()
   for contour in contours.trace_all(field.ground).filter(is_whole_meter) {
     place_labels(edit labels, contour, spot => scenery.is_clear(field, spot))
   }
 
+  labels
+}
+
+fn expect_true_contours(tab: BrowserTab, field: Field) {
+  labels = labels_in(field)
   paths = [7.3, 19.6, 31.1, 43.8].map(y => Line(Vector(0.0, y), Vector(80.0, y)))
     + [9.2, 29.7, 50.4, 70.9].map(x => Line(Vector(x, 0.0), Vector(x, 50.0)))
   marks = paths.flat_map(path => walk(field.ground, path)).filter(((point, _)) => {
@@ -120,4 +125,21 @@ test "high ground is pale and low ground is green, as the key says" with test_ta
   land = Place.home_paddock.field().ground
   expect land.height_at(high) > land.height_at(low) + 3.0
   expect color_on(tab, "#land", high).r > 200 and color_on(tab, "#land", low).r < 180
+}
+
+// The colors where a number's two digits are. It's upright on a turned map too.
+fn colors_of_number(tab: BrowserTab, spot: Vector) -> List<TestColor> {
+  middle = pixel_of(tab, spot)
+  meter = pixel_of(tab, spot + Vector(1.0, 0.0)).distance_to(middle)
+  List.filled_by(40, step => {
+    pixel = middle + Vector(F64(step % 8) * 0.2 - 0.7, F64(step / 8) * 0.17 - 0.34) * meter
+    tab.color_at(css("#land"), pixel.x, pixel.y)
+  })
+}
+
+test "no wedge is drawn over The Scarp's height numbers" with test_tabs {
+  tab = open_close_up(:the_scarp)
+  for (spot, _) in labels_in(Place.the_scarp.field()) {
+    expect not colors_of_number(tab, spot).any(is_warning_red)
+  }
 }

@@ -1,5 +1,5 @@
 import test_tabs { BrowserTab, TestColor, wait }
-import ../helpers { color_on, open_game, pick_field }
+import ../helpers { color_on, is_warning_red, open_game, pick_field }
 import ../rules/farm { Place }
 import ../rules/field { Surface }
 
@@ -85,4 +85,18 @@ test "in every field, whatever a bale can meet is drawn where it meets it" {
   }
 
   expect_barn(tab, field.barn)
+}
+
+// Points all over the north arrow and its N, and for a meter round them.
+fn around_north_arrow() -> List<Vector> {
+  List.filled_by(9 * 16, step => {
+    north_arrow + Vector(F64(step % 9) * 0.4 - 1.6, F64(step / 9) * 0.4 - 3.5)
+  })
+}
+
+test "no wedge crowds The Scarp's north arrow" {
+  tab = open_game()
+  pick_field(tab, "The Scarp")
+  wait(500ms)
+  expect not around_north_arrow().any(spot => is_warning_red(color_on(tab, "#land", spot)))
 }
