@@ -143,3 +143,49 @@ test "no wedge is drawn over The Scarp's height numbers" with test_tabs {
     expect not colors_of_number(tab, spot).any(is_warning_red)
   }
 }
+
+// Anything that showed through or lay on top would make a color that isn't a mix of the two.
+fn is_ink_or_paper(color: TestColor) -> Bool {
+  paper = F64(color.r - 122) / 129.0
+  F64(color.g).is_near(79.0 + 166.0 * paper, 4.0)
+    and F64(color.b).is_near(34.0 + 189.0 * paper, 4.0)
+}
+
+fn expect_readable_numbers(tab: BrowserTab, field: Field) {
+  labels = labels_in(field)
+  expect labels.size >= 4
+  for (spot, _) in labels {
+    colors = colors_of_number(tab, spot)
+    expect (spot, colors.filter(color => not is_ink_or_paper(color))) == (spot, [])
+    expect colors.count(color => color.r < 150) >= 5 and colors.count(color => color.r > 230) >= 5
+  }
+}
+
+test "in every field, each height is written in ink on plain paper" with test_tabs {
+  set_time_limit(3m)
+  place = each(Place.all)
+  expect_readable_numbers(open_close_up(place), place.field())
+}
+
+test "the heights are as plain on a phone's turned map" with test_tabs {
+  expect_readable_numbers(open_close_up(:the_scarp, width: 560), Place.the_scarp.field())
+}
+
+// The middles of this point's square and the eight round it, if they can tip a bale.
+fn steep_squares_round(land: Ground, point: Vector) -> List<Vector> {
+  first = Vector(point.x.floor() - 0.5, point.y.floor() - 0.5)
+  List.filled_by(9, step => first + Vector(F64(step % 3), F64(step / 3))).filter(middle => {
+    [0.25, -0.25].any(step => land.slope_at(middle + Vector(step, -step)).length() > 0.25)
+  })
+}
+
+test "in every field, steep ground under a number has a wedge showing on the next square"
+    with test_tabs {
+  set_time_limit(3m)
+  place = each(Place.all)
+  (tab, field) = (open_close_up(place), place.field())
+  for square in labels_in(field).flat_map(((spot, _)) => steep_squares_round(field.ground, spot)) {
+    nearby = steep_squares_round(field.ground, square)
+    expect nearby.any(middle => is_warning_red(color_on(tab, "#land", middle)))
+  }
+}

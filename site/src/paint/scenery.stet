@@ -15,6 +15,9 @@ pub const shadow = "#28301444"
 const north_arrow = Vector(12.0, 46.0)
 
 pub fn draw(pen: Pen, field: Field) {
+  // No wedge is drawn over any writing.
+  claim before land.draw_wedge(_) { Pen.label never called }
+
   land.draw(pen, field.ground, spot => is_clear(field, spot))
 
   // The seed is fixed, so the leaves stay where they are when the map is drawn again.

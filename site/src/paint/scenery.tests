@@ -100,3 +100,19 @@ test "no wedge crowds The Scarp's north arrow" {
   wait(500ms)
   expect not around_north_arrow().any(spot => is_warning_red(color_on(tab, "#land", spot)))
 }
+
+test "in every field, the north arrow is drawn on open ground, away from any that's steep" {
+  set_time_limit(2m)
+  place = each(Place.all)
+  (tab, field) = (open_game(), place.field())
+  for spot in around_north_arrow() {
+    expect field.ground.slope_at(spot).length() <= 0.25
+    expect field.surface_at(spot) == :stubble and not field.barn.has(spot)
+    expect (field.trees + field.bales).all(thing => thing.distance_to(spot) > tree_radius)
+    expect field.fence_sections.all(fence => fence.nearest_to(spot).distance_to(spot) > 0.5)
+  }
+
+  pick_field(tab, place.title)
+  wait(500ms)
+  expect color_on(tab, "#land", north_arrow) == TestColor { r: 77, g: 51, b: 28, a: 255 }
+}
