@@ -35,9 +35,10 @@ It's a web page that draws on a 2D canvas, written in Stet. Stet's pages are exp
 **A bale tips onto its end when the side slope is over 25%, and then stays put.**
 - Proved: after each step of a roll, the bale has tipped if and only if the side slope is over the limit. That's the slope of the triangle under it, taken along its axle.
 - Proved: once it has tipped or otherwise come to rest, nothing changes it for the rest of the day.
-- Proved: when a bale is drawn, it's at its own position, and on its end if and only if it has tipped. A red wedge is asked for on every square of the map that has a triangle steeper than the limit.
+- Proved: when a bale is drawn, it's at its own position, and on its end if and only if it has tipped. A red wedge is asked for on every square of the map that has a triangle steeper than the limit, and none is drawn after any writing, so none lies over a number.
 - Proved: the figure for a slope, in the gauge or the news of a tip, is over 25% if and only if that slope is over the limit.
 - Only tested: that the limit is 25%, that the gauge and the news each give the slope of the bale that they name, and how the bales and wedges look on the canvas.
+- Only tested: that each height is on a patch of plain paper, that steep ground under a patch has a wedge showing on the next square, and that the north arrow is on open, gentle ground in every field.
 
 **Each broken section of fence is charged exactly once.**
 - Proved: a day begins with no bill, the bill is always one fee for each broken section, and no section stands up again.

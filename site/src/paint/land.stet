@@ -10,12 +10,14 @@ import ./pen { Pen }
 
 const contour_ink = "#7a4f22"
 const steep_ink = "#c2402a"
+const paper = "#fbf5df"
 
 // Points to the north-west, where the light comes from.
 const toward_sun = Vector(-0.7, -0.7)
 
 // `is_clear` says whether a point is free of anything that would hide a contour's height.
-pub fn draw(pen: Pen, land: Ground, is_clear: fn(Vector) -> Bool) {
+// `draw_mud` paints over the contours, and under the wedges.
+pub fn draw(pen: Pen, land: Ground, is_clear: fn(Vector) -> Bool, draw_mud: fn()) {
   // It draws every one of the ground's contours, and no others.
   claim every contour in contours.trace_all(land) { draw_contour(_, contour) called }
   claim draw_contour.calls.size == contours.trace_all(land).size
@@ -40,7 +42,14 @@ pub fn draw(pen: Pen, land: Ground, is_clear: fn(Vector) -> Bool) {
     if is_whole_meter(contour) { place_labels(edit labels, contour, is_clear) }
   }
 
-  for (spot, meters) in labels { pen.label("{meters}", spot, 1.1, contour_ink) }
+  draw_mud()
+  draw_steep_ground(pen, land)
+
+  // Some contours are steep from end to end, so a number has a patch of paper to hide the wedges.
+  for (spot, meters) in labels {
+    pen.placed(spot, -pen.camera.rotation(), () => pen.oval(Vector {}, 1.05, 0.7, paper))
+    pen.label("{meters}", spot, 1.1, contour_ink, halo: paper)
+  }
 }
 
 fn is_whole_meter(contour: Contour) -> Bool { contour.level % 1000 == 0 }
@@ -102,7 +111,7 @@ fn draw_stubble(pen: Pen) {
 }
 
 // Red wedges point downhill wherever it's steep enough to tip a bale that's side-on.
-pub fn draw_steep_ground(pen: Pen, land: Ground) {
+fn draw_steep_ground(pen: Pen, land: Ground) {
   claim every facet: Facet {
     if land.slope_on(facet).length() > tipping_limit {
       draw_wedge(_, facet.column, facet.row) called

@@ -100,10 +100,12 @@ test "across the scarp, just the steep squares have wedges, and those point down
     with test_tabs {
   set_time_limit(2m)
   (tab, land) = (open_close_up(:the_scarp), Place.the_scarp.field().ground)
+  labels = labels_in(Place.the_scarp.field())
   var wedges = 0
-  for row in [26, 33] {
+  for row in [26, 28, 33] {
     for column in 3..77 {
       middle = Vector(F64(column) + 0.5, F64(row) + 0.5)
+      if labels.any(((spot, _)) => spot.distance_to(middle) < 1.2) { continue }
       halves = [0.25, -0.25].map(step => land.slope_at(middle + Vector(step, -step)))
       steep = halves.first_where(slope => slope.length() > 0.25)
       expect is_warning_red(color_on(tab, "#land", middle)) == (steep is not none)

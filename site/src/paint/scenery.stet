@@ -12,18 +12,24 @@ import ./pen { Pen }
 
 pub const shadow = "#28301444"
 
-const north_arrow = Vector(12.0, 46.0)
+// This spot is open, gentle ground in every field.
+const north_arrow = Vector(4.0, 16.0)
 
 pub fn draw(pen: Pen, field: Field) {
   // No wedge is drawn over any writing.
   claim before land.draw_wedge(_) { Pen.label never called }
 
-  land.draw(pen, field.ground, spot => is_clear(field, spot))
-
   // The seed is fixed, so the leaves stay where they are when the map is drawn again.
   var chance = random.new(7)
-  for patch in field.mud { draw_mud(pen, patch, edit chance) }
-  land.draw_steep_ground(pen, field.ground)
+  land.draw(
+    pen,
+    field.ground,
+    spot => is_clear(field, spot),
+    () => {
+      for patch in field.mud { draw_mud(pen, patch, edit chance) }
+    },
+  )
+
   for pond in field.ponds { draw_pond(pen, pond, edit chance) }
   for molehill in field.molehills { draw_molehill(pen, molehill, edit chance) }
   draw_barn(pen, field.barn)
