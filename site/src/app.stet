@@ -10,6 +10,9 @@ import ./map { FieldMap }
 import ./picker { FieldPicker }
 import ./records
 import ./rules/farm
+import ./sound { Speaker, WebAudio }
+
+with Speaker = WebAudio {}
 
 var is_picking = false
 var shows_help = false

@@ -3,13 +3,18 @@ import browser
 import ./paint/bursts { Cue }
 import ./records
 
-// A browser allows sound only after a click or a key press, so this is made for the first push.
-var audio: AudioContext? = none
+// A tone slides from one pitch to another. The pitches are in hertz, and the times in seconds.
+pub data Tone { from: F64, to: F64, length: F64, delay: F64, is_harsh: Bool }
+
+// This is a port so that a test can listen.
+pub port Speaker {
+  sound(tone: Tone)
+}
 
 pub fn play(cue: Cue) {
   claim if old records.is_muted { slide never called }
 
-  if records.is_muted or not window.supports("AudioContext") { return }
+  if records.is_muted { return }
   match cue {
     :shove => slide(150.0, 70.0, 0.18)
     :thump => slide(110.0, 45.0, 0.22)
@@ -27,21 +32,34 @@ pub fn play(cue: Cue) {
   }
 }
 
-// The pitches are in hertz, and the times in seconds.
 fn slide(from: F64, to: F64, length: F64, delay: F64 = 0.0, is_harsh: Bool = false) {
-  if @audio is none { @audio = AudioContext() }
+  Speaker.sound(Tone { from, to, length, delay, is_harsh })
+}
+
+pub data WebAudio {}
+
+pub WebAudio is Speaker {
+  fn sound(self, tone: Tone) { start_tone(tone) }
+}
+
+// A browser allows sound only after a click or a key press, so this is made for the first push.
+var audio: AudioContext? = none
+
+fn start_tone(tone: Tone) {
+  if @audio is none and window.supports("AudioContext") { @audio = AudioContext() }
   context = @audio else return
-  start = context.current_time + delay
+  start = context.current_time + tone.delay
+  end = start + tone.length
 
-  tone = OscillatorNode(context, type: if is_harsh { :sawtooth } else { :triangle })
-  tone.frequency.set_value_at_time(from, start)
-  tone.frequency.exponential_ramp_to_value_at_time(to, start + length)
+  wave = OscillatorNode(context, type: if tone.is_harsh { :sawtooth } else { :triangle })
+  wave.frequency.set_value_at_time(tone.from, start)
+  wave.frequency.exponential_ramp_to_value_at_time(tone.to, end)
   volume = GainNode(context)
-  volume.gain.set_value_at_time(if is_harsh { 0.1 } else { 0.22 }, start)
-  volume.gain.exponential_ramp_to_value_at_time(0.001, start + length)
+  volume.gain.set_value_at_time(if tone.is_harsh { 0.1 } else { 0.22 }, start)
+  volume.gain.exponential_ramp_to_value_at_time(0.001, end)
 
-  tone.connect(volume)
+  wave.connect(volume)
   volume.connect(context.destination)
-  tone.start(start)
-  tone.stop(start + length)
+  wave.start(start)
+  wave.stop(end)
 }
