@@ -46,6 +46,11 @@ It's a web page that draws on a 2D canvas, written in Stet. Stet's pages are exp
 - Proved: the report has that same count and bill. Its takings are £40 for each dry bale delivered and £20 for each soggy one, less £15 for each broken section.
 - Only tested: working out how near a bale is to a section and how fast it's closing, that a joint in a fence makes no difference to a bounce, that no field has a section laid twice, and the figures on the page.
 
+**With the sound on, a push, a thump, a tip, a broken fence, a splash and a delivery each make their own sound.**
+- Proved: a push asks for its sound, and so does each of the others when it's marked on the map. A sound that's asked for sends a tone to the speaker if and only if the game isn't muted.
+- Only tested, with a fake speaker: that a roll marks what happens in it, and which tones make up each sound.
+- Neither: that the browser's Web Audio, behind the speaker, makes those tones audible.
+
 It's also proved that:
 - A bale gets only one push, and only one rolls at a time. It sets off from where the field has it, with the speed and heading of its aim. Working those out from a bearing and a strength is only tested.
 - A bale is stranded or sunk only after a step in which it moved less than a fifth of a millimeter.
@@ -54,9 +59,8 @@ It's also proved that:
 - Every bale that's neither rolling nor delivered counts as a bumper. Bouncing off one is only tested.
 - It takes every bale home dry, and no repairs, to earn three stars. It takes half of a perfect day's takings to earn two, and a profit to earn one.
 - Starting over, or picking the same field, keeps the aims and the last paths.
-- No tone is started for something that happens while the game is muted.
 
-The rest is only tested: which points are in the barn or a pond, rolling, skidding, swinging and bouncing, that no bale leaps or goes through anything, that rolls end inside the hedges, and that every field can be won with three stars. So are the controls, the saved records, and that ponds, mud, molehills, trees, hedges, fences and the barn are drawn where a bale meets them, to within a meter. No test listens to the sounds.
+The rest is only tested: which points are in the barn or a pond, rolling, skidding, swinging and bouncing, that no bale leaps or goes through anything, that rolls end inside the hedges, and that every field can be won with three stars. So are the controls, the saved records, and that ponds, mud, molehills, trees, hedges, fences and the barn are drawn where a bale meets them, to within a meter.
 
 ## The code
 

@@ -11,11 +11,17 @@ import ./words { money }
 pub var showing: List<Burst> = []
 
 pub fn show(cue: Cue, motion: Motion, caption: Str = "") {
+  claim sound.play(cue) called and sound.play.calls.size == 1
+
   @showing.push(Burst { cue, motion, caption })
   sound.play(cue)
 }
 
 pub fn mark_happening(happening: Happening, motion: Motion) {
+  claim happening != :thump or sound.play(:thump) called
+  claim happening != :crack or sound.play(:crack) called
+  claim happening != :splash or sound.play(:splash) called
+
   match happening {
     :thump => show(:thump, motion)
     :crack => show(:crack, motion, caption: money(-repair_fee))
@@ -24,6 +30,9 @@ pub fn mark_happening(happening: Happening, motion: Motion) {
 }
 
 pub fn mark_fate(bale: Bale, is_soggy: Bool) {
+  claim bale.fate != :delivered or sound.play(:delivery) called
+  claim bale.fate != :tipped or sound.play(:tip) called
+
   price = if is_soggy { soggy_price } else { dry_price }
   if bale.fate == :delivered { show(:delivery, bale.motion, caption: "+{money(price)}") }
   if bale.fate == :tipped { show(:tip, bale.motion, caption: "Tipped!") }

@@ -8,6 +8,7 @@ import ./rules/field { Field }
 import ./rules/motion { tick_seconds }
 import ./rules/report { Report }
 import ./rules/vector { Vector }
+import ./sound
 
 // Seconds in the field for each of the player's.
 const usual_pace = 1.5
@@ -97,6 +98,8 @@ pub fn set_aim(next: Aim) {
 }
 
 pub fn push() {
+  claim not (Day.push returned true) or sound.play(:shove) called
+
   if not @today.push(@chosen, @chosen_aim) { return }
   @is_hurried = false
   @tracks[@chosen] = []

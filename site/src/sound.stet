@@ -12,7 +12,7 @@ pub port Speaker {
 }
 
 pub fn play(cue: Cue) {
-  claim if old records.is_muted { slide never called }
+  claim if old records.is_muted { Speaker.sound never called } else { Speaker.sound called }
 
   if records.is_muted { return }
   match cue {
