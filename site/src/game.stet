@@ -1,5 +1,6 @@
 // The state of the game, and the clock that drives it.
 import ./effects
+import ./kept_aims
 import ./records
 import ./rules/aim { Aim }
 import ./rules/day { Day }
@@ -15,13 +16,14 @@ const usual_pace = 1.5
 const hurried_pace = 6.0
 
 pub var place = records.last_place
-pub var today = first_morning(@place.field())
+pub var today = first_morning(@place)
 
 // The bale that's being aimed or is rolling, or in the evening the one that went last.
 pub var chosen: Size = 0
 
-// Each bale keeps its aim when the day starts over, so that a near miss can be corrected.
-var aims = opening_aims(@today.field)
+// Each bale keeps its aim when the day starts over, so that a near miss can be corrected. These
+// are recalled only on coming to a field, so another tab can't turn a bale in this one's day.
+var aims = kept_aims.recall(@place, @today.field)
 
 // The path of each bale's latest roll, by its index. These outlast starting over too.
 pub var tracks = Map<Size, List<Vector>>()
@@ -38,11 +40,10 @@ pub live is_evening = @today.is_over()
 pub live tally = Report(@today)
 pub live forecast = if @is_aiming { @today.forecast(@chosen, @chosen_aim) } else { [] }
 
-fn opening_aims(field: Field) -> List<Aim> {
-  field.bales.map(start => Aim(Aim.from_arrow(field.barn.door - start).bearing, 50))
+fn first_morning(first: Place) -> Day {
+  field = first.field()
+  morning(field, kept_aims.recall(first, field))
 }
-
-fn first_morning(field: Field) -> Day { morning(field, opening_aims(field)) }
 
 fn morning(field: Field, bale_aims: [Aim]) -> Day {
   var fresh = Day(field)
@@ -51,7 +52,7 @@ fn morning(field: Field, bale_aims: [Aim]) -> Day {
 }
 
 pub fn go_to(next: Place) {
-  // The aims and the tracks are only ever thrown away on leaving their field.
+  // The aims and the tracks are only ever replaced on leaving their field.
   claim if next == old @place { @aims == old @aims and identical(@tracks, old @tracks) }
 
   // A day that's under way goes on.
@@ -62,7 +63,7 @@ pub fn go_to(next: Place) {
 
   field = next.field()
   @place = next
-  @aims = opening_aims(field)
+  @aims = kept_aims.recall(next, field)
   @tracks = Map()
   begin_day(field)
   records.note_visit(next)
@@ -95,6 +96,7 @@ pub fn set_aim(next: Aim) {
   if not @is_aiming { return }
   @aims[@chosen] = next
   @today.turn(@chosen, next)
+  kept_aims.keep(@place, @today.field, @chosen, next)
 }
 
 pub fn push() {

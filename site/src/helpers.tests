@@ -1,4 +1,5 @@
 import test_tabs { BrowserTab, TestColor, becomes_true, css, open_tab, wait }
+import ./rules/aim { Aim }
 import ./rules/farm { Place }
 import ./rules/vector { Vector }
 
@@ -25,6 +26,18 @@ pub fn open_game() -> BrowserTab {
 
 pub fn fates(tab: BrowserTab) -> List<Text> { tab.texts(css(".bale span")) }
 pub fn settings(tab: BrowserTab) -> List<Text> { tab.texts(css(".setting b")) }
+
+// Chooses each bale in turn, and ends with the first. They all have to be waiting.
+pub fn aims_shown(tab: BrowserTab) -> List<Aim> {
+  var aims = List<Aim>()
+  for number in reverse 1..=fates(tab).size {
+    tab.click("Bale {number} Waiting")
+    (bearing, strength) = (tab.value("Bearing").to_int(), tab.value("Strength").to_int())
+    aims.insert(0, Aim(bearing else panic("no bearing"), strength else panic("no strength")))
+  }
+
+  aims
+}
 
 pub fn set_sliders(tab: BrowserTab, bearing: Int, strength: Int) {
   tab.type("Bearing", "{bearing}")

@@ -1,4 +1,5 @@
 // The player's one decision about a bale. It's in whole numbers, so a push can be repeated exactly.
+import json { Json }
 import ./vector { Vector }
 
 // Degrees clockwise from north, as on a compass.
@@ -14,6 +15,7 @@ const top_speed = 10.0
 const longest_arrow = 16.0
 
 pub data Aim { bearing: Bearing, strength: Strength }
+pub Aim is Json { is_saved = true }
 
 pub fn Aim.new(bearing: Bearing, strength: Strength) -> Aim { Aim { bearing, strength } }
 
