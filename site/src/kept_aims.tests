@@ -1,3 +1,4 @@
+import random
 import test_tabs { BrowserTab, css, open_blank_tab, wait }
 import ./helpers {
   aims_shown, color_on, fates, finish_roll, open_game, pick_field, play_perfect_day, set_sliders,
@@ -108,4 +109,66 @@ test "if the browser can't save, aims are kept until the reload" {
   expect aims_shown(tab) == [Aim(10, 20), Aim(110, 100), Aim(80, 50)]
   tab.reload()
   expect aims_shown(tab) == [Aim(10, 20), Aim(99, 50), Aim(80, 50)]
+}
+
+test "a second tab doesn't turn the first tab's bales, and neither wipes the other's aims" {
+  set_time_limit(2m)
+  (first, second) = (open_game(), open_game())
+  aim_bale(second, 2, Aim(200, 30))
+  first.click("Start over")
+  expect aims_shown(first) == paddock_opening
+
+  aim_bale(first, 1, Aim(10, 20))
+  pick_field(second, "Sidelong")
+  aim_bale(second, 1, Aim(77, 55))
+  aim_bale(first, 3, Aim(300, 90))
+  expect aims_shown(first) == [Aim(10, 20), Aim(99, 50), Aim(300, 90)]
+
+  first.reload()
+  expect first.texts(css("h2")) == ["Sidelong"] and aims_shown(first)[0] == Aim(77, 55)
+  pick_field(first, "Home Paddock")
+  expect aims_shown(first) == [Aim(10, 20), Aim(200, 30), Aim(300, 90)]
+}
+
+// With two fields, steps often meet in the same one.
+table opening_in(place: Place) -> List<Aim> {
+  :home_paddock => paddock_opening
+  else          => [Aim(106, 50), Aim(95, 50), Aim(82, 50)]
+}
+
+// What a tab should show: its field, and its bales' aims.
+data Shown { place: Place, aims: List<Aim> }
+
+test "whatever two tabs do, a bale has the aim that it was last given" {
+  set_time_limit(3m)
+  var chance = random.new(each(0..3))
+  tabs = [open_game(), open_game()]
+  var kept = Map.of([Place.home_paddock, :sidelong], place => (place, opening_in(place)))
+  var last_place = Place.home_paddock
+  var model = List.filled(2, Shown { place: last_place, aims: paddock_opening })
+  for _ in 0..14 {
+    which = chance.below(2)
+    tab = tabs[which]
+    edit shown = model[which]
+    match chance.below(6) {
+      0 => {
+        tab.reload()
+        shown = Shown { place: last_place, aims: kept[last_place] }
+      }
+      1 => {
+        last_place = if shown.place == :sidelong { :home_paddock } else { :sidelong }
+        pick_field(tab, last_place.title)
+        shown = Shown { place: last_place, aims: kept[last_place] }
+      }
+      2 => for button in ["Push!", "Start over"] { tab.click(button) }
+      else => {
+        (index, aim) = (chance.below(3), Aim(chance.below(360), 10 + chance.below(91)))
+        aim_bale(tab, index + 1, aim)
+        shown.aims[index] = aim
+        kept[shown.place][index] = aim
+      }
+    }
+
+    expect aims_shown(tab) == shown.aims
+  }
 }
