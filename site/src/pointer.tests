@@ -77,3 +77,15 @@ test "a bale that's turned by dragging is a bumper at that angle, after starting
     tab.click("Start over")
   }
 }
+
+test "a drag that outlasts its field doesn't aim a bale in the next, even if it's interrupted" {
+  tab = open_game()
+  spot = pixel_of(tab, Vector(24.0, 37.0))
+  tab.finger_down(css("#map"), spot.x, spot.y)
+  tab.press_in("Fields", "enter")
+  tab.press_in(css(".place", showing: "Sidelong"), "enter")
+  tab.finger_move(css("#map"), 5.0, 5.0)
+  expect settings(tab) == ["106° E", "50%"]
+  tab.cancel_touch()
+  expect settings(tab) == ["106° E", "50%"]
+}
