@@ -1,5 +1,7 @@
 import test_tabs { BrowserTab, css, wait }
-import ./helpers { color_on, fates, open_game, pick_field, pixel_of, point_to, settings, shove }
+import ./helpers {
+  aims_shown, color_on, fates, open_game, pick_field, pixel_of, point_to, settings, shove,
+}
 
 with test_tabs
 
@@ -88,4 +90,28 @@ test "a drag that outlasts its field doesn't aim a bale in the next, even if it'
   expect settings(tab) == ["106° E", "50%"]
   tab.cancel_touch()
   expect settings(tab) == ["106° E", "50%"]
+}
+
+test "however a drag is left behind and then ends, it changes no bale but its own" {
+  set_time_limit(2m)
+  tab = open_game()
+  (leaves_field, is_interrupted) = (each(true, false), each(true, false))
+  spot = pixel_of(tab, Vector(24.0, 37.0))
+  tab.finger_down(css("#map"), spot.x, spot.y)
+  if leaves_field {
+    tab.press_in("Fields", "enter")
+    tab.press_in(css(".place", showing: "Sidelong"), "enter")
+  } else {
+    tab.press("n")
+  }
+
+  tab.finger_move(css("#map"), 5.0, 5.0)
+  if is_interrupted { tab.cancel_touch() } else { tab.finger_up() }
+  for (title, aims) in [
+    ("Home Paddock", [Aim(180, 75), Aim(99, 50), Aim(80, 50)]),
+    ("Sidelong", [Aim(106, 50), Aim(95, 50), Aim(82, 50)]),
+  ] {
+    pick_field(tab, title)
+    expect aims_shown(tab) == aims
+  }
 }
