@@ -2,13 +2,14 @@
 import ./camera { Camera }
 import ./game
 import ./rules/aim { Aim }
+import ./rules/farm { Place }
 import ./rules/vector { Vector }
 
 // A press counts as being on a bale if it's this many meters from its middle.
 const reach = 2.2
 
 // `aim_before` is put back if the drag is interrupted.
-data Drag { pointer: Int, bale: Size, aim_before: Aim }
+data Drag { pointer: Int, place: Place, bale: Size, aim_before: Aim }
 
 var drag: Drag? = none
 
@@ -19,7 +20,13 @@ fn spot_of(event: PointerEvent) -> Vector {
 pub fn press(event: PointerEvent) {
   if event.button != 0 or not game.is_aiming or @drag is not none { return }
   if waiting_bale_at(spot_of(event)) is some(index) { game.choose(index) }
-  @drag = Drag { pointer: event.id, bale: game.chosen, aim_before: game.chosen_aim }
+  @drag = Drag {
+    pointer: event.id,
+    place: game.place,
+    bale: game.chosen,
+    aim_before: game.chosen_aim,
+  }
+
   move(event)
 }
 
@@ -29,10 +36,11 @@ fn waiting_bale_at(spot: Vector) -> Size? {
   })
 }
 
-// A drag can outlast its bale, if that's pushed with a key. It mustn't go on to aim the next.
+// A drag can outlast its bale or its field, if a key is pressed. It mustn't go on to aim another.
 fn drag_of(event: PointerEvent) -> Drag? {
   held = try @drag
-  if held.pointer == event.id and held.bale == game.chosen { held } else { none }
+  is_same_bale = held.place == game.place and held.bale == game.chosen
+  if held.pointer == event.id and is_same_bale { held } else { none }
 }
 
 pub fn move(event: PointerEvent) {
