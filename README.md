@@ -46,6 +46,12 @@ It's a web page that draws on a 2D canvas, written in Stet. Stet's pages are exp
 - Proved: the report has that same count and bill. Its takings are £40 for each dry bale delivered and £20 for each soggy one, less £15 for each broken section.
 - Only tested: working out how near a bale is to a section and how fast it's closing, that a joint in a fence makes no difference to a bounce, that no field has a section laid twice, and the figures on the page.
 
+**A bale's aim changes only when you change it.**
+- Proved: setting an aim changes just the chosen bale's, and asks for that same aim to be kept for that bale and field. Nothing else asks for one to be kept, and keeping one writes only under its own field's key.
+- Proved: a field's aims read back from their saved text as they were. Text that isn't one valid aim for each bale gives the opening aims.
+- Proved: starting over, or picking the same field, keeps the aims and the last paths.
+- Only tested: that the right aims are put in storage and taken up again, with two tabs and when the browser can't save too, and that a drag aims only the bale that it began with.
+
 **With the sound on, a push, a thump, a tip, a broken fence, a splash and a delivery each make their own sound.**
 - Proved: a push asks for its sound, and so does each of the others when it's marked on the map. A sound that's asked for sends a tone to the speaker if and only if the game isn't muted.
 - Only tested, with a fake speaker: that a roll marks what happens in it, and which tones make up each sound.
@@ -58,15 +64,14 @@ It's also proved that:
 - A bale visits a pond just when either end or its middle is in the water. The report lists just the ponds that were visited, and so any in which a bale has sunk.
 - Every bale that's neither rolling nor delivered counts as a bumper. Bouncing off one is only tested.
 - It takes every bale home dry, and no repairs, to earn three stars. It takes half of a perfect day's takings to earn two, and a profit to earn one.
-- Starting over, or picking the same field, keeps the aims and the last paths.
 
-The rest is only tested: which points are in the barn or a pond, rolling, skidding, swinging and bouncing, that no bale leaps or goes through anything, that rolls end inside the hedges, and that every field can be won with three stars. So are the controls, the saved records, and that ponds, mud, molehills, trees, hedges, fences and the barn are drawn where a bale meets them, to within a meter.
+The rest is only tested: which points are in the barn or a pond, rolling, skidding, swinging and bouncing, that no bale leaps or goes through anything, that rolls end inside the hedges, and that every field can be won with three stars. So are the controls, including what Space does, the saved records, and that ponds, mud, molehills, trees, hedges, fences and the barn are drawn where a bale meets them, to within a meter.
 
 ## The code
 
 - site/src/rules/ has the game, with no vars or views. Start at day.stet. The fields are in layouts.stet. If you change one, or the physics, farm.tests may need new winning pushes.
 - edges.stet and rounding.stet, in that folder, never run. They prove that rounding can't take a contour off the ground.
 - site/src/paint/ draws on the canvas.
-- The rest of site/src/ is the page. game.stet has its state and its clock.
+- The rest of site/src/ is the page. game.stet has its state and its clock. records.stet and kept_aims.stet have what the browser remembers.
 
 The page uses Stet's look, icons, dialog, shortcuts and data table. It leaves out tabs for choosing a field, since their arrow keys would throw away a day while you meant to aim. It leaves out zoomable, since a drag on the map aims and the whole field is always in view, and toasts, since the news of a bale should stay until the next push.

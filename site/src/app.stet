@@ -4,6 +4,7 @@ import ./controls { Controls }
 import ./evening { EveningReport }
 import ./game
 import ./help { Help }
+import ./kept_aims
 import ./keys
 import ./legend { Legend }
 import ./map { FieldMap }
@@ -13,6 +14,9 @@ import ./rules/farm
 import ./sound { Speaker, WebAudio }
 
 with Speaker = WebAudio {}
+
+// Only aiming a bale saves an aim. Coming to a field or loading the page never does.
+claim never uses kept_aims.keep except [game.set_aim]
 
 var is_picking = false
 var shows_help = false

@@ -93,6 +93,16 @@ pub fn choose_next() {
 }
 
 pub fn set_aim(next: Aim) {
+  // Just the chosen bale gets the aim, and the browser is given the same.
+  claim @aims.size == old @aims.size and every index, earlier in old @aims {
+    @aims[index] == if index == old @chosen and old @is_aiming { next } else { earlier }
+  }
+
+  claim kept_aims.keep.calls.size == if old @is_aiming { 1 } else { 0 }
+  claim before kept_aims.keep(where_kept, _, index, aim) {
+    where_kept == old @place and index == old @chosen and aim == next
+  }
+
   if not @is_aiming { return }
   @aims[@chosen] = next
   @today.turn(@chosen, next)
