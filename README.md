@@ -38,7 +38,7 @@ It's a web page that draws on a 2D canvas, written in Stet. Stet's pages are exp
 - Proved: when a bale is drawn, it's at its own position, and on its end if and only if it has tipped. A red wedge is asked for on every square of the map that has a triangle steeper than the limit, and none is drawn after any writing, so none lies over a number.
 - Proved: the figure for a slope, in the gauge or the news of a tip, is over 25% if and only if that slope is over the limit.
 - Only tested: that the limit is 25%, that the gauge and the news each give the slope of the bale that they name, and how the bales and wedges look on the canvas.
-- Only tested: that each height is on a patch of plain paper, that steep ground under a patch has a wedge showing on the next square, and that the north arrow is on open, gentle ground in every field.
+- Only tested: that each height and the north arrow are on patches of plain paper, that steep ground under a number has a wedge showing on the next square, and that the arrow is on open, gentle ground in every field.
 
 **Each broken section of fence is charged exactly once.**
 - Proved: a day begins with no bill, the bill is always one fee for each broken section, and no section stands up again.

@@ -10,7 +10,7 @@ import ./pen { Pen }
 
 const contour_ink = "#7a4f22"
 const steep_ink = "#c2402a"
-const paper = "#fbf5df"
+pub const paper = "#fbf5df"
 
 // Points to the north-west, where the light comes from.
 const toward_sun = Vector(-0.7, -0.7)

@@ -152,6 +152,7 @@ fn draw_yard(pen: Pen, side: F64) {
 
 fn draw_north_arrow(pen: Pen) {
   needle = [Vector(0.0, -1.0), Vector(0.7, 1.4), Vector(0.0, 0.8), Vector(-0.7, 1.4)]
+  pen.oval(north_arrow - Vector(0.0, 0.4), 1.3, 2.5, land.paper)
   pen.polygon(needle.map(corner => north_arrow + corner), "#4d331c")
   pen.label("N", north_arrow - Vector(0.0, 1.9), 1.2, "#4d331c", halo: "transparent")
 }

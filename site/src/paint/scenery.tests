@@ -115,4 +115,10 @@ test "in every field, the north arrow is drawn on open ground, away from any tha
   pick_field(tab, place.title)
   wait(500ms)
   expect color_on(tab, "#land", north_arrow) == TestColor { r: 77, g: 51, b: 28, a: 255 }
+
+  // No contour runs between the needle and its N.
+  for step in -3..=3 {
+    between = north_arrow + Vector(F64(step) * 0.2, -1.25)
+    expect color_on(tab, "#land", between) == TestColor { r: 251, g: 245, b: 223, a: 255 }
+  }
 }
