@@ -17,8 +17,12 @@ It's a web page that draws on a 2D canvas, written in Stet. Stet's pages are exp
 - A bale that creeps is left to creep, which can take most of a minute. **Hurry** speeds it up.
 - A bale in the barn earns £40, or £20 if an end or its middle has touched a pond. A section of fence costs £15, and only a fast bale breaks one. A pond counts once in the report, however many bales visit it.
 - Any profit earns a star, half of a perfect day's takings earns two, and a perfect day three.
-- **Start over** keeps your aims and shows each bale's last path. So does picking the same field in the evening.
-- **The browser remembers** your field, your best days, Mute, and every bale's aim in every field, as you last set it. It doesn't keep the day. After a reload or a visit to another field, every bale is waiting at its kept aim, every fence stands, and there are no last paths.
+- **Take back**, or Z, undoes the day's latest push, rolling or at rest, and then the one before, back to the morning. It's free, and holding Z takes back one push at most. That bale is waiting, dry and chosen, the sections that it broke stand again, and every bale keeps its aim as you last set it.
+- Take back and Z work in the evening report too, which then closes until the day ends again. Z does nothing in Help or Fields. Every day that ends counts toward your best, whatever you take back.
+- **Tries.** The panel lists the chosen bale's last three pushes, newest first, each once its roll has ended. One that Take back or Start over interrupts is "Cut short". A try with the same bearing and strength as a listed one replaces it, even if it's cut short. Choosing a try gives a waiting bale that aim, and doesn't push.
+- While you aim, the map shows those tries' paths. A is the newest and is a bold line, B is dashed and C is dotted. A try shows what happened then, so the same aim can end differently once a bumper or a fence has changed.
+- **Start over** keeps your aims and your tries, and leaves no push to take back. So does picking the same field in the evening.
+- **The browser remembers** your field, your best days, Mute, and every bale's aim in every field, as you last set it. It doesn't keep the day. After a reload or a visit to another field, every bale is waiting at its kept aim, every fence stands, and there are no tries and no push to take back.
 - A field whose saved aims are damaged, out of range or for the wrong number of bales gets its opening aims, and nothing else is lost. If the browser can't save, aims are kept until the reload.
 - Aiming in a second tab never turns a bale in the first tab's day, even on starting over. The first tab takes up those aims when it reloads or next comes to that field.
 
@@ -45,6 +49,8 @@ It's a web page that draws on a 2D canvas, written in Stet. Stet's pages are exp
 - Proved: in each step of a roll, the only section that can break is the nearest standing one that the bale touches. It breaks if and only if the bale is heading for it at over 3 m/s.
 - Proved: the report has that same count and bill. Its takings are £40 for each dry bale delivered and £20 for each soggy one, less £15 for each broken section.
 - Only tested: working out how near a bale is to a section and how fast it's closing, that a joint in a fence makes no difference to a bounce, that no field has a section laid twice, and the figures on the page.
+
+**After any pushes and take-backs, the day is as if you had turned the same bales and never made the pushes that you took back.** Until its push is taken back or the day starts over, a bale stays where it came to rest, and each section that it broke is charged once. Taking back never changes an aim or lowers a best day.
 
 **A bale's aim changes only when you change it.**
 - Proved: setting an aim changes just the chosen bale's, and asks for that same aim to be kept for that bale and field. Nothing else asks for one to be kept, and keeping one writes only under its own field's key.
