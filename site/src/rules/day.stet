@@ -1,4 +1,4 @@
-// A day's work in one field. Only `turn`, `push` and `tick` can change it.
+// A day's work in one field. Only `turn`, `push`, `tick` and `take_back` can change it.
 import ./aim { Aim }
 import ./bale { Bale, side_slope, tipping_limit }
 import ./collisions { Happening, breaks_what_it_hits, collide }
@@ -10,11 +10,16 @@ import ./vector { Vector }
 // A bale has had an end or its middle in a pond. Each is known by its place in the field's list.
 pub data Visit { bale: Size, pond: Size }
 
+// A push that stands, with the fences as they were just before it.
+pub data Push { bale: Size, aim: Aim, fences_before: Fences }
+
 pub type Day {
   pub readonly field: Field,
   pub readonly bales: List<Bale>,
   pub readonly fences: Fences,
   pub readonly visits: List<Visit> = [],
+  // The latest is last.
+  pub readonly pushes: List<Push> = [],
 }
   claim @fences.is_broken.size == @field.fence_sections.size
 
@@ -35,19 +40,22 @@ pub type Day {
     }
   }
 
-  // Nothing moves a bale that's at rest, mends a fence or changes the field, even a method that's
-  // added later.
+  // Nothing changes the field, and nothing but taking back moves a bale that's at rest or mends a
+  // fence, even a method that's added later.
   claim every pub method {
-    @bales.size == old @bales.size and every i, earlier in old @bales {
+    identical(@field, old @field) and @bales.size == old @bales.size
+  }
+  claim every pub method except [take_back] {
+    every i, earlier in old @bales {
       if earlier.is_at_rest() { identical(@bales[i], earlier) }
     }
   }
-  claim every pub method {
-    identical(@field, old @field) and every i, was_broken in old @fences.is_broken {
+  claim every pub method except [take_back] {
+    every i, was_broken in old @fences.is_broken {
       if was_broken { @fences.is_broken[i] }
     }
   }
-  claim every pub method except [tick] {
+  claim every pub method except [tick, take_back] {
     identical(@fences, old @fences) and @visits == old @visits
   }
 
@@ -104,7 +112,20 @@ pub fn Day.push(edit self, index: Size, aim: Aim) -> Bool {
 
   if @bales[index].fate != :waiting or @rolling_bale() is not none { return false }
   @bales[index].push(aim)
+  @pushes.push(Push { bale: index, aim, fences_before: @fences })
   true
+}
+
+// Undoes the latest push, and returns its bale. The others are left alone, so one that has been
+// turned since stays turned.
+pub fn Day.take_back(edit self) -> Size? {
+  latest = try @pushes.pop()
+  var waiting = Bale(@field.bales[latest.bale])
+  waiting.turn(latest.aim.heading())
+  @bales[latest.bale] = waiting
+  @fences = latest.fences_before
+  @visits.retain(visit => visit.bale != latest.bale)
+  latest.bale
 }
 
 spec fn rolled_on(moving: Motion, field: Field) -> Motion {

@@ -107,3 +107,28 @@ test "a waiting bale can be turned to send another north or south" {
   for _ in 0..1200 { _ = today.tick() }
   expect (today.bales[0].motion.position.y - 25.0) * side > 5.0
 }
+
+test "with no push to take back, nothing changes" {
+  morning = Day(bare_field())
+  var today = copy morning
+  expect today.take_back() is none and today == morning
+}
+
+test "taking back mends just the sections that the latest push broke" {
+  field = fenced_field([Vector(14.0, 25.0), Vector(10.0, 29.0)])
+  var today = play(field, [Aim(90, 100), Aim(90, 70)])
+  expect today.fences.is_broken == [false, true, true]
+  expect today.take_back() == 1
+  expect today.fences.is_broken == [false, true, false] and today.fences.bill == 15
+  expect today.take_back() == 0
+  expect today.fences.bill == 0 and today.bales.map(it => it.motion.position) == field.bales
+}
+
+test "a pond stays visited until each bale that has been in it is taken back" {
+  pond = Pond { name: "Dew Pond", water: Patch(Vector(20.0, 25.0), 3.0, 3.0) }
+  field = Field { ..bare_field(), ponds: [pond], bales: [Vector(10.0, 22.5), Vector(10.0, 27.5)] }
+  var today = play(field, [Aim(90, 100), Aim(90, 100)])
+  expect today.is_soggy(1) and today.take_back() == 1
+  expect today.was_visited(0) and today.is_soggy(0) and not today.is_soggy(1)
+  expect today.take_back() == 0 and not today.was_visited(0)
+}

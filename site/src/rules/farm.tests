@@ -144,3 +144,52 @@ test "a bale that another has stopped against doesn't leap when it's given a gen
   // At this speed it rolls about a centimeter in a tick.
   expect today.bales[2].motion.position.distance_to(today.field.bales[2]) < 0.02
 }
+
+// A push is left to roll for this many ticks, or until it stops.
+type Deed = turn(bale: Size, aim: Aim) | push(bale: Size, aim: Aim, ticks: Int)
+
+fn carry_out(edit today: Day, deed: Deed) {
+  match deed {
+    :turn(index, aim) => today.turn(index, aim)
+    :push(index, aim, ticks) => {
+      expect today.push(index, aim)
+      for _ in 0..ticks { _ = today.tick() }
+    }
+  }
+}
+
+// The model never undoes anything. It plays a new day, in which a push that was taken back is only
+// a turn.
+test "after any pushes and take-backs, the day is as if those pushes had never been made" (
+  seed: u32,
+) {
+  set_time_limit(2m)
+  var chance = random.new(seed)
+  field = Place.all[chance.below(8)].field()
+  var today = Day(field), deeds = List<Deed>()
+  for _ in 0..12 {
+    (index, aim) = (chance.below(field.bales.size), Aim(chance.below(360), 10 + chance.below(91)))
+    if today.rolling_bale() is none
+        and today.bales[index].fate == :waiting
+        and chance.below(5) > 0 {
+      deed: Deed = match chance.below(4) {
+        0 => :turn(index, aim)
+        1 => :push(index, aim, chance.below(4 * ticks_per_second))
+        else => :push(index, aim, 120 * ticks_per_second)
+      }
+
+      carry_out(edit today, deed)
+      deeds.push(deed)
+    } else if deeds.find_last_where(it => it is :push(_, _, _)) is some(latest) {
+      :push(pushed, pushed_aim, _) = copy deeds[latest] else panic("it isn't a push")
+      deeds[latest] = :turn(pushed, pushed_aim)
+      expect today.take_back() == pushed
+    } else {
+      expect today.take_back() is none
+    }
+  }
+
+  var model = Day(field)
+  for deed in deeds { carry_out(edit model, deed) }
+  expect today == model
+}
