@@ -39,9 +39,10 @@ aside {
 
 .setting { display: flex; justify-content: space-between; font-variant-numeric: tabular-nums }
 
-.go { display: flex; gap: 0.5rem }
-.go button { min-height: 2.9rem }
+.go { display: flex; gap: 0.35rem }
+.go button { min-height: 2.9rem; padding-inline: 0.5rem; white-space: nowrap }
 .go .primary { flex: 1; font: bold 1.25rem var(--font-heading) }
+.go .report { font-size: 1rem }
 
 .news { min-height: 2lh; margin: 0; font: italic 1rem / 1.3 var(--font-heading) }
 

@@ -10,13 +10,14 @@ pub view Controls() {
   <aside aria-label="Controls">
     <BaleList/>
     <Sliders/>
-    if game.is_evening {
-      <div class="go">
-        <button class="primary" on.click={evening.open()}>"Read the report"</button>
-      </div>
-    } else {
-      <PushButton/>
-    }
+    <div class="go">
+      if game.is_evening {
+        <button class="primary report" on.click={evening.open()}>"Read the report"</button>
+      } else {
+        <PushButton/>
+      }
+      <button disabled={not game.can_take_back} on.click={game.take_back()}>"Take back"</button>
+    </div>
     <News/>
     <LeanGauge/>
     <Tally/>
@@ -71,12 +72,8 @@ view Sliders() {
 
 // Hurrying has a button of its own, so that a late click can't push the next bale by accident.
 view PushButton() {
-  <div class="go">
-    <button class="primary" disabled={not game.is_aiming} on.click={game.push()}>"Push!"</button>
-    <button disabled={not game.is_rolling or game.is_hurried} on.click={game.hurry()}>
-      "Hurry"
-    </button>
-  </div>
+  <button class="primary" disabled={not game.is_aiming} on.click={game.push()}>"Push!"</button>
+  <button disabled={not game.is_rolling or game.is_hurried} on.click={game.hurry()}>"Hurry"</button>
 }
 
 view News() {

@@ -28,7 +28,7 @@ var aims = kept_aims.recall(@place, @today.field)
 // The path of each bale's latest roll, by its index. These outlast starting over too.
 pub var tracks = Map<Size, List<Vector>>()
 
-// The bale that came to rest most recently.
+// The bale that came to rest most recently, unless a push has been taken back since.
 pub var last_settled: Size? = none
 pub var is_hurried = false
 
@@ -37,6 +37,7 @@ pub live chosen_bale = @today.bales[@chosen]
 pub live is_aiming = @chosen_bale.fate == :waiting
 pub live is_rolling = @chosen_bale.fate == :rolling
 pub live is_evening = @today.is_over()
+pub live can_take_back = not @today.pushes.is_empty()
 pub live tally = Report(@today)
 pub live forecast = if @is_aiming { @today.forecast(@chosen, @chosen_aim) } else { [] }
 
@@ -116,6 +117,12 @@ pub fn push() {
   @is_hurried = false
   @tracks[@chosen] = []
   effects.show(:shove, @chosen_bale.motion)
+}
+
+pub fn take_back() {
+  @chosen = @today.take_back() else return
+  @last_settled = none
+  effects.clear()
 }
 
 pub fn hurry() { @is_hurried = true }

@@ -27,6 +27,13 @@ pub fn open_game() -> BrowserTab {
 pub fn fates(tab: BrowserTab) -> List<Text> { tab.texts(css(".bale span")) }
 pub fn settings(tab: BrowserTab) -> List<Text> { tab.texts(css(".setting b")) }
 
+pub fn chosen_bale(tab: BrowserTab) -> Text {
+  tab.texts(css(".bale[aria-pressed=true] b")).join("")
+}
+
+// The hay, the fences, the ponds and the takings.
+pub fn tally(tab: BrowserTab) -> List<Text> { tab.texts(css(".tally dd")) }
+
 // Chooses each bale in turn, and ends with the first. They all have to be waiting.
 pub fn aims_shown(tab: BrowserTab) -> List<Aim> {
   var aims = List<Aim>()
@@ -53,6 +60,11 @@ pub fn shove(tab: BrowserTab, bearing: Int, strength: Int) {
   set_sliders(tab, bearing, strength)
   tab.click("Push!")
   finish_roll(tab)
+}
+
+pub fn shove_bale(tab: BrowserTab, number: Int, bearing: Int, strength: Int) {
+  tab.click("Bale {number} Waiting")
+  shove(tab, bearing, strength)
 }
 
 pub fn shows_straw(tab: BrowserTab, point: Vector) -> Bool {

@@ -7,6 +7,7 @@ pub type Move =
   | turn(degrees: Int)
   | strengthen(percent: Int)
   | push
+  | take_back
   | hurry
   | next_bale
   | start_over
@@ -19,6 +20,7 @@ pub const commands: List<Command<Move>> = [
   Command { id: :strengthen(2), label: "Harder", keys: "up" },
   Command { id: :strengthen(-2), label: "Softer", keys: "down" },
   Command { id: :push, label: "Push", keys: "space" },
+  Command { id: :take_back, label: "Take back a push", keys: "z" },
   Command { id: :hurry, label: "Hurry", keys: "h" },
   Command { id: :next_bale, label: "Choose another bale", keys: "n" },
   Command { id: :start_over, label: "Start the day over", keys: "r" },
@@ -34,6 +36,8 @@ pub fn press(event: KeyEvent) {
     :strengthen(percent) => game.set_aim(game.chosen_aim.adjusted(harder: percent))
     // A key that's held down mustn't send off every bale in turn.
     :push => if not event.repeat { game.push() }
+    // Nor must it undo the whole day.
+    :take_back => if game.can_take_back and not event.repeat { game.take_back() } else { return }
     :hurry => game.hurry()
     :next_bale => game.choose_next()
     :start_over => game.start_over()
