@@ -123,6 +123,7 @@ pub fn take_back() {
   @chosen = @today.take_back() else return
   @last_settled = none
   effects.clear()
+  sound.hush()
 }
 
 pub fn hurry() { @is_hurried = true }

@@ -9,6 +9,9 @@ pub data Tone { from: F64, to: F64, length: F64, delay: F64, is_harsh: Bool }
 // This is a port so that a test can listen.
 pub port Speaker {
   sound(tone: Tone)
+
+  // Cuts off every tone, even one that's still waiting out its delay.
+  hush()
 }
 
 pub fn play(cue: Cue) {
@@ -32,6 +35,8 @@ pub fn play(cue: Cue) {
   }
 }
 
+pub fn hush() { Speaker.hush() }
+
 fn slide(from: F64, to: F64, length: F64, delay: F64 = 0.0, is_harsh: Bool = false) {
   Speaker.sound(Tone { from, to, length, delay, is_harsh })
 }
@@ -40,10 +45,14 @@ pub data WebAudio {}
 
 pub WebAudio is Speaker {
   fn sound(self, tone: Tone) { start_tone(tone) }
+  fn hush(self) { stop_tones() }
 }
 
 // A browser allows sound only after a click or a key press, so this is made for the first push.
 var audio: AudioContext? = none
+
+// The tones that may not have ended yet, and when each will.
+var playing: List<(OscillatorNode, F64)> = []
 
 fn start_tone(tone: Tone) {
   if @audio is none and window.supports("AudioContext") { @audio = AudioContext() }
@@ -62,4 +71,11 @@ fn start_tone(tone: Tone) {
   volume.connect(context.destination)
   wave.start(start)
   wave.stop(end)
+  @playing.retain(((_, ends_at)) => ends_at > context.current_time)
+  @playing.push((wave, end))
+}
+
+fn stop_tones() {
+  for (wave, _) in @playing { wave.stop() }
+  @playing = []
 }

@@ -1,11 +1,15 @@
-import test_tabs
-import ./helpers { open_game, pick_field, play_poor_day, shove }
+import test_tabs { wait }
+import ./helpers { fates, open_game, pick_field, play_poor_day, set_sliders, shove, shows_straw }
+import ./rules/aim { Aim }
+import ./rules/farm { Place }
+import ./rules/helpers as rule_helpers
 
 // The speaker's calls are recorded, so this has nothing to do.
 type Ear {}
 
 Ear is Speaker {
   fn sound(self, _tone: Tone) {}
+  fn hush(self) {}
 }
 
 with test_tabs, Speaker = Ear {}
@@ -60,4 +64,30 @@ test "with Mute on, the same pushes make no sound, until it's turned off" {
   tab.click("Unmute")
   tab.click("Push!")
   expect heard() == [:shove]
+}
+
+test "nothing more is heard of a roll that's taken back, and a tipped bale stays till its turn" {
+  set_time_limit(2m)
+  tab = open_game()
+  pick_field(tab, "The Scarp")
+  shove(tab, 70, 80)
+  set_sliders(tab, 102, 40)
+  tab.click("Push!")
+  wait(1s)
+  expect fates(tab)[1] == "Rolling" and Speaker.hush.calls.is_empty()
+  tab.press("z")
+  expect Speaker.hush.calls.size == 1
+  wait(20s)
+  expect fates(tab) == ["On its end", "Waiting", "Waiting"] and heard() == [:shove, :tip, :shove]
+
+  // This is near its edge, since the forecast's last dot will be on its middle.
+  tipped = rule_helpers.play(Place.the_scarp.field(), [Aim(70, 80)]).bales[0].motion
+  edge = tipped.position + tipped.forward().right() * 0.9
+  expect shows_straw(tab, edge)
+
+  tab.press("z")
+  wait(500ms)
+  expect fates(tab)[0] == "Waiting" and not shows_straw(tab, edge)
+  shove(tab, 103, 40)
+  expect fates(tab)[0] == "In the barn"
 }
