@@ -3,6 +3,7 @@ import fields
 import extra/data_table
 import widgets/dialog
 import ./game
+import ./keys
 import ./rules/fences { repair_fee }
 import ./rules/report { Report, dry_price, soggy_price }
 import ./stars { StarRow }
@@ -61,7 +62,12 @@ fn hay_details(report: Report) -> Text {
 
 pub view EveningReport() {
   if @stage == :open and game.is_evening {
-    <dialog.Dialog class="evening light" aria-label="Evening report" on.close={@stage = :closed}>
+    <dialog.Dialog
+      class="evening light"
+      aria-label="Evening report"
+      on.close={@stage = :closed}
+      on.keydown={keys.press_in_report(event)}
+    >
       <div class="dusk">
         <p>{game.place.title}</p>
         <h2>"Evening report"</h2>
@@ -102,6 +108,7 @@ view Choices() {
 
   <footer>
     <button class="ghost" on.click={@stage = :closed}>"See the field"</button>
+    <button on.click={game.take_back()}>"Take back"</button>
     <button class.primary={not @moves_on} autofocus={not @moves_on} on.click={game.start_over()}>
       "Try again"
     </button>

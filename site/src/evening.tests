@@ -1,7 +1,7 @@
 import test_tabs { BrowserTab, becomes_true, css, role, wait }
 import ./helpers {
   color_on, fates, finish_roll, open_game, play_perfect_day, play_poor_day, set_sliders, settings,
-  shove,
+  shove, tally,
 }
 import ./rules/vector { Vector }
 
@@ -139,4 +139,70 @@ test "the report opens by itself just if it hasn't been read, on each evening" {
   tab.click("Start over")
   play_perfect_day(tab)
   expect tab.is_visible(role(:dialog))
+}
+
+test "taking back closes the report until the day ends again, and the best day stands" {
+  set_time_limit(2m)
+  tab = open_game()
+  play_perfect_day(tab)
+  expect tab.texts(css(".total b")) == ["£120"] and tab.is_visible(role(:img, "3 of 3 stars"))
+  tab.press("z")
+  expect not tab.is_visible(role(:dialog)) and fates(tab)[2] == "Waiting" and tally(tab)[3] == "£80"
+
+  shove(tab, 111, 100)
+  expect tab.texts(css(".total b")) == ["£80"] and tab.is_visible(role(:img, "2 of 3 stars"))
+  expect tab.has_text(role(:dialog), "Horse Pond")
+  tab.click(css("dialog button", text: "Take back"))
+  expect not tab.is_visible(role(:dialog))
+  tab.click("Fields")
+  tab.press("z")
+  expect fates(tab) == ["In the barn", "In the barn", "Waiting"]
+  expect tab.texts(css(".best"))[0] == "Best £120 ★★★"
+}
+
+test "taking back at dusk calls off the report, and each day that ends counts" {
+  set_time_limit(2m)
+  tab = open_game()
+  for _ in 0..2 { shove(tab, 90, 100) }
+  for (bearing, best) in [(111, "Best £80 ★★☆"), (90, "Best £120 ★★★")] {
+    set_sliders(tab, bearing, 100)
+    tab.click("Push!")
+    expect becomes_true(1m, () => tab.is_visible("Read the report"))
+    tab.click("Take back")
+    expect not becomes_true(3s, () => tab.is_visible(role(:dialog)))
+    tab.click("Fields")
+    expect tab.texts(css(".best"))[0] == best
+    tab.click("Close")
+  }
+}
+
+test "Z is the only key of the game that works in the report, and only a fresh press of it" {
+  set_time_limit(2m)
+  tab = reach_dusk()
+  tab.focus("Take back")
+  wait(2s)
+  tab.click(css("dialog h2"))
+  tab.press("r")
+  expect tab.is_visible("Evening report")
+  tab.key_down("z")
+  tab.key_repeat("z")
+  expect fates(tab) == ["In the barn", "In the barn", "Waiting"]
+
+  // Space pushes, though a button had the focus before the report opened.
+  tab.press("space")
+  expect fates(tab)[2] == "Rolling"
+  finish_roll(tab)
+  tab.key_repeat("z")
+  expect tab.is_visible("Evening report")
+}
+
+test "Z closes a report that has opened over Help, and then does nothing in Help" {
+  set_time_limit(2m)
+  tab = reach_dusk()
+  tab.click("Help")
+  wait(2s)
+  expect tab.is_visible("Evening report")
+  for _ in 0..2 { tab.press("z") }
+  expect fates(tab) == ["In the barn", "In the barn", "Waiting"]
+  expect tab.texts(css("dialog h2")) == ["How to play"]
 }

@@ -28,9 +28,14 @@ pub const commands: List<Command<Move>> = [
 
 var listener = shortcuts.Listener()
 
-pub fn press(event: KeyEvent) {
+pub fn press(event: KeyEvent) { obey(event, commands) }
+
+// A dialog keeps its keys from the page, so the report passes on the one that works there.
+pub fn press_in_report(event: KeyEvent) { obey(event, commands.filter(it => it.id == :take_back)) }
+
+fn obey(event: KeyEvent, allowed: [Command<Move>]) {
   if is_for_focused_control(event) { return }
-  move = @listener.press(event, commands) else return
+  move = @listener.press(event, allowed) else return
   match move {
     :turn(degrees) => game.set_aim(game.chosen_aim.adjusted(turn: degrees))
     :strengthen(percent) => game.set_aim(game.chosen_aim.adjusted(harder: percent))

@@ -130,7 +130,7 @@ test "after a click that left the evening report, Space pushes" {
   play_perfect_day(tab)
   tab.press("escape")
   tab.press_in("Read the report", "enter")
-  tab.click(each("Try again", "Next field"))
+  tab.click(css("dialog button", text: each("Try again", "Next field", "Take back")))
   expect_space_only_pushes(tab)
 }
 
