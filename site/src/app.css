@@ -2,6 +2,7 @@
 main {
   display: grid;
   grid-template-columns: minmax(0, 1fr) 17rem;
+  grid-template-rows: auto auto auto 1fr;
   gap: 0.75rem 1rem;
   max-width: max(58rem, (100dvh - 9rem) * 1.6 + 20rem);
   margin: 0 auto;

@@ -1,8 +1,9 @@
 aside {
   display: flex;
   flex-direction: column;
-  gap: 0.8rem;
-  padding: 1rem;
+  grid-row: span 2;
+  gap: 0.5rem;
+  padding: 0.75rem 1rem;
   border: 1px solid var(--rule);
   border-radius: 10px;
   background: var(--paper);
@@ -61,7 +62,7 @@ aside {
 
 /* Where the panel doesn't fit in the window, Push stays beside the map. */
 @media (max-width: 900px) and (orientation: portrait), (max-width: 540px), (max-height: 500px) {
-  aside { padding: 0.6rem }
+  aside { grid-row: auto; padding: 0.6rem }
   .go { order: -2 }
   .news { order: -1 }
 }

@@ -4,6 +4,7 @@ import ./game
 import ./gauge { LeanGauge }
 import ./rules/aim { Aim, strongest, weakest }
 import ./rules/bale { side_slope }
+import ./try_list { TryList }
 import ./words
 
 pub view Controls() {
@@ -19,6 +20,7 @@ pub view Controls() {
       <button disabled={not game.can_take_back} on.click={game.take_back()}>"Take back"</button>
     </div>
     <News/>
+    <TryList/>
     <LeanGauge/>
     <Tally/>
   </aside>

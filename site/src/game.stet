@@ -8,6 +8,7 @@ import ./rules/farm { Place }
 import ./rules/field { Field }
 import ./rules/motion { tick_seconds }
 import ./rules/report { Report }
+import ./rules/tries { Tries, Try, latest_try }
 import ./rules/vector { Vector }
 import ./sound
 
@@ -28,12 +29,16 @@ var aims = kept_aims.recall(@place, @today.field)
 // The path of each bale's latest roll, by its index. These outlast starting over too.
 pub var tracks = Map<Size, List<Vector>>()
 
+// Each bale's tries, by its index. These outlast taking back and starting over.
+var bale_tries = Map<Size, Tries>()
+
 // The bale that came to rest most recently, unless a push has been taken back since.
 pub var last_settled: Size? = none
 pub var is_hurried = false
 
 pub live chosen_aim = @aims[@chosen]
 pub live chosen_bale = @today.bales[@chosen]
+pub live chosen_tries: List<Try> = @bale_tries.get(@chosen)?.listed else []
 pub live is_aiming = @chosen_bale.fate == :waiting
 pub live is_rolling = @chosen_bale.fate == :rolling
 pub live is_evening = @today.is_over()
@@ -66,6 +71,7 @@ pub fn go_to(next: Place) {
   @place = next
   @aims = kept_aims.recall(next, field)
   @tracks = Map()
+  @bale_tries = Map()
   begin_day(field)
   records.note_visit(next)
 }
@@ -73,6 +79,7 @@ pub fn go_to(next: Place) {
 pub fn start_over() {
   claim @aims == old @aims and identical(@tracks, old @tracks)
 
+  if @is_rolling { note_try() }
   begin_day(@today.field)
 }
 
@@ -120,6 +127,7 @@ pub fn push() {
 }
 
 pub fn take_back() {
+  if @is_rolling { note_try() }
   @chosen = @today.take_back() else return
   @last_settled = none
   effects.clear()
@@ -154,6 +162,7 @@ fn tick() {
   if @is_rolling { return }
 
   effects.mark_fate(@chosen_bale, @today.is_soggy(@chosen))
+  note_try()
   @last_settled = @chosen
   @chosen = @today.first_waiting_bale() else @chosen
   if @is_evening { records.note_day(@place, @tally) }
@@ -163,4 +172,8 @@ fn extend_track() {
   here = @chosen_bale.motion.position
   if @tracks[@chosen].last() is some(last) and last.distance_to(here) < 0.4 { return }
   @tracks[@chosen].push(here)
+}
+
+fn note_try() {
+  @bale_tries.get_or_insert(@chosen, Tries()).add(latest_try(@today, @tracks[@chosen]))
 }

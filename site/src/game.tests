@@ -1,7 +1,7 @@
 import test_tabs { becomes_true, css, wait }
 import ./helpers {
   aims_shown, chosen_bale, color_on, fates, finish_roll, open_game, pick_field, set_sliders,
-  settings, shove, shove_bale, shows_straw, tally,
+  settings, shove, shove_bale, shows_straw, tally, tries_shown,
 }
 
 with test_tabs
@@ -71,6 +71,10 @@ test "a bumper that was turned after a push stays turned when that push is taken
   tab.click("Push!")
   finish_roll(tab)
   expect fates(tab) == ["Stranded", "Waiting", "Waiting", "Waiting"]
+
+  // The same aim ended differently this time, and that's the try that's listed.
+  tab.click("Take back")
+  expect tries_shown(tab) == ["90° at 80%: Stranded"]
 }
 
 test "a rolling bale is back at once, and its splinters and their price are gone" {

@@ -31,6 +31,12 @@ pub fn chosen_bale(tab: BrowserTab) -> Text {
   tab.texts(css(".bale[aria-pressed=true] b")).join("")
 }
 
+pub fn tries_shown(tab: BrowserTab) -> List<Text> {
+  var shown = tab.texts(css(".try b"))
+  for index, outcome in tab.texts(css(".try span")) { shown[index].add(": {outcome}") }
+  shown
+}
+
 // The hay, the fences, the ponds and the takings.
 pub fn tally(tab: BrowserTab) -> List<Text> { tab.texts(css(".tally dd")) }
 
@@ -60,6 +66,11 @@ pub fn shove(tab: BrowserTab, bearing: Int, strength: Int) {
   set_sliders(tab, bearing, strength)
   tab.click("Push!")
   finish_roll(tab)
+}
+
+pub fn try_out(tab: BrowserTab, bearing: Int, strength: Int) {
+  shove(tab, bearing, strength)
+  tab.click("Take back")
 }
 
 pub fn shove_bale(tab: BrowserTab, number: Int, bearing: Int, strength: Int) {

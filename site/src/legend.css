@@ -1,7 +1,8 @@
 .legend {
   display: flex;
   flex-wrap: wrap;
-  grid-column: 1 / -1;
+  grid-column: 1;
+  align-content: start;
   gap: 0.3rem 1.2rem;
   margin: 0;
   padding: 0;

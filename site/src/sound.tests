@@ -1,5 +1,7 @@
 import test_tabs { wait }
-import ./helpers { fates, open_game, pick_field, play_poor_day, set_sliders, shove, shows_straw }
+import ./helpers {
+  fates, open_game, pick_field, play_poor_day, set_sliders, shove, shows_straw, tries_shown,
+}
 import ./rules/aim { Aim }
 import ./rules/farm { Place }
 import ./rules/helpers as rule_helpers
@@ -76,7 +78,7 @@ test "nothing more is heard of a roll that's taken back, and a tipped bale stays
   wait(1s)
   expect fates(tab)[1] == "Rolling" and Speaker.hush.calls.is_empty()
   tab.press("z")
-  expect Speaker.hush.calls.size == 1
+  expect Speaker.hush.calls.size == 1 and tries_shown(tab) == ["102° at 40%: Cut short"]
   wait(20s)
   expect fates(tab) == ["On its end", "Waiting", "Waiting"] and heard() == [:shove, :tip, :shove]
 

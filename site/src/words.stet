@@ -1,6 +1,7 @@
 // How the page puts things into words.
 import ./rules/bale { Fate, tipping_limit }
 import ./rules/report { Stars }
+import ./rules/tries { Try }
 
 pub table fate_label(fate: Fate, is_soggy: Bool) -> Str {
   :waiting   | _     => "Waiting"
@@ -10,6 +11,16 @@ pub table fate_label(fate: Fate, is_soggy: Bool) -> Str {
   :stranded  | _     => "Stranded"
   :tipped    | _     => "On its end"
   :sunk      | _     => "In a pond"
+}
+
+pub fn outcome(attempt: Try) -> Text {
+  ending = match attempt.ending {
+    :cut_short => "Cut short"
+    :at_rest(fate, is_soggy) => fate_label(fate, is_soggy)
+  }
+
+  if attempt.sections_broken == 0 { return ending }
+  "{ending}, broke {attempt.sections_broken.with_noun("section", "sections")}"
 }
 
 // What follows the bale's name in the news.
