@@ -26,7 +26,7 @@ pub var chosen: Size = 0
 // are recalled only on coming to a field, so another tab can't turn a bale in this one's day.
 var aims = kept_aims.recall(@place, @today.field)
 
-// The path of each bale's latest roll, by its index. These outlast starting over too.
+// The path of each bale's latest roll today, by its index.
 pub var tracks = Map<Size, List<Vector>>()
 
 // Each bale's tries, by its index. These outlast taking back and starting over.
@@ -58,8 +58,10 @@ fn morning(field: Field, bale_aims: [Aim]) -> Day {
 }
 
 pub fn go_to(next: Place) {
-  // The aims and the tracks are only ever replaced on leaving their field.
-  claim if next == old @place { @aims == old @aims and identical(@tracks, old @tracks) }
+  // The aims and the tries are only ever replaced on leaving their field.
+  claim if next == old @place {
+    @aims == old @aims and identical(@bale_tries, old @bale_tries)
+  }
 
   // A day that's under way goes on.
   if next == @place {
@@ -70,14 +72,14 @@ pub fn go_to(next: Place) {
   field = next.field()
   @place = next
   @aims = kept_aims.recall(next, field)
-  @tracks = Map()
   @bale_tries = Map()
   begin_day(field)
   records.note_visit(next)
 }
 
 pub fn start_over() {
-  claim @aims == old @aims and identical(@tracks, old @tracks)
+  claim @aims == old @aims
+  claim if not old @is_rolling { identical(@bale_tries, old @bale_tries) }
 
   if @is_rolling { note_try() }
   begin_day(@today.field)
@@ -86,6 +88,7 @@ pub fn start_over() {
 fn begin_day(field: Field) {
   @today = morning(field, @aims)
   @chosen = 0
+  @tracks = Map()
   @last_settled = none
   effects.clear()
 }

@@ -1,4 +1,6 @@
 // The key to the map.
+import ./paint/guides { Mark }
+import ./try_list { Swatch }
 
 pub view Legend() {
   <ul class="legend" aria-label="Key to the map">
@@ -8,6 +10,9 @@ pub view Legend() {
     <li><i class="mud"></i>"Mud"</li>
     <li><i class="molehill"></i>"Molehill"</li>
     <li><i class="forecast"></i>"Start of the roll"</li>
-    <li><i class="earlier"></i>"Last try"</li>
+    <li>
+      for mark in Mark.all { <Swatch mark={mark}/> }
+      "Last tries, newest first"
+    </li>
   </ul>
 }

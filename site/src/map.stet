@@ -68,10 +68,13 @@ fn paint_action(pen: Pen) {
   }
 
   scene.draw_bales(pen, game.today)
+  if game.is_aiming {
+    guides.draw_letters(pen, game.chosen_tries, game.today.bales)
+  }
 }
 
 fn paint_aim(pen: Pen) {
-  if game.tracks.get(game.chosen) is some(track) { guides.draw_earlier_track(pen, track) }
+  guides.draw_tries(pen, game.chosen_tries)
   guides.draw_arrow(pen, game.chosen_bale.motion.position, game.chosen_aim)
   guides.draw_forecast(pen, game.forecast)
 }

@@ -1,6 +1,8 @@
-// Draws what helps the player to aim: the farmer, the arrow, the forecast and earlier tracks.
+// Draws what helps the player to aim: the farmer, the arrow, the forecast and earlier tries.
 import browser
 import ../rules/aim { Aim }
+import ../rules/bale { Bale }
+import ../rules/tries { Try }
 import ../rules/vector { Vector }
 import ./pen { Pen }
 import ./scenery { shadow }
@@ -32,11 +34,57 @@ pub fn draw_track(pen: Pen, points: [Vector]) {
   pen.path(points, 0.14, "#a9822e88")
 }
 
-pub fn draw_earlier_track(pen: Pen, points: [Vector]) {
-  pen.context.set_line_dash([0.5, 0.6])
-  pen.path(points, 0.2, "#24527a99")
-  pen.context.set_line_dash(List<F64>())
-  if points.last() is some(end) { pen.ring(end, 0.6, 0.2, "#24527a99") }
+// How each listed try is marked, from the newest. The lengths are in meters. They have letters,
+// since the bales and the heights have numbers.
+pub table Mark | letter: Str | width: F64 | dash: F64 | gap: F64 {
+  bold         | "A"         | 0.42       | 1.0       | 0.0
+  dashed       | "B"         | 0.32       | 1.0       | 0.8
+  dotted       | "C"         | 0.26       | 0.1       | 0.6
+}
+
+// The contours show through this.
+const try_ink = "#24527ab0"
+
+pub fn draw_tries(pen: Pen, tries: [Try]) {
+  for age, attempt in reverse tries {
+    mark = Mark.all[age]
+    pen.context.set_line_dash([mark.dash, mark.gap])
+    pen.path(attempt.path, mark.width, try_ink)
+    pen.context.set_line_dash(List<F64>())
+    if attempt.path.last() is some(end) { pen.ring(end, 0.6, 0.2, try_ink) }
+  }
+}
+
+pub fn draw_letters(pen: Pen, tries: [Try], bales: [Bale]) {
+  bumpers = bales.filter(it => it.is_bumper()).map(it => it.motion.position)
+  for age, spot in letter_spots(tries, bumpers) {
+    pen.disc(spot, 1.05, "#fffaec")
+    pen.ring(spot, 1.05, 0.14, "#24527a")
+    pen.label(Mark.all[age].letter, spot, 1.6, "#24527a")
+  }
+}
+
+// A letter goes at the end of its path. Paths often end together, as in the barn or a pond, so it
+// moves back along its own until it covers no letter or bale. If that's too short, it goes beside.
+fn letter_spots(tries: [Try], bales: [Vector]) -> List<Vector> {
+  var spots = List<Vector>()
+  for attempt in tries {
+    end = attempt.path[attempt.path.size - 1]
+    beside = [1.1, -1.1, 0.0, 2.2, -2.2].map(
+      turn => end + Vector.along(attempt.aim.heading() + turn) * 3.0
+    )
+    clear = (attempt.path.reversed() + beside).first_where(point => {
+      is_clear_of(spots, point) and is_clear_of(bales, point)
+    })
+
+    spots.push(clear else end)
+  }
+
+  spots
+}
+
+fn is_clear_of(others: [Vector], point: Vector) -> Bool {
+  others.all(other => other.distance_to(point) > 2.3)
 }
 
 // The farmer stands behind the bale, and leans further into a stronger push.
