@@ -1,5 +1,6 @@
 import test_tabs { css, role, wait }
-import ./helpers { open_game, settings }
+import ./helpers { finish_roll, open_game, pick_field, settings, tries_shown }
+import ./rules/farm { Place }
 
 with test_tabs
 
@@ -61,4 +62,58 @@ test "in a window of any shape, the map is large enough to use, and nothing is o
       expect (long / short).is_near(1.6, 0.01) and not tab.overflows_horizontally(css("html"))
     }
   }
+}
+
+test "the help, the legend and the advice tell of taking back, tries and the bales' order" {
+  tab = open_game()
+  expect tab.has_text(css(".legend"), "Last tries, newest first")
+  expect tab.texts(css(".legend text")) == ["A", "B", "C"]
+  pick_field(tab, "The Long Way Home")
+  expect tab.has_text(css(".advice"), "The order of the bales matters.")
+  tab.click("Help")
+  for words in ["Take back undoes your latest push", "Take back a push", "last three pushes"] {
+    expect tab.has_text(role(:dialog), words)
+  }
+}
+
+test "in every field, the map, Push and Take back are in view, and stay put as tries are listed" {
+  set_time_limit(3m)
+  (tab, width) = (open_game(), each(1280, 390))
+  tab.resize(width, 800)
+  for place in Place.all {
+    pick_field(tab, place.title)
+    parts = [css("#map"), "Push!", "Take back"]
+    boxes = parts.map(part => tab.bounding_box(part))
+    for box in boxes {
+      expect 0.0 <= box.x and box.x + box.width <= F64(width)
+      expect 0.0 <= box.y and box.y + box.height <= 800.0
+    }
+
+    for count in 1..=3 {
+      for key in ["right", "space", "z"] { tab.press(key) }
+      expect tries_shown(tab).size == count
+      expect parts.map(part => tab.bounding_box(part)) == boxes
+    }
+  }
+}
+
+test "Take back stays put in the evening, and the report's buttons all fit" {
+  set_time_limit(2m)
+  (tab, width) = (open_game(), each(1280, 390))
+  tab.resize(width, 800)
+  morning = tab.bounding_box("Take back")
+
+  // Using the sliders would scroll a phone's page.
+  for _ in 0..3 {
+    tab.press("space")
+    finish_roll(tab)
+  }
+
+  frame = tab.bounding_box(role(:dialog))
+  for button in tab.bounding_boxes(css("dialog footer button")) {
+    expect frame.x < button.x and button.y + button.height < frame.y + frame.height
+  }
+
+  tab.click("See the field")
+  expect tab.bounding_box("Take back") == morning
 }

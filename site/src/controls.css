@@ -62,7 +62,7 @@ aside {
 
 /* Where the panel doesn't fit in the window, Push stays beside the map. */
 @media (max-width: 900px) and (orientation: portrait), (max-width: 540px), (max-height: 500px) {
-  aside { grid-row: auto; padding: 0.6rem }
+  aside { padding: 0.6rem }
   .go { order: -2 }
   .news { order: -1 }
 }

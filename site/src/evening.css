@@ -22,3 +22,8 @@
 .verdict { font: italic 1.05rem var(--font-heading) }
 
 footer { display: flex; flex-wrap: wrap; justify-content: end; gap: 0.5rem }
+
+/* On a phone the buttons go two to a row. */
+@media (max-width: 460px) {
+  footer button { flex: 1 1 40% }
+}

@@ -29,6 +29,16 @@ pub view Help(on.close) {
           "the field is a bumper for the next."
         </p>
         <p>
+          <b>"Take it back. "</b>
+          "Take back undoes your latest push, and then the one before. It's free, it works in the "
+          "evening too, and every bale keeps its aim."
+        </p>
+        <p>
+          <b>"Compare your tries. "</b>
+          "The chosen bale's last three pushes are listed, and drawn on the map while you aim. A is "
+          "the newest and boldest, B is dashed and C is dotted. Choose one to take up its aim."
+        </p>
+        <p>
           <b>"Settle up at dusk. "</b>
           "A bale in the barn earns {money(dry_price)}, or {money(soggy_price)} if it has touched "
           "a pond. A section of fence costs {money(repair_fee)}, and after that the gap is free."

@@ -28,7 +28,8 @@ pub table advice(place: Place) -> Text {
     "Everything rolls toward the pond. " + "Ride round the side of the bowl, and keep the hay dry."
   :skittle_alley => "Bale 4 has an easy run, but leave it until last. "
     + "Turn it first, and bounce the others off its side."
-  :long_way_home => "Five bales, one great hollow, and the tractor is still in the shed."
+  :long_way_home => "Five bales, one great hollow, and the tractor is still in the shed. "
+    + "The order of the bales matters."
 }
 
 pub fn Place.field(self) -> Field {
