@@ -10,7 +10,7 @@ import ./rules/motion { tick_seconds }
 import ./rules/report { Report }
 import ./rules/tries { Tries, Try, latest_try }
 import ./rules/vector { Vector }
-import ./sound
+import ./sound { Speaker }
 
 // Seconds in the field for each of the player's.
 const usual_pace = 1.5
@@ -130,11 +130,21 @@ pub fn push() {
 }
 
 pub fn take_back() {
+  // It saves nothing, so no kept aim changes and no best day is lowered.
+  claim never uses Storage
+  claim not (Day.take_back returned some(_)) or Speaker.hush called
+
+  if undo_latest_push() { sound.hush() }
+}
+
+fn undo_latest_push() -> Bool {
+  claim @aims == old @aims
+
   if @is_rolling { note_try() }
-  @chosen = @today.take_back() else return
+  @chosen = @today.take_back() else return false
   @last_settled = none
   effects.clear()
-  sound.hush()
+  true
 }
 
 pub fn hurry() { @is_hurried = true }

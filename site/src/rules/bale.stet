@@ -28,6 +28,12 @@ pub type Bale {
   pub readonly fate: Fate = :waiting,
   idle_ticks: Int = 0,
 }
+  // A waiting bale has only a place and a heading, so one that's put back is just as it was.
+  claim if @fate == :waiting {
+    @idle_ticks == 0
+      and identical(@motion, Motion { position: @motion.position, heading: @motion.heading })
+  }
+
   claim every pub method {
     if (old self).is_at_rest() { identical(self, old self) }
   }

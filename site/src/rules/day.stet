@@ -40,6 +40,24 @@ pub type Day {
     }
   }
 
+  // A waiting bale is dry, and at its starting place.
+  claim @bales.size == @field.bales.size and every i, bale in @bales {
+    if bale.fate == :waiting {
+      identical(bale.motion.position, @field.bales[i]) and @visits.all(it => it.bale != i)
+    }
+  }
+
+  // Each bale that isn't waiting has just one push to take back, and a rolling one has the latest.
+  claim every i, bale in @bales {
+    @pushes.count(it => it.bale == i) == if bale.fate == :waiting { 0 } else { 1 }
+  }
+  claim every i, bale in @bales {
+    if bale.fate == :rolling { @pushes.last()?.bale == i }
+  }
+  claim every made in @pushes {
+    made.bale < @bales.size and made.fences_before.is_broken.size == @field.fence_sections.size
+  }
+
   // Nothing changes the field, and nothing but taking back moves a bale that's at rest or mends a
   // fence, even a method that's added later.
   claim every pub method {
@@ -58,9 +76,11 @@ pub type Day {
   claim every pub method except [tick, take_back] {
     identical(@fences, old @fences) and @visits == old @visits
   }
+  claim every pub method except [push, take_back] { identical(@pushes, old @pushes) }
 
 pub fn Day.new(field: Field) -> Day {
   claim identical(result.field, field) and result.fences.bill == 0 and result.visits.is_empty()
+  claim result.pushes.is_empty()
   claim result.bales.size == field.bales.size and result.bales.all(it => it.fate == :waiting)
   claim every i, bale in result.bales { identical(bale.motion.position, field.bales[i]) }
 
@@ -103,6 +123,10 @@ pub fn Day.push(edit self, index: Size, aim: Aim) -> Bool {
   claim result == old (@bales[index].fate == :waiting and @bales.all(it => it.fate != :rolling))
   claim if result { @bales[index].fate == :rolling } else { identical(self, old self) }
   claim if result { @bales[index].sets_off_along(aim) }
+  claim if result {
+    identical(@pushes, old @pushes + [Push { bale: index, aim, fences_before: @fences }])
+  }
+
   claim identical(@bales[index].motion.position, old @bales[index].motion.position)
   claim @bales.size == old @bales.size
   claim identical(@fences, old @fences) and identical(@field, old @field)
@@ -119,6 +143,20 @@ pub fn Day.push(edit self, index: Size, aim: Aim) -> Bool {
 // Undoes the latest push, and returns its bale. The others are left alone, so one that has been
 // turned since stays turned.
 pub fn Day.take_back(edit self) -> Size? {
+  claim result == (old @pushes).last()?.bale
+  claim (result is none) == (old @bales).all(it => it.fate == :waiting)
+  claim if result is none { identical(self, old self) }
+  claim if (old @pushes).last() is some(undone) { identical(@fences, undone.fences_before) }
+
+  // That bale is waiting and dry, nothing is rolling, and no other bale is touched.
+  claim if result is some(index) { @bales[index].fate == :waiting and not @is_soggy(index) }
+  claim @bales.all(it => it.fate != :rolling)
+  claim every i, earlier in old @bales {
+    if result != i {
+      identical(@bales[i], earlier) and @is_soggy(i) == (old self).is_soggy(i)
+    }
+  }
+
   latest = try @pushes.pop()
   var waiting = Bale(@field.bales[latest.bale])
   waiting.turn(latest.aim.heading())
@@ -197,6 +235,13 @@ pub fn Day.tick(edit self) -> List<Happening> {
     }
   }
 
+  // The other bales' visits are as they were, which taking back relies on.
+  claim every i, earlier in old @bales {
+    if earlier.fate == :rolling {
+      @visits.filter(it => it.bale != i) == (old @visits).filter(it => it.bale != i)
+    }
+  }
+
   index = @rolling_bale() else return []
   var moving = copy @bales[index].motion
   moving.roll(@field)
@@ -233,6 +278,7 @@ fn note_visits(
   edit heard: List<Happening>,
 ) {
   claim notes_wet_ponds(old visits, visits, bale, moving, ponds)
+  claim visits.filter(it => it.bale != bale) == (old visits).filter(it => it.bale != bale)
   claim heard.count(it => it == :crack) == (old heard).count(it => it == :crack)
 
   [left, right] = moving.ends()

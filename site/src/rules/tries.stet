@@ -14,6 +14,9 @@ pub data Try { aim: Aim, ending: Ending, sections_broken: Int, path: List<Vector
 pub fn latest_try(today: Day, track: [Vector]) -> Try {
   require not today.pushes.is_empty()
 
+  claim result.aim == today.pushes[today.pushes.size - 1].aim
+  claim (result.ending == :cut_short) == today.bales.any(it => it.fate == :rolling)
+
   latest = today.pushes[today.pushes.size - 1]
   bale = today.bales[latest.bale]
   Try {
