@@ -1,6 +1,7 @@
 import test_tabs { wait }
 import ./helpers {
-  fates, open_game, pick_field, play_poor_day, set_sliders, shove, shows_straw, tries_shown,
+  color_on, fates, open_game, pick_field, play_poor_day, set_sliders, shove, shows_straw,
+  tries_shown,
 }
 import ./rules/aim { Aim }
 import ./rules/farm { Place }
@@ -82,14 +83,15 @@ test "nothing more is heard of a roll that's taken back, and a tipped bale stays
   wait(20s)
   expect fates(tab) == ["On its end", "Waiting", "Waiting"] and heard() == [:shove, :tip, :shove]
 
-  // This is near its edge, since the forecast's last dot will be on its middle.
   tipped = rule_helpers.play(Place.the_scarp.field(), [Aim(70, 80)]).bales[0].motion
   edge = tipped.position + tipped.forward().right() * 0.9
-  expect shows_straw(tab, edge)
+  expect shows_straw(tab, edge) and color_on(tab, "#action", edge).b < 150
 
   tab.press("z")
   wait(500ms)
-  expect fates(tab)[0] == "Waiting" and not shows_straw(tab, edge)
+
+  // The paper of its try's letter is now where it stood.
+  expect fates(tab)[0] == "Waiting" and color_on(tab, "#action", edge).b == 236
   shove(tab, 103, 40)
   expect fates(tab)[0] == "In the barn"
 }
