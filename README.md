@@ -18,7 +18,7 @@ It's a web page that draws on a 2D canvas, written in Stet. Stet's pages are exp
 - A bale in the barn earns £40, or £20 if an end or its middle has touched a pond. A section of fence costs £15, and only a fast bale breaks one. A pond counts once in the report, however many bales visit it.
 - Any profit earns a star, half of a perfect day's takings earns two, and a perfect day three.
 - **Take back**, or Z, undoes the day's latest push, rolling or at rest, and then the one before, back to the morning. It's free, and holding Z takes back one push at most. That bale is waiting, dry and chosen, the sections that it broke stand again, and every bale keeps its aim as you last set it.
-- Take back and Z work in the evening report too, which then closes until the day ends again. Z does nothing in Help or Fields. Every day that ends counts toward your best, whatever you take back.
+- Take back and Z work in the evening report too, which then closes until the day ends again. A double click on its button takes back one push, and doesn't aim on the map beneath. Z does nothing in Help or Fields. Every day that ends counts toward your best, whatever you take back.
 - **Tries.** The panel lists the chosen bale's last three pushes, newest first, each once its roll has ended. One that Take back or Start over interrupts is "Cut short". A try with the same bearing and strength as a listed one replaces it, even if it's cut short. Choosing a try gives a waiting bale that aim, and doesn't push.
 - While you aim, the map shows those tries' paths. A is the newest and is a bold line, B is dashed and C is dotted. A try shows what happened then, so the same aim can end differently once a bumper or a fence has changed.
 - **Start over** keeps your aims and your tries, and leaves no push to take back. So does picking the same field in the evening.
@@ -38,33 +38,41 @@ It's a web page that draws on a 2D canvas, written in Stet. Stet's pages are exp
 
 **A bale tips onto its end when the side slope is over 25%, and then stays put.**
 - Proved: after each step of a roll, the bale has tipped if and only if the side slope is over the limit. That's the slope of the triangle under it, taken along its axle.
-- Proved: once it has tipped or otherwise come to rest, nothing changes it for the rest of the day.
+- Proved: once it has tipped or otherwise come to rest, nothing changes it for the rest of the day, except taking back its own push.
 - Proved: when a bale is drawn, it's at its own position, and on its end if and only if it has tipped. A red wedge is asked for on every square of the map that has a triangle steeper than the limit, and none is drawn after any writing, so none lies over a number.
 - Proved: the figure for a slope, in the gauge or the news of a tip, is over 25% if and only if that slope is over the limit.
 - Only tested: that the limit is 25%, that the gauge and the news each give the slope of the bale that they name, and how the bales and wedges look on the canvas.
 - Only tested: that each height and the north arrow are on patches of plain paper, that steep ground under a number has a wedge showing on the next square, and that the arrow is on open, gentle ground in every field.
 
 **Each broken section of fence is charged exactly once.**
-- Proved: a day begins with no bill, the bill is always one fee for each broken section, and no section stands up again.
+- Proved: a day begins with no bill, the bill is always one fee for each broken section, and no section stands up again, except by taking back the push that broke it.
 - Proved: in each step of a roll, the only section that can break is the nearest standing one that the bale touches. It breaks if and only if the bale is heading for it at over 3 m/s.
 - Proved: the report has that same count and bill. Its takings are £40 for each dry bale delivered and £20 for each soggy one, less £15 for each broken section.
 - Only tested: working out how near a bale is to a section and how fast it's closing, that a joint in a fence makes no difference to a bounce, that no field has a section laid twice, and the figures on the page.
 
-**After any pushes and take-backs, the day is as if you had turned the same bales and never made the pushes that you took back.** Until its push is taken back or the day starts over, a bale stays where it came to rest, and each section that it broke is charged once. Taking back never changes an aim or lowers a best day.
+**After any pushes and take-backs, the day is as if you had turned the same bales and never made the pushes that you took back.**
+- Proved: a push and its take-back leave the bales, the fences and the ponds just as turning that bale would. Letting it roll in between makes no difference, and a waiting bale that's turned in between stays turned. Those three steps are proved one at a time, and whole days of them are tested against a replay without those pushes.
+- Proved: taking back undoes the latest push, and does nothing just when every bale is waiting. That bale is then waiting, dry and at its starting place, nothing is rolling, and no other bale is touched.
+- Proved: taking back changes no aim and saves nothing, so it can't lower a best day. It tells the speaker to stop.
+- Only tested: the buttons and Z, the news, the report, that a worse day afterward leaves the best as it is, and that nothing more of the roll is drawn.
+
+**A bale's last three tries are listed, newest first.**
+- Proved: a new try goes to the top, and is followed by the two newest that have another aim. A try has the aim of the day's latest push, and is cut short just if a bale is still rolling.
+- Only tested: that each push is noted as a try of its own bale, a try's ending, sections and path, the list and the paths on the page, and that the map, Push and Take back are in view and stay put.
 
 **A bale's aim changes only when you change it.**
 - Proved: setting an aim changes just the chosen bale's, and asks for that same aim to be kept for that bale and field. Nothing else asks for one to be kept, and keeping one writes only under its own field's key.
 - Proved: a field's aims read back from their saved text as they were. Text that isn't one valid aim for each bale gives the opening aims.
-- Proved: starting over, or picking the same field, keeps the aims and the last paths.
+- Proved: starting over, or picking the same field, keeps the aims. It keeps the tries too, though that's only tested if a bale is rolling.
 - Only tested: that the right aims are put in storage and taken up again, with two tabs and when the browser can't save too, and that a drag aims only the bale that it began with.
 
 **With the sound on, a push, a thump, a tip, a broken fence, a splash and a delivery each make their own sound.**
 - Proved: a push asks for its sound, and so does each of the others when it's marked on the map. A sound that's asked for sends a tone to the speaker if and only if the game isn't muted.
 - Only tested, with a fake speaker: that a roll marks what happens in it, and which tones make up each sound.
-- Neither: that the browser's Web Audio, behind the speaker, makes those tones audible.
+- Neither: that the browser's Web Audio, behind the speaker, makes those tones audible, or stops them on taking back.
 
 It's also proved that:
-- A bale gets only one push, and only one rolls at a time. It sets off from where the field has it, with the speed and heading of its aim. Working those out from a bearing and a strength is only tested.
+- A bale gets only one push, unless that's taken back, and only one rolls at a time. It sets off from where the field has it, with the speed and heading of its aim. Working those out from a bearing and a strength is only tested.
 - A bale is stranded or sunk only after a step in which it moved less than a fifth of a millimeter.
 - A rolling bale that hasn't tipped is delivered just when its middle is in the barn.
 - A bale visits a pond just when either end or its middle is in the water. The report lists just the ponds that were visited, and so any in which a bale has sunk.
@@ -76,8 +84,8 @@ The rest is only tested: which points are in the barn or a pond, rolling, skiddi
 ## The code
 
 - site/src/rules/ has the game, with no vars or views. Start at day.stet. The fields are in layouts.stet. If you change one, or the physics, farm.tests may need new winning pushes.
-- edges.stet and rounding.stet, in that folder, never run. They prove that rounding can't take a contour off the ground.
+- edges.stet and rounding.stet, in that folder, never run. They prove that rounding can't take a contour off the ground. Nor does taking_back.stet, which proves that a push that's taken back leaves no trace in the day.
 - site/src/paint/ draws on the canvas.
 - The rest of site/src/ is the page. game.stet has its state and its clock. records.stet and kept_aims.stet have what the browser remembers.
 
-The page uses Stet's look, icons, dialog, shortcuts and data table. It leaves out tabs for choosing a field, since their arrow keys would throw away a day while you meant to aim. It leaves out zoomable, since a drag on the map aims and the whole field is always in view, and toasts, since the news of a bale should stay until the next push.
+The page uses Stet's look, icons, dialog, shortcuts and data table. It leaves out tabs for choosing a field, since their arrow keys would throw away a day while you meant to aim. It leaves out zoomable, since a drag on the map aims and the whole field is always in view, and toasts, since the news of a bale should stay until the next push. It leaves out undo, which goes back to a whole earlier copy and so would unturn the bales that you've turned since. The tries are three buttons and not a data table, since each is one choice with nothing to sort.
