@@ -8,6 +8,10 @@ It's a web page that draws on a 2D canvas, written in Stet. Stet's pages are exp
     stet test           # runs the tests, some of them in Chromium
     stet prove          # proves the claims
 
+## An open question
+
+Should a mended section cost another £15 if it's broken again? The request for mending doesn't say, and SPEC.md says that each broken section is charged exactly once. So it costs nothing more, and counts once in Fences and in the report.
+
 ## How to play
 
 - **Drag on the map** to aim, and press **Push!** A longer arrow is a harder push, and the dots show how the roll will begin. The sliders do the same, and so do the arrow keys and Space.
@@ -17,7 +21,12 @@ It's a web page that draws on a 2D canvas, written in Stet. Stet's pages are exp
 - A bale that creeps is left to creep, which can take most of a minute. **Hurry** speeds it up.
 - A bale in the barn earns £40, or £20 if an end or its middle has touched a pond. A section of fence costs £15, and only a fast bale breaks one. A pond counts once in the report, however many bales visit it.
 - Any profit earns a star, half of a perfect day's takings earns two, and a perfect day three.
-- **Take back**, or Z, undoes the day's latest push, rolling or at rest, and then the one before, back to the morning. It's free, and holding Z takes back one push at most. That bale is waiting, dry and chosen, the sections that it broke stand again, and every bale keeps its aim as you last set it.
+- **Mend fences**, or M, puts every flattened section back up at once, except any that's within 1.3 m of the middle of a bale in the field. A bale in the barn holds none down. It works only while you aim, and only if some section can go up. M does nothing in a dialog, and holding it through a roll mends nothing.
+- Mending is free and refunds nothing. The news says how many sections went up, until the next push or take-back. It never moves or turns a bale, and changes no aim and no try.
+- A mended section has two battens across it on the map, and is just as strong as it was in the morning. If it's broken again, it cracks and counts among that try's broken sections, but isn't charged again.
+- Mending isn't a push, and isn't taken back by itself. Taking back a push also undoes any mending since that push. Start over, a reload and a change of field leave no trace of it.
+- A bale that has rolled leaves a pale track on the ground, under the contours and the heights.
+- **Take back**, or Z, undoes the day's latest push, rolling or at rest, and then the one before, back to the morning. It's free, and holding Z takes back one push at most. That bale is waiting, dry and chosen, the fences are as they were just before that push, and every bale keeps its aim as you last set it.
 - Take back and Z work in the evening report too, which then closes until the day ends again. A double click on its button takes back one push, and doesn't aim on the map beneath. Z does nothing in Help or Fields. Every day that ends counts toward your best, whatever you take back.
 - **Tries.** The panel lists the chosen bale's last three pushes, newest first, each once its roll has ended. One that Take back or Start over interrupts is "Cut short". A try with the same bearing and strength as a listed one replaces it, even if it's cut short. Choosing a try gives a waiting bale that aim, and doesn't push.
 - While you aim, the map shows those tries' paths. A is the newest and is a bold line, B is dashed and C is dotted. A try shows what happened then, so the same aim can end differently once a bumper or a fence has changed.
