@@ -19,12 +19,13 @@ pub fn show(cue: Cue, motion: Motion, caption: Str = "") {
 
 pub fn mark_happening(happening: Happening, motion: Motion) {
   claim happening != :thump or sound.play(:thump) called
-  claim happening != :crack or sound.play(:crack) called
+  claim happening is not :crack | :crack_again or sound.play(:crack) called
   claim happening != :splash or sound.play(:splash) called
 
   match happening {
     :thump => show(:thump, motion)
     :crack => show(:crack, motion, caption: money(-repair_fee))
+    :crack_again => show(:crack, motion, caption: "No charge")
     :splash => show(:splash, motion, caption: "Quack!")
   }
 }

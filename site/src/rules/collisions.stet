@@ -1,6 +1,6 @@
 // What happens when a rolling bale runs into something.
 import ./bale { Bale }
-import ./fences { Fences, repair_fee }
+import ./fences { Fences, charges_what_fell, repair_fee }
 import ./field { Field, hedge_width, tree_radius }
 import ./ground { extent }
 import ./motion { Motion, corner_radius, tick_seconds }
@@ -31,8 +31,8 @@ table Solid    | girth: F64    | spring: F64 {
   bale_on_side | corner_radius | 0.85
 }
 
-// Something worth a sound or a puff of dust.
-pub type Happening = thump | crack | splash
+// Something worth a sound or a puff of dust. A section that has been mended cracks again for free.
+pub type Happening = thump | crack | crack_again | splash
 
 spec fn gap_to(moving: Motion, section: Line) -> F64 {
   moving.position.distance_to(section.nearest_to(moving.position))
@@ -97,16 +97,17 @@ pub fn collide(
   spec is_clear = every fence in sections { not is_touching(old moving, fence) }
   claim if is_clear { identical(fences, old fences) }
 
-  // The page shows one fee for each crack.
+  // The page shows one fee for each section's first crack.
+  claim charges_what_fell(old fences, fences)
   claim fences.bill == old fences.bill + repair_fee * result.count(it => it == :crack)
 
   var heard = List<Happening>()
   if section_met(moving, field.fence_sections, fences.is_broken) is some(index) {
     contact = field.fence_sections[index].nearest_to(moving.position)
     if moving.speed_toward(contact) > breaking_speed {
+      heard.push(if fences.is_charged[index] { :crack_again } else { :crack })
       fences.flatten(index)
       moving.velocity *= speed_kept_through_fence
-      heard.push(:crack)
     } else {
       meet(edit moving, contact, :fence, edit heard)
     }

@@ -1,11 +1,15 @@
-// A day's work in one field. Only `turn`, `push`, `tick` and `take_back` can change it.
+// A day's work in one field. Only `turn`, `push`, `tick`, `mend` and `take_back` can change it.
 import ./aim { Aim }
 import ./bale { Bale, side_slope, tipping_limit }
 import ./collisions { Happening, breaks_what_it_hits, collide }
-import ./fences { Fences, repair_fee }
+import ./fences { Fences, charges_what_fell, repair_fee }
 import ./field { Field, Pond }
 import ./motion { Motion, ticks_per_second }
+import ./shapes { Line }
 import ./vector { Vector }
+
+// A section stays down if it's no further than this from the middle of a bale, in meters.
+pub const mending_room = 1.3
 
 // A bale has had an end or its middle in a pond. Each is known by its place in the field's list.
 pub data Visit { bale: Size, pond: Size }
@@ -58,8 +62,8 @@ pub type Day {
     made.bale < @bales.size and made.fences_before.is_broken.size == @field.fence_sections.size
   }
 
-  // Nothing changes the field, and nothing but taking back moves a bale that's at rest or mends a
-  // fence, even a method that's added later.
+  // Nothing changes the field, and nothing but taking back moves a bale that's at rest or lowers
+  // the bill, even a method that's added later.
   claim every pub method {
     identical(@field, old @field) and @bales.size == old @bales.size
   }
@@ -68,15 +72,31 @@ pub type Day {
       if earlier.is_at_rest() { identical(@bales[i], earlier) }
     }
   }
-  claim every pub method except [take_back] {
+  claim every pub method except [take_back] { charges_what_fell(old @fences, @fences) }
+  claim every pub method except [mend, take_back] {
     every i, was_broken in old @fences.is_broken {
       if was_broken { @fences.is_broken[i] }
     }
   }
+  claim every pub method except [tick, mend, take_back] { identical(@fences, old @fences) }
   claim every pub method except [tick, take_back] {
-    identical(@fences, old @fences) and @visits == old @visits
+    @fences.bill == old @fences.bill and @visits == old @visits
   }
   claim every pub method except [push, take_back] { identical(@pushes, old @pushes) }
+
+  // No section is put up through a bale. Taking back only returns to how things stood before.
+  claim every pub method except [take_back] {
+    every i, section in @field.fence_sections {
+      if old @fences.is_broken[i] and not @fences.is_broken[i] { is_clear_of(@bales, section) }
+    }
+  }
+
+spec fn is_clear_of(bales: [Bale], section: Line) -> Bool {
+  every bale in bales {
+    middle = bale.motion.position
+    bale.fate == :delivered or middle.distance_to(section.nearest_to(middle)) > 1.3
+  }
+}
 
 pub fn Day.new(field: Field) -> Day {
   claim identical(result.field, field) and result.fences.bill == 0 and result.visits.is_empty()
@@ -140,8 +160,55 @@ pub fn Day.push(edit self, index: Size, aim: Aim) -> Bool {
   true
 }
 
-// Undoes the latest push, and returns its bale. The others are left alone, so one that has been
-// turned since stays turned.
+// Mending is done between pushes, while there's still a bale to aim.
+spec fn can_go_up(today: Day, index: Int) -> Bool {
+  today.bales.all(it => it.fate != :rolling)
+    and today.bales.any(it => it.fate == :waiting)
+    and 0 <= index < today.field.fence_sections.size
+    and today.fences.is_broken[index]
+    and is_clear_of(today.bales, today.field.fence_sections[index])
+}
+
+// The sections that mending would put up now.
+pub fn Day.mendable(self) -> List<Size> {
+  claim every index: Size { result.has(index) == can_go_up(self, index) }
+
+  var found = List<Size>()
+  if @rolling_bale() is not none or @is_over() { return found }
+  for index, section in @field.fence_sections {
+    if @fences.is_broken[index] and not @bales.any(bale => holds_down(bale, section)) {
+      found.push(index)
+    }
+  }
+
+  found
+}
+
+fn holds_down(bale: Bale, section: Line) -> Bool {
+  middle = bale.motion.position
+  has_room = middle.distance_to(section.nearest_to(middle)) > mending_room
+  bale.is_bumper() and not has_room
+}
+
+// Puts up every section that can go up, and returns how many did.
+pub fn Day.mend(edit self) -> Size {
+  claim every i, was_broken in old @fences.is_broken {
+    @fences.is_broken[i] == (was_broken and not can_go_up(old self, i))
+  }
+
+  claim result == (old @fences).broken_count() - @fences.broken_count()
+
+  // It moves no bale, turns none, isn't a push, and neither costs nor refunds anything.
+  claim identical(self, Day { ..old self, fences: @fences })
+  claim @fences.is_charged == old @fences.is_charged and @fences.bill == old @fences.bill
+
+  sections = @mendable()
+  for section in sections { @fences.mend(section) }
+  sections.size
+}
+
+// Undoes the latest push and any mending since, and returns its bale. The others are left alone, so
+// one that has been turned since stays turned.
 pub fn Day.take_back(edit self) -> Size? {
   claim result == (old @pushes).last()?.bale
   claim (result is none) == (old @bales).all(it => it.fate == :waiting)
@@ -207,13 +274,13 @@ pub fn Day.tick(edit self) -> List<Happening> {
     }
   }
 
-  // No section stands up again, to be broken and charged for a second time.
+  // No section stands up again during a roll.
   claim @fences.is_broken.size == old @fences.is_broken.size
   claim every i, was_broken in old @fences.is_broken {
     if was_broken { @fences.is_broken[i] }
   }
 
-  // A section breaks exactly when the rolling bale hits it hard, and each is heard to crack.
+  // A section breaks exactly when the rolling bale hits it hard, whether or not it has been mended.
   claim if (old @bales).all(it => it.fate != :rolling) { identical(self, old self) }
   claim every earlier in old @bales {
     if earlier.fate == :rolling {

@@ -1,6 +1,6 @@
 import ./field { Pond }
 import ./ground { Ground }
-import ./helpers { bare_field, play }
+import ./helpers { bare_field, play, roll_out }
 import ./shapes { Line, Patch }
 import ./vector { Vector }
 
@@ -131,4 +131,78 @@ test "a pond stays visited until each bale that has been in it is taken back" {
   expect today.is_soggy(1) and today.take_back() == 1
   expect today.was_visited(0) and today.is_soggy(0) and not today.is_soggy(1)
   expect today.take_back() == 0 and not today.was_visited(0)
+}
+
+// The first bale has gone through the middle section, and the others are waiting at these places.
+fn day_with_a_gap(others: [Vector]) -> Day {
+  today = play(fenced_field([Vector(14.0, 25.0)] + others), [Aim(90, 100)])
+  expect today.fences.is_broken == [false, true, false]
+  today
+}
+
+test "mending puts a section up, and changes nothing else" {
+  before = day_with_a_gap([Vector(10.0, 25.0)])
+  var today = copy before
+  expect today.mend() == 1 and today.fences.is_broken == [false, false, false]
+  expect today.fences.bill == 15 and today.bales == before.bales and today.pushes == before.pushes
+  expect today.mend() == 0
+}
+
+test "nothing is mended while a bale rolls, or in the evening" {
+  var today = day_with_a_gap([Vector(10.0, 40.0)])
+  expect today.mendable() == [1] and today.push(1, Aim(90, 10))
+  while not today.is_over() {
+    expect today.mend() == 0
+    _ = today.tick()
+  }
+
+  expect today.mend() == 0 and today.fences.is_broken == [false, true, false]
+}
+
+test "a section stays down within 1.3 m of a bale's middle, be that beside it or past its end" {
+  section = Line(Vector(0.0, 0.0), Vector(4.0, 0.0))
+  for (x, y) in [(2.0, 0.0), (2.0, 1.3), (0.5, -1.29), (-1.3, 0.0), (4.9, 0.9)] {
+    expect holds_down(Bale(Vector(x, y)), section)
+  }
+
+  for (x, y) in [(2.0, 1.301), (0.5, -1.31), (-1.301, 0.0), (5.0, 1.0)] {
+    expect not holds_down(Bale(Vector(x, y)), section)
+  }
+}
+
+test "a bale in the barn holds no section down" {
+  doorway = Line(Vector(69.5, 6.0), Vector(69.5, 10.0))
+  bales = [Vector(60.0, 8.0), Vector(10.0, 25.0)]
+  var today = play(Field { ..bare_field(), bales, fence_sections: [doorway] }, [Aim(90, 100)])
+  expect today.bales[0].fate == :delivered and today.bales[0].motion.position.x < 70.2
+  expect today.mend() == 1
+}
+
+test "a mended section turns a bale back or gives way, just as it did in the morning" {
+  (start, aim) = (Vector(10.0, 25.0), Aim(90, each(40..=50)))
+  morning = play(fenced_field([start]), [aim])
+  var today = day_with_a_gap([start])
+  expect today.mend() == 1
+  roll_out(edit today, 1, aim)
+  expect today.bales[1] == morning.bales[0] and today.fences.is_broken == morning.fences.is_broken
+  if aim.strength is 40 | 50 { expect today.fences.is_broken[1] == (aim.strength == 50) }
+}
+
+test "a section that's broken a second time cracks, but is charged only once" {
+  var today = day_with_a_gap([Vector(10.0, 25.0), Vector(10.0, 40.0)])
+  expect today.mend() == 1 and today.push(1, Aim(90, 60))
+  var heard = List<Happening>()
+  while today.rolling_bale() is not none { heard += today.tick() }
+  expect heard == [:crack_again] and today.fences.is_broken == [false, true, false]
+  expect today.fences.bill == 15 and today.mend() == 1 and today.fences.bill == 15
+}
+
+test "taking back undoes the mending since that push, and none from before it" {
+  var today = day_with_a_gap([Vector(10.0, 29.0), Vector(10.0, 40.0)])
+  expect today.mend() == 1
+  mended = copy today.fences
+  roll_out(edit today, 1, Aim(90, 70))
+  expect today.mend() == 1 and today.fences.bill == 30
+  expect today.take_back() == 1 and today.fences == mended
+  expect today.take_back() == 0 and today.fences == Fences(3)
 }

@@ -146,7 +146,7 @@ test "a bale that another has stopped against doesn't leap when it's given a gen
 }
 
 // A push is left to roll for this many ticks, or until it stops.
-type Deed = turn(bale: Size, aim: Aim) | push(bale: Size, aim: Aim, ticks: Int)
+type Deed = turn(bale: Size, aim: Aim) | push(bale: Size, aim: Aim, ticks: Int) | mend
 
 fn carry_out(edit today: Day, deed: Deed) {
   match deed {
@@ -155,6 +155,7 @@ fn carry_out(edit today: Day, deed: Deed) {
       expect today.push(index, aim)
       for _ in 0..ticks { _ = today.tick() }
     }
+    :mend => _ = today.mend()
   }
 }
 
@@ -192,4 +193,66 @@ test "after any pushes and take-backs, the day is as if those pushes had never b
   var model = Day(field)
   for deed in deeds { carry_out(edit model, deed) }
   expect today == model
+}
+
+// Mends the fences, and expects just what the rule's words say.
+fn expect_mending(edit today: Day) {
+  before = copy today
+  is_aiming = before.rolling_bale() is none and before.first_waiting_bale() is not none
+  middles = before.bales.filter(it => it.fate != :delivered).map(it => it.motion.position)
+  var mended = 0
+  count = today.mend()
+  for number, section in before.field.fence_sections {
+    is_held = middles.any(middle => section.nearest_to(middle).distance_to(middle) <= 1.3)
+    goes_up = is_aiming and before.fences.is_broken[number] and not is_held
+    expect today.fences.is_broken[number] == (before.fences.is_broken[number] and not goes_up)
+    if goes_up { mended += 1 }
+  }
+
+  expect count == mended and today.bales == before.bales and Report(today) == Report(before)
+}
+
+// Few pushes at random break anything, so these are hard ones at a fence. The model forgets any
+// mending that came after a push that's taken back, and keeps its own list of what has been down.
+test "after any pushes, mending and take-backs, each section that has been down is charged once" (
+  seed: u32,
+) {
+  set_time_limit(2m)
+  var chance = random.new(seed)
+  field = Place.all[chance.below(8)].field()
+  target = field.fence_sections[chance.below(field.fence_sections.size)]
+  var today = Day(field), deeds = List<Deed>()
+  for _ in 0..12 {
+    index = chance.below(field.bales.size)
+    if chance.below(3) == 0 {
+      expect_mending(edit today)
+      deeds.push(:mend)
+    } else if today.rolling_bale() is none and today.bales[index].fate == :waiting {
+      bearing = Aim.from_arrow(target.at(chance.float()) - field.bales[index]).bearing
+      ticks = (if chance.below(5) == 0 { 6 } else { 120 }) * ticks_per_second
+      deed = Deed.push(index, Aim(bearing, 60 + chance.below(41)), ticks)
+      carry_out(edit today, deed)
+      deeds.push(deed)
+    } else if deeds.find_last_where(it => it is :push(_, _, _)) is some(latest) {
+      :push(pushed, aim, _) = copy deeds[latest] else panic("it isn't a push")
+      deeds =
+        deeds[..latest] + [Deed.turn(pushed, aim)] + deeds[latest + 1..].filter(it => it != :mend)
+      expect today.take_back() == pushed
+    }
+
+    for other, bale in today.bales {
+      if bale.fate != :delivered { expect_room_for(today, other) }
+    }
+  }
+
+  var model = Day(field), fallen = Set<Int>()
+  for deed in deeds {
+    carry_out(edit model, deed)
+    for number, is_down in model.fences.is_broken {
+      if is_down { _ = fallen.add(number) }
+    }
+  }
+
+  expect today == model
+  expect Report(today).fences_flattened == fallen.size and Report(today).repairs == 15 * fallen.size
 }

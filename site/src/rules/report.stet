@@ -21,15 +21,15 @@ spec fn earned_by(today: Day, index: Int) -> Int {
 }
 
 pub fn Report.new(today: Day) -> Report {
-  claim result.fences_flattened == today.fences.is_broken.count(it => it)
+  claim result.fences_flattened == today.fences.is_charged.count(it => it)
   claim result.repairs == repair_fee * result.fences_flattened
   claim result.delivered() == today.bales.count(it => it.fate == :delivered)
   claim result.bales == today.bales.size
 
-  // The takings are the hay, less one fee for each broken section.
+  // The takings are the hay, less one fee for each section that has been broken, mended or not.
   spec hay = range_list(0, today.bales.size).sum(index => earned_by(today, index))
   claim result.hay_value() == hay
-  claim result.takings() == hay - 15 * today.fences.is_broken.count(it => it)
+  claim result.takings() == hay - 15 * today.fences.is_charged.count(it => it)
 
   claim result.ponds_visited
     == range_list(0, today.field.ponds.size)
@@ -46,7 +46,7 @@ pub fn Report.new(today: Day) -> Report {
     bales: today.bales.size,
     delivered_dry: dry,
     delivered_soggy: soggy,
-    fences_flattened: today.fences.broken_count(),
+    fences_flattened: today.fences.charged_count(),
     repairs: today.fences.bill,
     ponds_visited: ponds_visited(today),
   }

@@ -38,3 +38,11 @@ test "a try that's still rolling is cut short, with its sections and its path so
   expect latest.ending == :cut_short and latest.sections_broken == 1
   expect latest.path == [today.field.bales[1], Vector(40.0, 30.0), today.bales[1].motion.position]
 }
+
+test "a try counts a mended section that it broke again" {
+  var today = Day(Place.gate_close.field())
+  roll_out(edit today, 0, Aim(270, 100))
+  expect today.mend() == 2
+  roll_out(edit today, 1, Aim(290, 100))
+  expect today.fences.charged_count() == 2 and latest_try(today, []).sections_broken == 2
+}
