@@ -82,7 +82,7 @@ test "in every field, the map, Push and Take back are in view, and stay put as t
   tab.resize(width, 800)
   for place in Place.all {
     pick_field(tab, place.title)
-    parts = [css("#map"), "Push!", "Take back"]
+    parts = [css("#map"), "Push!", "Take back", "Mend fences"]
     boxes = parts.map(part => tab.bounding_box(part))
     for box in boxes {
       expect 0.0 <= box.x and box.x + box.width <= F64(width)

@@ -2,7 +2,7 @@ aside {
   display: flex;
   flex-direction: column;
   grid-row: span 2;
-  gap: 0.5rem;
+  gap: 0.35rem;
   padding: 0.75rem 1rem;
   border: 1px solid var(--rule);
   border-radius: 10px;
@@ -40,10 +40,11 @@ aside {
 
 .setting { display: flex; justify-content: space-between; font-variant-numeric: tabular-nums }
 
-.go { display: flex; gap: 0.35rem }
+.go { display: grid; grid-template-columns: 1fr auto auto; gap: 0.35rem }
 .go button { min-height: 2.9rem; padding-inline: 0.5rem; white-space: nowrap }
-.go .primary { flex: 1; font: bold 1.25rem var(--font-heading) }
-.go .report { font-size: 1rem }
+.go .primary { font: bold 1.25rem var(--font-heading) }
+.go .report { grid-column: span 2; font-size: 1rem }
+.go .mend { grid-column: 1 / -1; min-height: 2rem; padding-block: 0 }
 
 .news { min-height: 2lh; margin: 0; font: italic 1rem / 1.3 var(--font-heading) }
 
@@ -62,7 +63,13 @@ aside {
 
 /* Where the panel doesn't fit in the window, Push stays beside the map. */
 @media (max-width: 900px) and (orientation: portrait), (max-width: 540px), (max-height: 500px) {
-  aside { padding: 0.6rem }
+  aside { gap: 0.5rem; padding: 0.6rem }
   .go { order: -2 }
   .news { order: -1 }
+}
+
+/* Under the map there's room for just one row of buttons, so Mend fences joins it if it fits. */
+@media (375px <= width <= 900px) and (orientation: portrait), (375px <= width <= 540px) {
+  .go { grid-template-columns: 1fr auto auto auto }
+  .go .mend { grid-column: auto }
 }

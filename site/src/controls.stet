@@ -18,6 +18,9 @@ pub view Controls() {
         <PushButton/>
       }
       <button disabled={not game.can_take_back} on.click={game.take_back()}>"Take back"</button>
+      <button class="mend" disabled={not game.can_mend} on.click={game.mend_fences()}>
+        "Mend fences"
+      </button>
     </div>
     <News/>
     <TryList/>
@@ -79,12 +82,19 @@ view PushButton() {
 }
 
 view News() {
-  live index = if game.is_rolling { game.chosen } else { game.last_settled else game.chosen }
-  live bale = game.today.bales[@index]
-  live slope = side_slope(game.today.field.ground, @bale.motion)
-  live news = words.fate_news(@bale.fate, game.today.is_soggy(@index), @slope)
+  live news = match game.headline {
+    some(:settled(index)) if not game.is_rolling => bale_news(index)
+    some(:mended(sections)) if not game.is_rolling => words.mending_news(sections)
+    else => bale_news(game.chosen)
+  }
 
-  <p class="news" role="status">"Bale {@index + 1} {@news}"</p>
+  <p class="news" role="status">{@news}</p>
+}
+
+fn bale_news(index: Size) -> Text {
+  bale = game.today.bales[index]
+  slope = side_slope(game.today.field.ground, bale.motion)
+  "Bale {index + 1} {words.fate_news(bale.fate, game.today.is_soggy(index), slope)}"
 }
 
 view Tally() {

@@ -32,8 +32,10 @@ pub var tracks = Map<Size, List<Vector>>()
 // Each bale's tries, by its index. These outlast taking back and starting over.
 var bale_tries = Map<Size, Tries>()
 
-// The bale that came to rest most recently, unless a push has been taken back since.
-pub var last_settled: Size? = none
+pub type Headline = settled(bale: Size) | mended(sections: Size)
+
+// What happened most recently, unless a push has been taken back since.
+pub var headline: Headline? = none
 pub var is_hurried = false
 
 pub live chosen_aim = @aims[@chosen]
@@ -43,6 +45,7 @@ pub live is_aiming = @chosen_bale.fate == :waiting
 pub live is_rolling = @chosen_bale.fate == :rolling
 pub live is_evening = @today.is_over()
 pub live can_take_back = not @today.pushes.is_empty()
+pub live can_mend = not @today.mendable().is_empty()
 pub live tally = Report(@today)
 pub live forecast = if @is_aiming { @today.forecast(@chosen, @chosen_aim) } else { [] }
 
@@ -89,7 +92,7 @@ fn begin_day(field: Field) {
   @today = morning(field, @aims)
   @chosen = 0
   @tracks = Map()
-  @last_settled = none
+  @headline = none
   effects.clear()
 }
 
@@ -129,6 +132,15 @@ pub fn push() {
   effects.show(:shove, @chosen_bale.motion)
 }
 
+pub fn mend_fences() {
+  claim identical(@today.bales, old @today.bales) and @chosen == old @chosen
+  claim @aims == old @aims and identical(@bale_tries, old @bale_tries)
+  claim never uses Storage
+
+  sections = @today.mend()
+  if sections > 0 { @headline = :mended(sections) }
+}
+
 pub fn take_back() {
   // It saves nothing, so no kept aim changes and no best day is lowered.
   claim never uses Storage
@@ -142,7 +154,7 @@ fn undo_latest_push() -> Bool {
 
   if @is_rolling { note_try() }
   @chosen = @today.take_back() else return false
-  @last_settled = none
+  @headline = none
   effects.clear()
   true
 }
@@ -176,7 +188,7 @@ fn tick() {
 
   effects.mark_fate(@chosen_bale, @today.is_soggy(@chosen))
   note_try()
-  @last_settled = @chosen
+  @headline = :settled(@chosen)
   @chosen = @today.first_waiting_bale() else @chosen
   if @is_evening { records.note_day(@place, @tally) }
 }

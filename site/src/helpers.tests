@@ -112,3 +112,14 @@ pub fn open_close_up(place: Place, width: Int = 1280) -> BrowserTab {
   wait(500ms)
   tab
 }
+
+pub fn news(tab: BrowserTab) -> Text { tab.texts(css(".news")).join("") }
+
+// The sections of a field's fence whose rails aren't on the map. A bale may hide a part of one.
+pub fn sections_down(tab: BrowserTab, place: Place) -> List<Int> {
+  wait(2s)
+  (sections, rail) = (place.field().fence_sections, TestColor { r: 251, g: 243, b: 223, a: 255 })
+  List.filled_by(sections.size, index => index).filter(index => {
+    not [0.5, 0.2, 0.8].any(share => color_on(tab, "#action", sections[index].at(share)) == rail)
+  })
+}

@@ -8,6 +8,7 @@ pub type Move =
   | strengthen(percent: Int)
   | push
   | take_back
+  | mend
   | hurry
   | next_bale
   | start_over
@@ -21,6 +22,7 @@ pub const commands: List<Command<Move>> = [
   Command { id: :strengthen(-2), label: "Softer", keys: "down" },
   Command { id: :push, label: "Push", keys: "space" },
   Command { id: :take_back, label: "Take back a push", keys: "z" },
+  Command { id: :mend, label: "Mend the fences", keys: "m" },
   Command { id: :hurry, label: "Hurry", keys: "h" },
   Command { id: :next_bale, label: "Choose another bale", keys: "n" },
   Command { id: :start_over, label: "Start the day over", keys: "r" },
@@ -43,6 +45,8 @@ fn obey(event: KeyEvent, allowed: [Command<Move>]) {
     :push => if not event.repeat { game.push() }
     // Nor must it undo the whole day.
     :take_back => if game.can_take_back and not event.repeat { game.take_back() } else { return }
+    // Nor mend a gap the moment that the roll which made it ends.
+    :mend => if game.can_mend and not event.repeat { game.mend_fences() } else { return }
     :hurry => game.hurry()
     :next_bale => game.choose_next()
     :start_over => game.start_over()

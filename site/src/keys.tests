@@ -217,7 +217,7 @@ test "after a click on a button that's disabled, Space pushes" {
   tab = open_game()
   tab.focus("Mute")
 
-  // Take back is at the end of this row.
+  // In a wide window, Take back is at the end of the first row.
   tab.point_at(css(".go"), tab.bounding_box(css(".go")).width - 20.0, 20.0)
   tab.pointer_down()
   tab.pointer_up()

@@ -36,6 +36,10 @@ pub fn fate_news(fate: Fate, is_soggy: Bool, side_slope: F64) -> Text {
   }
 }
 
+pub fn mending_news(sections: Int) -> Text {
+  "{sections.with_noun("section of fence was", "sections of fence were")} mended."
+}
+
 pub table verdict(stars: Stars) -> Str {
   3    => "A perfect day. The tractor stays in the shed."
   2    => "A fair day. For a third star, bring every bale home dry and spare the fences."
