@@ -117,3 +117,14 @@ test "Take back stays put in the evening, and the report's buttons all fit" {
   tab.click("See the field")
   expect tab.bounding_box("Take back") == morning
 }
+
+test "the help and the legend tell of mending" {
+  tab = open_game()
+  expect tab.has_text(css(".legend"), "Mended fence")
+  tab.click("Help")
+  for words in ["more than 1.3 m from", "any mending since", "£15 once, however often"] {
+    expect tab.has_text(role(:dialog), words)
+  }
+
+  expect tab.has_text(css("dialog dl"), "Mend the fences")
+}

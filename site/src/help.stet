@@ -3,6 +3,7 @@ import widgets/dialog
 import widgets/shortcuts
 import ./keys
 import ./rules/bale { tipping_limit }
+import ./rules/day { mending_room }
 import ./rules/fences { repair_fee }
 import ./rules/report { dry_price, soggy_price }
 import ./words { money, percent }
@@ -29,9 +30,15 @@ pub view Help(on.close) {
           "the field is a bumper for the next."
         </p>
         <p>
+          <b>"Mend the fences. "</b>
+          "While you aim, Mend fences puts up every flattened section that's more than "
+          "{mending_room} m from the middle of each bale in the field. It's free, and refunds nothing. "
+          "A mended section has two battens across it, and is as strong as it was in the morning."
+        </p>
+        <p>
           <b>"Take it back. "</b>
-          "Take back undoes your latest push, and then the one before. It's free, it works in the "
-          "evening too, and every bale keeps its aim."
+          "Take back undoes your latest push and any mending since, and then the push before. It's "
+          "free, it works in the evening too, and every bale keeps its aim."
         </p>
         <p>
           <b>"Compare your tries. "</b>
@@ -41,7 +48,7 @@ pub view Help(on.close) {
         <p>
           <b>"Settle up at dusk. "</b>
           "A bale in the barn earns {money(dry_price)}, or {money(soggy_price)} if it has touched "
-          "a pond. A section of fence costs {money(repair_fee)}, and after that the gap is free."
+          "a pond. A section of fence costs {money(repair_fee)} once, however often it's broken."
         </p>
       </div>
       <shortcuts.Sheet class="wide-only" commands={keys.commands}/>

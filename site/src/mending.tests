@@ -16,6 +16,25 @@ fn open_field(place: Place) -> BrowserTab {
   tab
 }
 
+// The sections that have two battens sticking out on each side. This goes by shape, and not color.
+fn sections_marked(tab: BrowserTab, place: Place) -> List<Int> {
+  sections = place.field().fence_sections
+  List.filled_by(sections.size, index => index).filter(index => {
+    section = sections[index]
+    aside = (section.to - section.from).unit().right() * 0.65
+    [(0.37, true), (0.5, false), (0.63, true)].all(((share, is_batten)) => {
+      [aside, -aside].all(side => {
+        (color_on(tab, "#action", section.at(share) + side).a == 255) == is_batten
+      })
+    })
+  })
+}
+
+// The sections that are down on the map, and those that are marked as mended.
+fn fences_shown(tab: BrowserTab, place: Place) -> (List<Int>, List<Int>) {
+  (sections_down(tab, place), sections_marked(tab, place))
+}
+
 test "a bale glances off a mended fence, and taking back undoes only the mending since its push" {
   set_time_limit(2m)
   tab = open_field(:skittle_alley)
@@ -25,11 +44,12 @@ test "a bale glances off a mended fence, and taking back undoes only the mending
   shove_bale(tab, 4, 322, 50)
   expect fates(tab)[3] == "Stranded"
   tab.click("Take back")
-  expect sections_down(tab, :skittle_alley) == [5, 6]
+  expect fences_shown(tab, :skittle_alley) == ([5, 6], [])
 
   tab.click("Mend fences")
   expect news(tab) == "2 sections of fence were mended." and tab.is_disabled("Mend fences")
-  expect sections_down(tab, :skittle_alley) == [] and tally(tab) == ["1/4", "2", "0", "£10"]
+  expect fences_shown(tab, :skittle_alley) == ([], [5, 6])
+    and tally(tab) == ["1/4", "2", "0", "£10"]
   expect chosen_bale(tab) == "Bale 4" and settings(tab) == ["322° NW", "50%"]
   expect tries_shown(tab) == ["322° at 50%: Stranded"]
   tab.press("space")
@@ -39,10 +59,10 @@ test "a bale glances off a mended fence, and taking back undoes only the mending
 
   tab.click("Take back")
   expect fates(tab)[3] == "Waiting" and tally(tab)[3] == "£10"
-  expect sections_down(tab, :skittle_alley) == []
+  expect fences_shown(tab, :skittle_alley) == ([], [5, 6])
   tab.click("Take back")
   expect fates(tab).all(it => it == "Waiting") and tally(tab) == ["0/4", "0", "0", "£0"]
-  expect sections_down(tab, :skittle_alley) == []
+  expect fences_shown(tab, :skittle_alley) == ([], [])
 }
 
 // Where the rules take a field's first bale.
@@ -60,12 +80,12 @@ test "a section stays down under a stranded bale" {
   expect fates(tab)[0] == "Stranded" and tally(tab) == ["0/4", "2", "0", "−£30"]
   rest = after_first_push(:skittle_alley, Aim(10, 70)).bales[0].motion.position
   on_bale = List.filled_by(9, step => rest + Vector(F64(step % 3 - 1), F64(step / 3 - 1)) * 0.7)
-  expect sections_down(tab, :skittle_alley) == [4, 7]
+  expect fences_shown(tab, :skittle_alley) == ([4, 7], [])
   look = on_bale.map(spot => color_on(tab, "#action", spot))
 
   tab.press("m")
   expect news(tab) == "1 section of fence was mended." and tab.is_disabled("Mend fences")
-  expect sections_down(tab, :skittle_alley) == [7] and tally(tab) == ["0/4", "2", "0", "−£30"]
+  expect fences_shown(tab, :skittle_alley) == ([7], [4]) and tally(tab) == ["0/4", "2", "0", "−£30"]
   expect look.all(it => it.a == 255) and on_bale.map(spot => color_on(tab, "#action", spot)) == look
 
   tab.click("Start over")
@@ -81,7 +101,7 @@ test "M mends nothing during a roll or in a dialog, and taking back undoes all t
   set_time_limit(2m)
   tab = open_field(:gate_close)
   shove(tab, 270, 100)
-  expect sections_down(tab, :gate_close) == [2, 3]
+  expect fences_shown(tab, :gate_close) == ([2, 3], [])
   tab.click("Bale 3 Waiting")
   set_sliders(tab, 260, 100)
   tab.click("Push!")
@@ -98,14 +118,16 @@ test "M mends nothing during a roll or in a dialog, and taking back undoes all t
     tab.click("Close")
   }
 
-  expect sections_down(tab, :gate_close).size == 4 and tally(tab) == ["0/3", "4", "0", "−£60"]
+  expect fences_shown(tab, :gate_close) == ([2, 3, 6, 7], [])
+    and tally(tab) == ["0/3", "4", "0", "−£60"]
   tab.press("m")
   expect news(tab) == "4 sections of fence were mended."
-  expect sections_down(tab, :gate_close) == [] and tally(tab) == ["0/3", "4", "0", "−£60"]
+  expect fences_shown(tab, :gate_close) == ([], [2, 3, 6, 7])
+    and tally(tab) == ["0/3", "4", "0", "−£60"]
 
   tab.click("Take back")
   expect fates(tab)[2] == "Waiting" and news(tab) == "Bale 3 is ready for its one push."
-  expect sections_down(tab, :gate_close) == [2, 3] and tally(tab) == ["0/3", "2", "0", "−£30"]
+  expect fences_shown(tab, :gate_close) == ([2, 3], []) and tally(tab) == ["0/3", "2", "0", "−£30"]
 }
 
 test "mended sections are in the evening report" {
@@ -119,7 +141,7 @@ test "mended sections are in the evening report" {
   expect tab.texts(css("dialog td b"))[..2] == ["Hay delivered: 2 of 3", "Fences flattened: 2"]
   expect tab.texts(css(".total b")) == ["£50"] and tab.is_visible(role(:img, "1 of 3 stars"))
   tab.click("Try again")
-  expect sections_down(tab, :gate_close) == [] and tally(tab) == ["0/3", "0", "0", "£0"]
+  expect fences_shown(tab, :gate_close) == ([], []) and tally(tab) == ["0/3", "0", "0", "£0"]
 }
 
 test "nothing is mended in the evening, in the report or out of it" {
@@ -129,7 +151,7 @@ test "nothing is mended in the evening, in the report or out of it" {
   tab.press("m")
   tab.click("See the field")
   tab.press("m")
-  expect tab.is_disabled("Mend fences") and sections_down(tab, :gate_close) == [2, 3]
+  expect tab.is_disabled("Mend fences") and fences_shown(tab, :gate_close) == ([2, 3], [])
 }
 
 test "a mended section that's broken again is in that try, and isn't charged again" {
@@ -138,11 +160,11 @@ test "a mended section that's broken again is in that try, and isn't charged aga
   shove(tab, 270, 100)
   tab.press("m")
   shove(tab, 290, 100)
-  expect sections_down(tab, :gate_close) == [2, 3] and tally(tab) == ["1/3", "2", "0", "£10"]
+  expect fences_shown(tab, :gate_close) == ([2, 3], []) and tally(tab) == ["1/3", "2", "0", "£10"]
   expect tab.is_enabled("Mend fences")
   tab.click("Take back")
   expect tries_shown(tab) == ["290° at 100%: In the barn, broke 2 sections"]
-  expect sections_down(tab, :gate_close) == [] and tally(tab) == ["0/3", "2", "0", "−£30"]
+  expect fences_shown(tab, :gate_close) == ([], [2, 3]) and tally(tab) == ["0/3", "2", "0", "−£30"]
 }
 
 test "the dots follow a mended fence at once" {
@@ -188,4 +210,22 @@ test "no button moves when a fence breaks or is mended" {
   tab.click("Mend fences")
   expect news(tab) == "2 sections of fence were mended."
   expect tab.bounding_boxes(css("button")) == boxes
+}
+
+test "Start over, a reload and a change of field leave no trace of mending" {
+  set_time_limit(2m)
+  tab = open_field(:gate_close)
+  shove(tab, 270, 100)
+  tab.press("m")
+  expect fences_shown(tab, :gate_close) == ([], [2, 3])
+  match each(0..3) {
+    0 => tab.click("Start over")
+    1 => tab.reload()
+    else => {
+      for title in ["Sidelong", "Gate Close"] { pick_field(tab, title) }
+    }
+  }
+
+  expect fences_shown(tab, :gate_close) == ([], []) and tally(tab) == ["0/3", "0", "0", "£0"]
+  expect news(tab) == "Bale 1 is ready for its one push." and tab.is_disabled("Mend fences")
 }

@@ -13,6 +13,7 @@ pub fn draw_fences(pen: Pen, today: Day) {
       draw_splinters(pen, section)
     } else {
       draw_rails(pen, section)
+      if today.fences.is_mended(index) { draw_battens(pen, section) }
     }
   }
 }
@@ -25,6 +26,14 @@ fn draw_rails(pen: Pen, section: Line) {
     pen.disc(post, 0.36, "#4d331c")
     pen.disc(post, 0.2, "#c9a573")
   }
+}
+
+// A mended section has two battens nailed across it.
+fn draw_battens(pen: Pen, section: Line) {
+  aside = (section.to - section.from).unit().right() * 0.7
+  battens = [0.37, 0.63].map(share => Line(section.at(share) - aside, section.at(share) + aside))
+  pen.lines(battens, 0.46, "#4d331c")
+  pen.lines(battens, 0.18, "#e9b45a")
 }
 
 fn draw_splinters(pen: Pen, section: Line) {

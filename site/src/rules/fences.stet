@@ -34,6 +34,10 @@ pub fn Fences.new(sections: Size) -> Fences {
 pub fn Fences.broken_count(self) -> Size { @is_broken.count(it => it) }
 pub fn Fences.charged_count(self) -> Size { @is_charged.count(it => it) }
 
+pub fn Fences.is_mended(self, section: Size) -> Bool {
+  @is_charged[section] and not @is_broken[section]
+}
+
 pub fn Fences.flatten(edit self, section: Size) {
   require section < @is_broken.size
 
