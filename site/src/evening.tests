@@ -1,7 +1,7 @@
 import test_tabs { BrowserTab, becomes_true, css, role, wait }
 import ./helpers {
-  color_on, fates, finish_roll, open_game, play_perfect_day, play_poor_day, set_sliders, settings,
-  shove, tally,
+  fates, finish_roll, is_drawn_over, land_color, open_game, play_perfect_day, play_poor_day,
+  set_sliders, settings, shove, tally,
 }
 import ./rules/vector { Vector }
 
@@ -38,9 +38,9 @@ test "a perfect day leads on to the next field, with its own map and no old trac
   tab.click("Next field")
   wait(500ms)
   expect tab.texts(css("h2")) == ["Sidelong"] and settings(tab) == ["106° E", "50%"]
-  low_pond = color_on(tab, "#land", Vector(43.0, 42.0))
+  low_pond = land_color(tab, Vector(43.0, 42.0))
   expect low_pond.b > low_pond.g
-  expect color_on(tab, "#action", Vector(45.0, 25.0)).a == 0
+  expect not is_drawn_over(tab, Vector(45.0, 25.0))
 }
 
 test "the amounts aren't cut off on a phone" {

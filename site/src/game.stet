@@ -26,7 +26,7 @@ pub var chosen: Size = 0
 // are recalled only on coming to a field, so another tab can't turn a bale in this one's day.
 var aims = kept_aims.recall(@place, @today.field)
 
-// The path of each bale's latest roll today, by its index.
+// The path of each bale that isn't waiting, by its index.
 pub var tracks = Map<Size, List<Vector>>()
 
 // Each bale's tries, by its index. These outlast taking back and starting over.
@@ -154,6 +154,7 @@ fn undo_latest_push() -> Bool {
 
   if @is_rolling { note_try() }
   @chosen = @today.take_back() else return false
+  _ = @tracks.swap_remove(@chosen)
   @headline = none
   effects.clear()
   true

@@ -16,6 +16,29 @@ pub fn color_on(tab: BrowserTab, canvas: Str, point: Vector) -> TestColor {
   tab.color_at(css(canvas), pixel.x, pixel.y)
 }
 
+// What shows at a pixel of these canvases, each of which lies over the next.
+pub fn color_through(tab: BrowserTab, canvases: [Text], pixel: Vector) -> TestColor {
+  top = tab.color_at(css(canvases[0]), pixel.x, pixel.y)
+  if top.a == 255 { return top }
+  under = color_through(tab, canvases[1..], pixel)
+  TestColor {
+    r: under.r + (top.r - under.r) * top.a / 255,
+    g: under.g + (top.g - under.g) * top.a / 255,
+    b: under.b + (top.b - under.b) * top.a / 255,
+    a: 255,
+  }
+}
+
+// The color of the map, without anything that changes during a day.
+pub fn land_color(tab: BrowserTab, point: Vector) -> TestColor {
+  color_through(tab, ["#land", "#turf"], pixel_of(tab, point))
+}
+
+// Whether a track is drawn at this point, or anything else that changes during a day.
+pub fn is_drawn_over(tab: BrowserTab, point: Vector) -> Bool {
+  ["#tracks", "#action"].any(canvas => color_on(tab, canvas, point).a > 0)
+}
+
 // Few frames make a roll quick to test, and don't change where it ends.
 pub fn open_game() -> BrowserTab {
   tab = open_tab("/")

@@ -1,8 +1,8 @@
 import random
 import test_tabs { BrowserTab, css, open_blank_tab, wait }
 import ./helpers {
-  aims_shown, color_on, fates, finish_roll, open_game, pick_field, play_perfect_day, set_sliders,
-  shove,
+  aims_shown, fates, finish_roll, is_drawn_over, open_game, pick_field, play_perfect_day,
+  set_sliders, shove,
 }
 import ./rules/vector { Vector }
 
@@ -20,7 +20,7 @@ fn shows_a_path(tab: BrowserTab) -> Bool {
   wait(500ms)
   spots =
     List.filled_by(4 * 50, step => Vector(50.0 + F64(step % 4) * 0.3, 10.0 + F64(step / 4) * 0.3))
-  spots.any(spot => color_on(tab, "#action", spot).a > 0)
+  spots.any(spot => is_drawn_over(tab, spot))
 }
 
 test "a reload keeps the aims, pushed or not, and begins the day afresh" {

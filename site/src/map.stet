@@ -1,4 +1,5 @@
-// The map. The land is painted once on one canvas, and whatever moves goes on another above it.
+// The map is a stack of canvases. The turf is lowest, and the bales' tracks lie on it. The contours
+// and the scenery go over those, so that no track can dim them, and whatever moves is on top.
 import browser
 import ./camera { Camera }
 import ./effects
@@ -37,8 +38,17 @@ task paint_land {
   restart on @lens, game.place
 
   await next_draw()
+  turf = wipe(document.element("canvas#turf")) else return
   pen = wipe(document.element("canvas#land")) else return
-  scenery.draw(pen, game.today.field)
+  scenery.draw(turf, pen, game.today.field)
+}
+
+task paint_tracks {
+  restart on @lens, game.tracks
+
+  await next_draw()
+  pen = wipe(document.element("canvas#tracks")) else return
+  for _, track in game.tracks { guides.draw_track(pen, track) }
 }
 
 fn animate(canvas: HTMLCanvasElement) {
@@ -57,10 +67,6 @@ fn animate(canvas: HTMLCanvasElement) {
 }
 
 fn paint_action(pen: Pen) {
-  for index, track in game.tracks {
-    if game.today.bales[index].fate != :waiting { guides.draw_track(pen, track) }
-  }
-
   scene.draw_fences(pen, game.today)
   if game.is_aiming { paint_aim(pen) }
   if not game.is_evening {
@@ -93,6 +99,8 @@ pub view FieldMap() {
     on.pointerup={pointer.release(event)}
     on.pointercancel={pointer.cancel(event)}
   >
+    <canvas id="turf"></canvas>
+    <canvas id="tracks"></canvas>
     <canvas id="land"></canvas>
     <canvas id="action" on.mount={await animate(element)}></canvas>
   </div>

@@ -1,5 +1,8 @@
-import test_tabs { TestColor, css, open_tab, wait }
-import ./helpers { color_on, fates, is_warning_red, open_game, pick_field, shove, shows_straw }
+import test_tabs { BrowserTab, TestColor, css, open_tab, wait }
+import ./helpers {
+  color_on, fates, is_warning_red, land_color, open_game, pick_field, set_sliders, shove,
+  shows_straw,
+}
 import ./rules/aim { Aim }
 import ./rules/day { Day }
 import ./rules/farm { Place }
@@ -24,16 +27,16 @@ test "contours are drawn where a bale would find those heights, and not between 
   for meters in [21.0, 20.0, 19.0] {
     on_line = descend_to(meters, paddock, Vector(3.0, 21.0))
     between = descend_to(meters - 0.12, paddock, on_line)
-    expect is_contour_ink(color_on(tab, "#land", on_line))
-    expect not is_contour_ink(color_on(tab, "#land", between))
+    expect is_contour_ink(land_color(tab, on_line))
+    expect not is_contour_ink(land_color(tab, between))
   }
 }
 
 test "the pond and the barn are drawn where the field has them" {
   tab = open_tab("/")
   wait(100ms)
-  water = color_on(tab, "#land", Vector(53.0, 41.0))
-  roof = color_on(tab, "#land", Vector(73.0, 22.0))
+  water = land_color(tab, Vector(53.0, 41.0))
+  roof = land_color(tab, Vector(73.0, 22.0))
   expect water.b > water.g > water.r
   expect roof.r > 2 * roof.g
 }
@@ -42,8 +45,8 @@ test "a bale that crosses the scarp's red wedges aslant tips, and is drawn there
   tab = open_game()
   pick_field(tab, "The Scarp")
   wait(500ms)
-  expect is_warning_red(color_on(tab, "#land", Vector(27.5, 24.5)))
-  expect not is_warning_red(color_on(tab, "#land", Vector(10.5, 24.5)))
+  expect is_warning_red(land_color(tab, Vector(27.5, 24.5)))
+  expect not is_warning_red(land_color(tab, Vector(10.5, 24.5)))
 
   var expected = Day(Place.the_scarp.field())
   expect expected.push(0, Aim(70, 80))
@@ -74,4 +77,26 @@ test "the map is drawn again for a sharper screen, though its size is the same" 
     wait(500ms)
     expect tab.attribute(css("#land"), "width") == pixels
   }
+}
+
+fn are_on_tracks(tab: BrowserTab, spots: [Vector]) -> List<Bool> {
+  wait(500ms)
+  spots.map(spot => color_on(tab, "#tracks", spot).a > 0)
+}
+
+test "a track follows a rolling bale, outlasts a resize, and goes with its push or its day" {
+  set_time_limit(2m)
+  tab = open_game()
+  spots = [Vector(26.0, 25.0), Vector(15.0, 16.0)]
+  shove(tab, 90, 100)
+  set_sliders(tab, 90, 100)
+  tab.click("Push!")
+  wait(1s)
+  expect fates(tab)[1] == "Rolling" and are_on_tracks(tab, spots) == [true, true]
+  tab.click("Take back")
+  expect are_on_tracks(tab, spots) == [true, false]
+  tab.resize(390, 800)
+  expect are_on_tracks(tab, spots) == [true, false]
+  if each(true, false) { tab.click("Start over") } else { pick_field(tab, "Sidelong") }
+  expect are_on_tracks(tab, spots) == [false, false]
 }

@@ -49,7 +49,7 @@ fn paint_thumbnail(canvas: HTMLCanvasElement, place: Place) {
   for _ in 0..=Int(place) { _ = await Window.next_frame() }
   pen = Pen.on_blank(canvas, Camera { width: 480.0, height: 300.0 }) else return
   morning = Day(place.field())
-  scenery.draw(pen, morning.field)
+  scenery.draw(pen, pen, morning.field)
   scene.draw_fences(pen, morning)
   scene.draw_bales(pen, morning)
 }

@@ -1,6 +1,7 @@
 import test_tabs { BrowserTab, css, wait }
 import ./helpers {
-  aims_shown, color_on, fates, open_game, pick_field, pixel_of, point_to, settings, shove,
+  aims_shown, color_on, fates, is_drawn_over, open_game, pick_field, pixel_of, point_to, settings,
+  shove,
 }
 
 with test_tabs
@@ -43,10 +44,10 @@ test "a second finger is ignored, and an interrupted touch puts the aim back" {
 
 test "a bale leaves a track where it rolled" {
   tab = open_game()
-  expect color_on(tab, "#action", Vector(45.0, 25.0)).a == 0
+  expect not is_drawn_over(tab, Vector(45.0, 25.0))
   shove(tab, 90, 100)
-  expect color_on(tab, "#action", Vector(45.0, 25.0)).a > 0
-  expect color_on(tab, "#action", Vector(45.0, 29.0)).a == 0
+  expect is_drawn_over(tab, Vector(45.0, 25.0))
+  expect not is_drawn_over(tab, Vector(45.0, 29.0))
 }
 
 // Whether anything is drawn on the two meters east of this point, which is on the first bale's way.

@@ -27,11 +27,11 @@ pub fn draw_forecast(pen: Pen, points: [Vector]) {
   }
 }
 
+// A track is a pale band as wide as the bale. Any line along it would pass for a contour.
 pub fn draw_track(pen: Pen, points: [Vector]) {
   pen.context.line_cap = :butt
-  pen.path(points, 2.2, "#fff6c644")
+  pen.path(points, 2.2, "#fffdf055")
   pen.context.line_cap = :round
-  pen.path(points, 0.14, "#a9822e88")
 }
 
 // How each listed try is marked, from the newest. The lengths are in meters. They have letters,

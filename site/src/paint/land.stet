@@ -15,9 +15,13 @@ pub const paper = "#fbf5df"
 // Points to the north-west, where the light comes from.
 const toward_sun = Vector(-0.7, -0.7)
 
+pub fn draw_turf(pen: Pen, land: Ground) {
+  draw_relief(pen, land)
+  draw_stubble(pen)
+}
+
 // `is_clear` says whether a point is free of anything that would hide a contour's height.
-// `draw_mud` paints over the contours, and under the wedges.
-pub fn draw(pen: Pen, land: Ground, is_clear: fn(Vector) -> Bool, draw_mud: fn()) {
+pub fn draw(pen: Pen, land: Ground, is_clear: fn(Vector) -> Bool) {
   // It draws every one of the ground's contours, and no others.
   claim every contour in contours.trace_all(land) { draw_contour(_, contour) called }
   claim draw_contour.calls.size == contours.trace_all(land).size
@@ -29,9 +33,6 @@ pub fn draw(pen: Pen, land: Ground, is_clear: fn(Vector) -> Bool, draw_mud: fn()
     }
   }
 
-  draw_relief(pen, land)
-  draw_stubble(pen)
-
   var labels = List<(Vector, Int)>()
   for contour in contours.trace_all(land) {
     invariant every label in labels {
@@ -42,7 +43,6 @@ pub fn draw(pen: Pen, land: Ground, is_clear: fn(Vector) -> Bool, draw_mud: fn()
     if is_whole_meter(contour) { place_labels(edit labels, contour, is_clear) }
   }
 
-  draw_mud()
   draw_steep_ground(pen, land)
 
   // Some contours are steep from end to end, so a number has a patch of paper to hide the wedges.

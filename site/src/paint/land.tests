@@ -1,5 +1,8 @@
-import test_tabs { BrowserTab, TestColor, css }
-import ../helpers { color_on, is_warning_red, open_close_up, open_game, pixel_of }
+import test_tabs { BrowserTab, TestColor, css, wait }
+import ../helpers {
+  color_on, color_on, color_through, fates, is_warning_red, land_color, open_close_up, open_game,
+  pick_field, pixel_of, shove,
+}
 import ../rules/aim { Aim }
 import ../rules/day { Day }
 import ../rules/farm { Place }
@@ -23,7 +26,7 @@ type Ink = thick | thin | blank
 
 // The brown of a contour has less green in it than any of the ground's colors.
 fn ink_at(tab: BrowserTab, point: Vector) -> Ink {
-  green = color_on(tab, "#land", point).g
+  green = land_color(tab, point).g
   if green < 95 { :thick } else if green < 150 { :thin } else { :blank }
 }
 
@@ -93,7 +96,7 @@ test "a bale that tips on the south-west half of a square was warned by a wedge"
   expect today.bales[0].fate == :tipped and other_half.length() <= 0.25
 
   middle = Vector(F64(under.column) + 0.5, F64(under.row) + 0.5)
-  expect is_warning_red(color_on(open_close_up(:long_way_home), "#land", middle))
+  expect is_warning_red(land_color(open_close_up(:long_way_home), middle))
 }
 
 test "across the scarp, just the steep squares have wedges, and those point downhill"
@@ -108,12 +111,12 @@ test "across the scarp, just the steep squares have wedges, and those point down
       if labels.any(((spot, _)) => spot.distance_to(middle) < 1.2) { continue }
       halves = [0.25, -0.25].map(step => land.slope_at(middle + Vector(step, -step)))
       steep = halves.first_where(slope => slope.length() > 0.25)
-      expect is_warning_red(color_on(tab, "#land", middle)) == (steep is not none)
+      expect is_warning_red(land_color(tab, middle)) == (steep is not none)
 
       // It's broad at its uphill end, and narrow at the other.
       up = (steep else continue).unit()
-      expect is_warning_red(color_on(tab, "#land", middle + up * 0.3 + up.right() * 0.1))
-      expect not is_warning_red(color_on(tab, "#land", middle - up * 0.3 + up.right() * 0.1))
+      expect is_warning_red(land_color(tab, middle + up * 0.3 + up.right() * 0.1))
+      expect not is_warning_red(land_color(tab, middle - up * 0.3 + up.right() * 0.1))
       wedges += 1
     }
   }
@@ -126,16 +129,20 @@ test "high ground is pale and low ground is green, as the key says" with test_ta
   (high, low) = (Vector(12.5, 8.5), Vector(76.5, 16.5))
   land = Place.home_paddock.field().ground
   expect land.height_at(high) > land.height_at(low) + 3.0
-  expect color_on(tab, "#land", high).r > 200 and color_on(tab, "#land", low).r < 180
+  expect land_color(tab, high).r > 200 and color_on(tab, "#land", low).r < 180
 }
 
 // The colors where a number's two digits are. It's upright on a turned map too.
-fn colors_of_number(tab: BrowserTab, spot: Vector) -> List<TestColor> {
+fn colors_of_number(
+  tab: BrowserTab,
+  spot: Vector,
+  canvases: [Text] = ["#land", "#turf"],
+) -> List<TestColor> {
   middle = pixel_of(tab, spot)
   meter = pixel_of(tab, spot + Vector(1.0, 0.0)).distance_to(middle)
   List.filled_by(40, step => {
     pixel = middle + Vector(F64(step % 8) * 0.2 - 0.7, F64(step / 8) * 0.17 - 0.34) * meter
-    tab.color_at(css("#land"), pixel.x, pixel.y)
+    color_through(tab, canvases, pixel)
   })
 }
 
@@ -188,6 +195,60 @@ test "in every field, steep ground under a number has a wedge showing on the nex
   (tab, field) = (open_close_up(place), place.field())
   for square in labels_in(field).flat_map(((spot, _)) => steep_squares_round(field.ground, spot)) {
     nearby = steep_squares_round(field.ground, square)
-    expect nearby.any(middle => is_warning_red(color_on(tab, "#land", middle)))
+    expect nearby.any(middle => is_warning_red(land_color(tab, middle)))
   }
+}
+
+// All of the map's canvases, from the top, as the page stacks them.
+fn canvases_of(tab: BrowserTab) -> List<Text> {
+  List.filled_by(tab.count(css("#map canvas")), index => {
+    id = tab.attribute(css("#map canvas:nth-last-child({index + 1})"), "id") else panic("no id")
+    "#{id}"
+  })
+}
+
+fn brightness(tab: BrowserTab, canvases: [Text], point: Vector) -> Int {
+  color = color_through(tab, canvases, pixel_of(tab, point))
+  color.r + color.g + color.b
+}
+
+// How much darker a contour makes the map at this point.
+fn contrast(tab: BrowserTab, canvases: [Text], point: Vector) -> Int {
+  brightness(tab, canvases.filter(it => it != "#land"), point) - brightness(tab, canvases, point)
+}
+
+test "four tracks dim neither the heights nor the contours, and have no lines of their own"
+    with test_tabs {
+  set_time_limit(3m)
+  (tab, field) = (open_game(), Place.long_way_home.field())
+  pick_field(tab, "The Long Way Home")
+  tab.resize(each(1280, 390), 800)
+  wait(500ms)
+  canvases = canvases_of(tab)
+  eighteens =
+    labels_in(field).filter(((spot, meters)) => meters == 18 and spot.x > 30.0).map(it => it.0)
+  across = [17.0, 31.0, 33.0].map(y => Line(Vector(54.0, y), Vector(70.0, y)))
+  on_thin_lines =
+    across.flat_map(path => walk(field.ground, path)).filter(it => it.1 == :thin).map(it => it.0)
+  before_barn = across[1].divide(0.14).map(piece => piece.from)
+
+  numbers = eighteens.map(spot => colors_of_number(tab, spot, canvases: canvases))
+  contrasts = on_thin_lines.map(point => contrast(tab, canvases, point))
+  morning = before_barn.map(point => brightness(tab, canvases, point))
+  for (bearing, strength) in [(83, 85), (67, 95), (56, 100), (51, 80)] {
+    shove(tab, bearing, strength)
+  }
+
+  wait(2s)
+  expect fates(tab)[..4].all(it => it == "In the barn")
+  expect eighteens.size == 2 and eighteens.all(spot => color_on(tab, "#tracks", spot).a > 100)
+  expect eighteens.map(spot => colors_of_number(tab, spot, canvases: canvases)) == numbers
+  expect on_thin_lines.count(point => color_on(tab, "#tracks", point).a > 0) >= 4
+  for index, point in on_thin_lines {
+    expect contrast(tab, canvases, point) >= contrasts[index] > 0
+  }
+
+  // The tracks show, as bands over two meters wide, and they darken nothing.
+  gains = List.filled_by(morning.size, i => brightness(tab, canvases, before_barn[i]) - morning[i])
+  expect gains.min() == 0 and gains.count(it => it > 30) > 28
 }

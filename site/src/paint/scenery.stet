@@ -15,21 +15,17 @@ pub const shadow = "#28301444"
 // This spot is open, gentle ground in every field.
 const north_arrow = Vector(4.0, 16.0)
 
-pub fn draw(pen: Pen, field: Field) {
+// The bales' tracks go over what's drawn with `turf`, and under what's drawn with `pen`.
+pub fn draw(turf: Pen, pen: Pen, field: Field) {
   // No wedge is drawn over any writing.
   claim before land.draw_wedge(_) { Pen.label never called }
 
   // The seed is fixed, so the leaves stay where they are when the map is drawn again.
   var chance = random.new(7)
-  land.draw(
-    pen,
-    field.ground,
-    spot => is_clear(field, spot),
-    () => {
-      for patch in field.mud { draw_mud(pen, patch, edit chance) }
-    },
-  )
+  land.draw_turf(turf, field.ground)
+  for patch in field.mud { draw_mud(turf, patch, edit chance) }
 
+  land.draw(pen, field.ground, spot => is_clear(field, spot))
   for pond in field.ponds { draw_pond(pen, pond, edit chance) }
   for molehill in field.molehills { draw_molehill(pen, molehill, edit chance) }
   draw_barn(pen, field.barn)
@@ -51,7 +47,6 @@ pub fn is_clear(field: Field, spot: Vector) -> Bool {
 
 fn any_direction(edit chance: Rng) -> Vector { Vector.along(chance.float() * tau) }
 
-// Mud lets the contours show through, since it lies on the slope.
 fn draw_mud(pen: Pen, patch: Patch, edit chance: Rng) {
   pen.polygon(patch.outline(), "#7b5632c8")
   pen.polygon(patch.outline(remoteness: 0.75), "#5a3b2055")

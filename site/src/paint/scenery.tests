@@ -1,5 +1,5 @@
 import test_tabs { BrowserTab, TestColor, wait }
-import ../helpers { color_on, is_warning_red, open_game, pick_field }
+import ../helpers { is_warning_red, land_color, open_game, pick_field }
 import ../rules/farm { Place }
 import ../rules/field { Surface }
 
@@ -21,8 +21,8 @@ fn expect_edge(
 ) {
   step = (outside - inside).unit() * 0.25
   triangle = [Vector {}, step + step.right(), step - step.right()]
-  expect triangle.any(corner => is_its_color(color_on(tab, "#land", inside - corner)))
-  expect triangle.any(corner => not is_its_color(color_on(tab, "#land", outside + corner)))
+  expect triangle.any(corner => is_its_color(land_color(tab, inside - corner)))
+  expect triangle.any(corner => not is_its_color(land_color(tab, outside + corner)))
 }
 
 // Goes out from the middle of a patch, to where a bale no longer feels it.
@@ -98,7 +98,7 @@ test "no wedge crowds The Scarp's north arrow" {
   tab = open_game()
   pick_field(tab, "The Scarp")
   wait(500ms)
-  expect not around_north_arrow().any(spot => is_warning_red(color_on(tab, "#land", spot)))
+  expect not around_north_arrow().any(spot => is_warning_red(land_color(tab, spot)))
 }
 
 test "in every field, the north arrow is drawn on open ground, away from any that's steep" {
@@ -114,11 +114,11 @@ test "in every field, the north arrow is drawn on open ground, away from any tha
 
   pick_field(tab, place.title)
   wait(500ms)
-  expect color_on(tab, "#land", north_arrow) == TestColor { r: 77, g: 51, b: 28, a: 255 }
+  expect land_color(tab, north_arrow) == TestColor { r: 77, g: 51, b: 28, a: 255 }
 
   // No contour runs between the needle and its N.
   for step in -3..=3 {
     between = north_arrow + Vector(F64(step) * 0.2, -1.25)
-    expect color_on(tab, "#land", between) == TestColor { r: 251, g: 245, b: 223, a: 255 }
+    expect land_color(tab, between) == TestColor { r: 251, g: 245, b: 223, a: 255 }
   }
 }
