@@ -22,6 +22,9 @@ pub fn mark_happening(happening: Happening, motion: Motion) {
   claim happening is not :crack | :crack_again or sound.play(:crack) called
   claim happening != :splash or sound.play(:splash) called
 
+  // A price floats over a section only when it's charged.
+  claim before money(_) { happening == :crack }
+
   match happening {
     :thump => show(:thump, motion)
     :crack => show(:crack, motion, caption: money(-repair_fee))

@@ -101,6 +101,12 @@ pub fn collide(
   claim charges_what_fell(old fences, fences)
   claim fences.bill == old fences.bill + repair_fee * result.count(it => it == :crack)
 
+  // Each section that falls is heard, whether or not it's charged.
+  claim fences.broken_count()
+    == (old fences).broken_count()
+      + result.count(it => it == :crack)
+      + result.count(it => it == :crack_again)
+
   var heard = List<Happening>()
   if section_met(moving, field.fence_sections, fences.is_broken) is some(index) {
     contact = field.fence_sections[index].nearest_to(moving.position)
@@ -147,6 +153,7 @@ fn section_met(moving: Motion, sections: [Line], is_broken: [Bool]) -> Size? {
 
 fn meet_unbreakable(edit moving: Motion, field: Field, bales: [Bale], edit heard: List<Happening>) {
   claim heard.count(it => it == :crack) == (old heard).count(it => it == :crack)
+  claim heard.count(it => it == :crack_again) == (old heard).count(it => it == :crack_again)
 
   (arrived, step) = (moving.position, moving.velocity.length() * tick_seconds)
   for other in bales {

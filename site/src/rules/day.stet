@@ -196,15 +196,22 @@ pub fn Day.mend(edit self) -> Size {
     @fences.is_broken[i] == (was_broken and not can_go_up(old self, i))
   }
 
-  claim result == (old @fences).broken_count() - @fences.broken_count()
+  claim result == (old @fences.is_broken).count(it => it) - @fences.is_broken.count(it => it)
 
   // It moves no bale, turns none, isn't a push, and neither costs nor refunds anything.
   claim identical(self, Day { ..old self, fences: @fences })
   claim @fences.is_charged == old @fences.is_charged and @fences.bill == old @fences.bill
 
-  sections = @mendable()
-  for section in sections { @fences.mend(section) }
-  sections.size
+  (sections, were_down) = (@mendable(), @fences.broken_count())
+  for done, section in sections {
+    invariant every i, was_broken in old @fences.is_broken {
+      @fences.is_broken[i] == (was_broken and not sections[..done].has(i))
+    }
+
+    @fences.mend(section)
+  }
+
+  were_down - @fences.broken_count()
 }
 
 // Undoes the latest push and any mending since, and returns its bale. The others are left alone, so

@@ -1,8 +1,8 @@
 // This never runs. It proves that a push that's taken back might as well have been a turn.
 //
-// All that can come between a push and its take-back is ticks, turns of waiting bales, and later
-// pushes that have been taken back themselves. There's a rule here for the push, for a tick and for
-// a turn, and each compares the whole of the day.
+// All that can come between a push and its take-back is ticks, mending, turns of waiting bales, and
+// later pushes that have been taken back themselves. There's a rule here for the push, for a tick,
+// for mending and for a turn, and each compares the whole of the day.
 import ./aim { Aim }
 import ./day { Day }
 
@@ -19,6 +19,12 @@ pub proof fn undoes_a_push(today: Day, index: Size, aim: Aim) {
 
 pub proof fn undoes_a_tick(today: Day) {
   claim identical(taken_back(ticked(today)), taken_back(today))
+}
+
+pub proof fn undoes_mending(today: Day) {
+  require not today.pushes.is_empty()
+
+  claim if mended(today) returns after { identical(taken_back(after), taken_back(today)) }
 }
 
 pub proof fn keeps_a_turn(today: Day, index: Size, aim: Aim) {
@@ -39,6 +45,11 @@ fn pushed(take today: Day, index: Size, aim: Aim) -> Day {
 
 fn ticked(take today: Day) -> Day {
   _ = today.tick()
+  today
+}
+
+fn mended(take today: Day) -> Day {
+  _ = today.mend()
   today
 }
 
