@@ -19,13 +19,13 @@ Should a mended section cost another £15 if it's broken again? The request for 
 - **Click another bale** to send it first, or to turn it so that the others bounce off its side. A bumper never moves. A rolling bale collides as a circle, so the corners that it's drawn with can overlap what it stops against.
 - Only a bale's ends feel the ground, so one that straddles a molehill rolls over it untouched.
 - A bale that creeps is left to creep, which can take most of a minute. **Hurry** speeds it up.
-- A bale in the barn earns £40, or £20 if an end or its middle has touched a pond. A section of fence costs £15, and only a fast bale breaks one. A pond counts once in the report, however many bales visit it.
+- A bale in the barn earns £40, or £20 if an end or its middle has touched a pond. A section of fence costs £15, once, and only a fast bale breaks one. A pond counts once in the report, however many bales visit it.
 - Any profit earns a star, half of a perfect day's takings earns two, and a perfect day three.
 - **Mend fences**, or M, puts every flattened section back up at once, except any that's within 1.3 m of the middle of a bale in the field. A bale in the barn holds none down. It works only while you aim, and only if some section can go up. M does nothing in a dialog, and holding it through a roll mends nothing.
 - Mending is free and refunds nothing. The news says how many sections went up, until the next push or take-back. It never moves or turns a bale, and changes no aim and no try.
 - A mended section has two battens across it on the map, and is just as strong as it was in the morning. If it's broken again, it cracks and counts among that try's broken sections, but isn't charged again.
 - Mending isn't a push, and isn't taken back by itself. Taking back a push also undoes any mending since that push. Start over, a reload and a change of field leave no trace of it.
-- A bale that has rolled leaves a pale track on the ground, under the contours and the heights.
+- A bale that has rolled leaves a pale track on the ground, under the contours and the heights. It leaves none on water.
 - **Take back**, or Z, undoes the day's latest push, rolling or at rest, and then the one before, back to the morning. It's free, and holding Z takes back one push at most. That bale is waiting, dry and chosen, the fences are as they were just before that push, and every bale keeps its aim as you last set it.
 - Take back and Z work in the evening report too, which then closes until the day ends again. A double click on its button takes back one push, and doesn't aim on the map beneath. Z does nothing in Help or Fields. Every day that ends counts toward your best, whatever you take back.
 - **Tries.** The panel lists the chosen bale's last three pushes, newest first, each once its roll has ended. One that Take back or Start over interrupts is "Cut short". A try with the same bearing and strength as a listed one replaces it, even if it's cut short. Choosing a try gives a waiting bale that aim, and doesn't push.
@@ -43,6 +43,7 @@ Should a mended section cost another £15 if it's broken again? The request for 
 - Proved: both ends of each piece are on that triangle's edges, and a bale at either would find the ground within a micron of the contour's height.
 - Proved: the pen is given every piece of every contour, unmoved, and each number is written on a contour of that many meters. The proofs stop at the pen.
 - Only tested: that the page paints the field that's being played, and that the canvas then shows the lines there. The tests read thick lines, thin ones and the gaps between along eight walks across each field, and across one on a phone.
+- Only tested: that tracks dim no height or contour and have no dark line of their own, with four tracks in The Long Way Home, on a phone too.
 - Only tested: the height between a piece's ends, and how the slope changes a bale's speed.
 
 **A bale tips onto its end when the side slope is over 25%, and then stays put.**
@@ -54,13 +55,19 @@ Should a mended section cost another £15 if it's broken again? The request for 
 - Only tested: that each height and the north arrow are on patches of plain paper, that steep ground under a number has a wedge showing on the next square, and that the arrow is on open, gentle ground in every field.
 
 **Each broken section of fence is charged exactly once.**
-- Proved: a day begins with no bill, the bill is always one fee for each broken section, and no section stands up again, except by taking back the push that broke it.
-- Proved: in each step of a roll, the only section that can break is the nearest standing one that the bale touches. It breaks if and only if the bale is heading for it at over 3 m/s.
-- Proved: the report has that same count and bill. Its takings are £40 for each dry bale delivered and £20 for each soggy one, less £15 for each broken section.
+- Proved: a day begins with no bill, and the bill is always one fee for each section that has been down that day, however often it's mended and broken again. Only taking back removes a charge, and only that or mending stands a section up.
+- Proved: a price floats over a section only when it's charged.
+- Proved: in each step of a roll, the only section that can break is the nearest standing one that the bale touches. It breaks if and only if the bale is heading for it at over 3 m/s, whether or not it has been mended.
+- Proved: the report has that same count and bill. Its takings are £40 for each dry bale delivered and £20 for each soggy one, less £15 for each section that has been down.
 - Only tested: working out how near a bale is to a section and how fast it's closing, that a joint in a fence makes no difference to a bounce, that no field has a section laid twice, and the figures on the page.
 
-**After any pushes and take-backs, the day is as if you had turned the same bales and never made the pushes that you took back.**
-- Proved: a push and its take-back leave the bales, the fences and the ponds just as turning that bale would. Letting it roll in between makes no difference, and a waiting bale that's turned in between stays turned. Those three steps are proved one at a time, and whole days of them are tested against a replay without those pushes.
+**No section is ever put up through a bale, and mending changes nothing but the fences.**
+- Proved: mending puts up just the flattened sections that are more than 1.3 m from the middle of every bale that isn't in the barn, and counts them. It puts up none while a bale rolls, or in the evening.
+- Proved: it moves and turns no bale, isn't a push, leaves the bill as it is, changes no aim or try, and saves nothing.
+- Only tested: working out how near a bale is to a section, and that a section which taking back stands up is no further into a bale than a bounce can leave it. So are the button and M, the news, the battens, the dots, that no button moves, and that a new day has no trace of mending.
+
+**After any pushes and take-backs, the day is as if you had turned the same bales, and never made the pushes that you took back or mended anything since them.**
+- Proved: a push and its take-back leave the bales, the fences and the ponds just as turning that bale would. Letting it roll or mending in between makes no difference, and a waiting bale that's turned in between stays turned. Those four steps are proved one at a time, and whole days of them are tested against a replay without those pushes.
 - Proved: taking back undoes the latest push, and does nothing just when every bale is waiting. That bale is then waiting, dry and at its starting place, nothing is rolling, and no other bale is touched.
 - Proved: taking back changes no aim and saves nothing, so it can't lower a best day. It tells the speaker to stop.
 - Only tested: the buttons and Z, the news, the report, that a worse day afterward leaves the best as it is, and that nothing more of the roll is drawn.
@@ -94,7 +101,7 @@ The rest is only tested: which points are in the barn or a pond, rolling, skiddi
 
 - site/src/rules/ has the game, with no vars or views. Start at day.stet. The fields are in layouts.stet. If you change one, or the physics, farm.tests may need new winning pushes.
 - edges.stet and rounding.stet, in that folder, never run. They prove that rounding can't take a contour off the ground. Nor does taking_back.stet, which proves that a push that's taken back leaves no trace in the day.
-- site/src/paint/ draws on the canvas.
+- site/src/paint/ draws on the canvases, which map.stet stacks.
 - The rest of site/src/ is the page. game.stet has its state and its clock. records.stet and kept_aims.stet have what the browser remembers.
 
 The page uses Stet's look, icons, dialog, shortcuts and data table. It leaves out tabs for choosing a field, since their arrow keys would throw away a day while you meant to aim. It leaves out zoomable, since a drag on the map aims and the whole field is always in view, and toasts, since the news of a bale should stay until the next push. It leaves out undo, which goes back to a whole earlier copy and so would unturn the bales that you've turned since. The tries are three buttons and not a data table, since each is one choice with nothing to sort.
