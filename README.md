@@ -37,50 +37,55 @@ Should a mended section cost another £15 if it's broken again? The request for 
 
 ## The rules that it keeps
 
+The proofs are about what a move does, such as aiming, pushing or mending. It's only tested that each click, drag or key makes the move that you meant, for the right bale, and that the page shows the result. A roll is worked out in steps of 1/120 of a second.
+
 **The contours come from the ground that the bales roll on.** A field has one mesh of flat triangles. Bales take their slope from it, and contours are cut from it.
 - Proved: the slope that a bale takes is that of the triangle under its middle.
-- Proved: there's a contour at every 25 cm that the ground passes through, and at no other height. Each has a piece on every triangle that spans its height.
+- Proved: there's a contour at every 25 cm that the ground passes through, and at no other height. Each has a straight piece on every triangle that reaches from below its height to above it.
 - Proved: both ends of each piece are on that triangle's edges, and a bale at either would find the ground within a micron of the contour's height.
-- Proved: the pen is given every piece of every contour, unmoved, and each number is written on a contour of that many meters. The proofs stop at the pen.
-- Only tested: that the page paints the field that's being played, and that the canvas then shows the lines there. The tests read thick lines, thin ones and the gaps between along eight walks across each field, and across one on a phone.
+- Proved: the drawing code is handed every piece of every contour, unmoved, and is told to write each number on a contour of that many meters.
+- Only tested: that the page paints the field that's being played, and that the canvas then shows the lines there. The tests check the lines and the gaps between them along eight paths across each field, and across one field on a phone.
 - Only tested: that tracks dim no height or contour and have no dark line of their own, with four tracks in The Long Way Home, on a phone too.
 - Only tested: the height between a piece's ends, and how the slope changes a bale's speed.
 
 **A bale tips onto its end when the side slope is over 25%, and then stays put.**
 - Proved: after each step of a roll, the bale has tipped if and only if the side slope is over the limit. That's the slope of the triangle under it, taken along its axle.
 - Proved: once it has tipped or otherwise come to rest, nothing changes it for the rest of the day, except taking back its own push.
-- Proved: when a bale is drawn, it's at its own position, and on its end if and only if it has tipped. A red wedge is asked for on every square of the map that has a triangle steeper than the limit, and none is drawn after any writing, so none lies over a number.
+- Proved: when a bale is drawn, it's at its own position, and on its end if and only if it has tipped.
+- Proved: every square meter with ground steeper than the limit gets a red wedge, and no wedge lies over a number. A number or the scenery may cover a wedge.
 - Proved: the figure for a slope, in the gauge or the news of a tip, is over 25% if and only if that slope is over the limit.
 - Only tested: that the limit is 25%, that the gauge and the news each give the slope of the bale that they name, and how the bales and wedges look on the canvas.
 - Only tested: that each height and the north arrow are on patches of plain paper, that steep ground under a number has a wedge showing on the next square, and that the arrow is on open, gentle ground in every field.
 
 **Each broken section of fence is charged exactly once.**
-- Proved: a day begins with no bill, and the bill is always one fee for each section that has been down that day, however often it's mended and broken again. Only taking back removes a charge, and only that or mending stands a section up.
+- Proved: a day begins with no bill, and the bill is always one fee for each section that has been down that day, however often it's mended and broken again. Within a day, only taking back removes a charge, and only taking back or mending stands a section up.
 - Proved: a price floats over a section only when it's charged.
 - Proved: in each step of a roll, the only section that can break is the nearest standing one that the bale touches. It breaks if and only if the bale is heading for it at over 3 m/s, whether or not it has been mended.
-- Proved: the report has that same count and bill. Its takings are £40 for each dry bale delivered and £20 for each soggy one, less £15 for each section that has been down.
+- Proved: the report counts each section that has been down just once. Its takings are £40 for each dry bale delivered and £20 for each soggy one, less £15 for each section that has been down.
 - Only tested: working out how near a bale is to a section and how fast it's closing, that a joint in a fence makes no difference to a bounce, that no field has a section laid twice, and the figures on the page.
 
-**No section is ever put up through a bale, and mending changes nothing but the fences.**
-- Proved: mending puts up just the flattened sections that are more than 1.3 m from the middle of every bale that isn't in the barn, and counts them. It puts up none while a bale rolls, or in the evening.
+**No section is ever put up through a bale, and mending changes nothing but the fences.** A bale counts as a circle here, so a corner that it's drawn with can overlap a mended section.
+- Proved: mending puts up just the flattened sections that are more than 1.3 m from the middle of every bale that isn't in the barn, and counts them. It puts up none while a bale rolls, or in the evening. A bale that's leaning on a section is just 1.3 m from it, so rounding decides whether that one can go up.
 - Proved: it moves and turns no bale, isn't a push, leaves the bill as it is, changes no aim or try, and saves nothing.
-- Only tested: working out how near a bale is to a section, and that a section which taking back stands up is no further into a bale than a bounce can leave it. So are the button and M, the news, the battens, the dots, that no button moves, and that a new day has no trace of mending.
+- Only tested: working out how near a bale is to a section, and that taking back never stands a section up through a bale.
+- Only tested: the battens, that the dots follow a mended fence, that no button moves, and that a new day has no trace of mending.
 
-**After any pushes and take-backs, the day is as if you had turned the same bales, and never made the pushes that you took back or mended anything since them.**
-- Proved: a push and its take-back leave the bales, the fences and the ponds just as turning that bale would. Letting it roll or mending in between makes no difference, and a waiting bale that's turned in between stays turned. Those four steps are proved one at a time, and whole days of them are tested against a replay without those pushes.
-- Proved: taking back undoes the latest push, and does nothing just when every bale is waiting. That bale is then waiting, dry and at its starting place, nothing is rolling, and no other bale is touched.
+**Taking back undoes a push and any mending since, and leaves every bale turned as you last set it.**
+- Proved: a push and its take-back leave the bales, the fences and the ponds just as turning that bale would. Letting it roll or mending in between makes no difference, and a waiting bale that's turned in between stays turned.
+- Proved: unless every bale is waiting, taking back undoes the latest push. That push's bale is then waiting, dry and at its starting place, nothing is rolling, and no other bale is touched.
 - Proved: taking back changes no aim and saves nothing, so it can't lower a best day. It tells the speaker to stop.
-- Only tested: the buttons and Z, the news, the report, that a worse day afterward leaves the best as it is, and that nothing more of the roll is drawn.
+- Only tested: that a whole day of pushes and take-backs matches a replay without the undone pushes, that a worse day afterward leaves the best as it is, and that nothing more of the roll is drawn.
 
 **A bale's last three tries are listed, newest first.**
-- Proved: a new try goes to the top, and is followed by the two newest that have another aim. A try has the aim of the day's latest push, and is cut short just if a bale is still rolling.
+- Proved: a new try goes to the top, and is followed by the two newest that have another aim. A try has the aim of the day's latest push, and is "Cut short" if and only if that bale is still rolling.
 - Only tested: that each push is noted as a try of its own bale, a try's ending, sections and path, the list and the paths on the page, and that the map, Push and Take back are in view and stay put.
 
-**A bale's aim changes only when you change it.**
-- Proved: setting an aim changes just the chosen bale's, and asks for that same aim to be kept for that bale and field. Nothing else asks for one to be kept, and keeping one writes only under its own field's key.
+**A bale's aim changes only when you change it.** A double click on a dialog's button can break this today, by aiming on the map or the slider beneath. REVIEWS.md has the cases.
+- Proved: setting an aim changes just the chosen bale's, and hands that same aim over to be saved for that bale and field. Nothing else saves an aim.
 - Proved: a field's aims read back from their saved text as they were. Text that isn't one valid aim for each bale gives the opening aims.
 - Proved: starting over, or picking the same field, keeps the aims. It keeps the tries too, though that's only tested if a bale is rolling.
-- Only tested: that the right aims are put in storage and taken up again, with two tabs and when the browser can't save too, and that a drag aims only the bale that it began with.
+- Only tested: that the right aims are put in storage and taken up again, each field's apart from the others', with two tabs and when the browser can't save too.
+- Only tested: that a new day turns each bale to its aim, and that a drag on the map aims only the bale that it began with.
 
 **With the sound on, a push, a thump, a tip, a broken fence, a splash and a delivery each make their own sound.**
 - Proved: a push asks for its sound, and so does each of the others when it's marked on the map. A sound that's asked for sends a tone to the speaker if and only if the game isn't muted.
@@ -89,13 +94,13 @@ Should a mended section cost another £15 if it's broken again? The request for 
 
 It's also proved that:
 - A bale gets only one push, unless that's taken back, and only one rolls at a time. It sets off from where the field has it, with the speed and heading of its aim. Working those out from a bearing and a strength is only tested.
-- A bale is stranded or sunk only after a step in which it moved less than a fifth of a millimeter.
+- A bale is given up as stranded or sunk only when it's moving at under 2.4 cm a second.
 - A rolling bale that hasn't tipped is delivered just when its middle is in the barn.
 - A bale visits a pond just when either end or its middle is in the water. The report lists just the ponds that were visited, and so any in which a bale has sunk.
 - Every bale that's neither rolling nor delivered counts as a bumper. Bouncing off one is only tested.
-- It takes every bale home dry, and no repairs, to earn three stars. It takes half of a perfect day's takings to earn two, and a profit to earn one.
+- Three stars need every bale home dry and no section broken, even one that's been mended. Two need half of a perfect day's takings, and one needs a profit.
 
-The rest is only tested: which points are in the barn or a pond, rolling, skidding, swinging and bouncing, that no bale leaps or goes through anything, that rolls end inside the hedges, and that every field can be won with three stars. So are the controls, including what Space does, the saved records, and that ponds, mud, molehills, trees, hedges, fences and the barn are drawn where a bale meets them, to within a meter.
+The rest is only tested: which points are in the barn or a pond, rolling, skidding, swinging and bouncing, that no bale leaps or goes through anything, that rolls end inside the hedges, and that every field can be won with three stars. So are your saved best days, and that ponds, mud, molehills, trees, hedges, fences and the barn are drawn where a bale meets them, to within a meter.
 
 ## The code
 
