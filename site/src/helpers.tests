@@ -1,4 +1,4 @@
-import test_tabs { BrowserTab, TestColor, becomes_true, css, open_tab, wait }
+import test_tabs { BrowserTab, TestColor, becomes_true, css, open_blank_tab, open_tab, wait }
 import ./rules/aim { Aim }
 import ./rules/farm { Place }
 import ./rules/vector { Vector }
@@ -45,6 +45,38 @@ pub fn open_game() -> BrowserTab {
   tab.set_frame_rate(4)
   wait(500ms)
   tab
+}
+
+pub fn open_phone(height: Int = 800) -> BrowserTab {
+  tab = open_blank_tab()
+  tab.add_touch_screen()
+  tab.resize(390, height)
+  tab.visit("/")
+  tab.set_frame_rate(4)
+  wait(500ms)
+  tab
+}
+
+pub fn scrolled(tab: BrowserTab) -> F64 { -tab.bounding_box(css("html")).y }
+
+pub fn scroll_to(tab: BrowserTab, pixels: F64) {
+  tab.scroll_by(css("main"), 0.0, pixels - scrolled(tab))
+  wait(500ms)
+  expect scrolled(tab) == pixels
+}
+
+// A spot is measured from the window's corner, and a finger lands on whatever is there.
+pub fn put_finger(tab: BrowserTab, spot: Vector, finger: Int = 1) {
+  tab.finger_down(css("html"), spot.x, spot.y + scrolled(tab), finger: finger)
+}
+
+pub fn slide_finger(tab: BrowserTab, spot: Vector, finger: Int = 1) {
+  tab.finger_move(css("html"), spot.x, spot.y + scrolled(tab), finger: finger)
+}
+
+pub fn middle_of(tab: BrowserTab, target: Str) -> Vector {
+  box = tab.bounding_box(target)
+  Vector(box.x + box.width / 2.0, box.y + box.height / 2.0)
 }
 
 pub fn fates(tab: BrowserTab) -> List<Text> { tab.texts(css(".bale span")) }
