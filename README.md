@@ -15,6 +15,7 @@ Should a mended section cost another £15 if it's broken again? The request for 
 ## How to play
 
 - **Drag on the map** to aim, and press **Push!** A longer arrow is a harder push, and the dots show how the roll will begin. The sliders do the same, and so do the arrow keys and Space.
+- **A scroll or a pinch** leaves every aim as it was before the first finger came down, on the page and as saved. A second finger makes a pinch wherever it lands, and nothing aims until all have lifted. The map doesn't zoom, and a bale that the first finger chose stays chosen. If a key pushes a bale in the middle of all that, the aims stand, so that the roll is undisturbed.
 - **Space** pushes the chosen bale, whichever button you last clicked or tapped. A button that you reach by the keyboard keeps its Space and Enter. Space never pushes while a dialog is open, and holding it pushes one bale at most.
 - **Click another bale** to send it first, or to turn it so that the others bounce off its side. A bumper never moves. A rolling bale collides as a circle, so the corners that it's drawn with can overlap what it stops against.
 - Only a bale's ends feel the ground, so one that straddles a molehill rolls over it untouched.
@@ -81,7 +82,9 @@ The proofs are about what a move does, such as aiming, pushing or mending. It's 
 - Only tested: that each push is noted as a try of its own bale, a try's ending, sections and path, the list and the paths on the page, and that the map, Push and Take back are in view and stay put.
 
 **A bale's aim changes only when you change it.** A double click on a dialog's button can break this today, by aiming on the map or the slider beneath. REVIEWS.md has the cases.
-- Proved: setting an aim changes just the chosen bale's, and hands that same aim over to be saved for that bale and field. Nothing else saves an aim.
+- Proved: setting an aim changes just the chosen bale's, and hands that same aim over to be saved for that bale and field.
+- Proved: putting an aim back, after a scroll, a pinch or an interrupted touch, changes just that bale's, to the one that was noted. It hands over the saved aim that was noted with it. Nothing but these two saves an aim.
+- Only tested: telling a scroll or a pinch from a tap or a drag, and that each aim is noted before a finger changes it.
 - Proved: a field's aims read back from their saved text as they were. Text that isn't one valid aim for each bale gives the opening aims.
 - Proved: starting over, or picking the same field, keeps the aims. It keeps the tries too, though that's only tested if a bale is rolling.
 - Only tested: that the right aims are put in storage and taken up again, each field's apart from the others', with two tabs and when the browser can't save too.
@@ -107,6 +110,6 @@ The rest is only tested: which points are in the barn or a pond, rolling, skiddi
 - site/src/rules/ has the game, with no vars or views. Start at day.stet. The fields are in layouts.stet. If you change one, or the physics, farm.tests may need new winning pushes.
 - edges.stet and rounding.stet, in that folder, never run. They prove that rounding can't take a contour off the ground. Nor does taking_back.stet, which proves that a push that's taken back leaves no trace in the day.
 - site/src/paint/ draws on the canvases, which map.stet stacks.
-- The rest of site/src/ is the page. game.stet has its state and its clock. records.stet and kept_aims.stet have what the browser remembers.
+- The rest of site/src/ is the page. game.stet has its state and its clock. fingers.stet keeps a scroll or a pinch from aiming. records.stet and kept_aims.stet have what the browser remembers.
 
 The page uses Stet's look, icons, dialog, shortcuts and data table. It leaves out tabs for choosing a field, since their arrow keys would throw away a day while you meant to aim. It leaves out zoomable, since a drag on the map aims and the whole field is always in view, and toasts, since the news of a bale should stay until the next push. It leaves out undo, which goes back to a whole earlier copy and so would unturn the bales that you've turned since. The tries are three buttons and not a data table, since each is one choice with nothing to sort.

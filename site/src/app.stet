@@ -2,6 +2,7 @@
 import icons { Icon }
 import ./controls { Controls }
 import ./evening { EveningReport }
+import ./fingers
 import ./game
 import ./help { Help }
 import ./kept_aims
@@ -15,14 +16,19 @@ import ./sound { Speaker, WebAudio }
 
 with Speaker = WebAudio {}
 
-// Only aiming a bale saves an aim. Coming to a field or loading the page never does.
-claim never uses kept_aims.keep except [game.set_aim]
+// Only aiming a bale or putting its aim back saves one. Coming to a field or loading never does.
+claim never uses kept_aims.keep except [game.set_aim, game.put_back]
 
 var is_picking = false
 var shows_help = false
 
+fn watch_input() {
+  keys.watch_buttons()
+  fingers.watch()
+}
+
 view Page() {
-  <main class="light" on.keydown={keys.press(event)} on.mount={keys.watch_buttons()}>
+  <main class="light" on.keydown={keys.press(event)} on.mount={watch_input()}>
     <header>
       <h1>"The Runaway Hay Bale"</h1>
       <button class="ghost" on.click={game.start_over()}>

@@ -1,5 +1,6 @@
 // The panel beside the map, in which a bale is chosen, aimed and pushed.
 import ./evening
+import ./fingers
 import ./game
 import ./gauge { LeanGauge }
 import ./rules/aim { Aim, strongest, weakest }
@@ -45,6 +46,7 @@ view BaleList() {
   </div>
 }
 
+// The browser cancels a finger's pointer when it takes it over to scroll.
 view Sliders() {
   live bearing = game.chosen_aim.bearing
   live strength = game.chosen_aim.strength
@@ -58,7 +60,8 @@ view Sliders() {
       max="359"
       disabled={not game.is_aiming}
       value={@bearing}
-      on.input={game.set_aim(Aim(value, @strength))}
+      on.input={fingers.set_aim(Aim(value, @strength))}
+      on.pointercancel={fingers.call_off()}
     />
   </label>
   <label>
@@ -70,7 +73,8 @@ view Sliders() {
       max={strongest}
       disabled={not game.is_aiming}
       value={@strength}
-      on.input={game.set_aim(Aim(@bearing, value))}
+      on.input={fingers.set_aim(Aim(@bearing, value))}
+      on.pointercancel={fingers.call_off()}
     />
   </label>
 }

@@ -1,5 +1,6 @@
 // Aiming on the map. The arrow follows a drag, and a press on a waiting bale chooses that one.
 import ./camera { Camera }
+import ./fingers
 import ./game
 import ./rules/aim { Aim }
 import ./rules/farm { Place }
@@ -8,8 +9,7 @@ import ./rules/vector { Vector }
 // A press counts as being on a bale if it's this many meters from its middle.
 const reach = 2.2
 
-// `aim_before` is put back if the drag is interrupted.
-data Drag { pointer: Int, place: Place, bale: Size, aim_before: Aim }
+data Drag { pointer: Int, place: Place, bale: Size }
 
 var drag: Drag? = none
 
@@ -35,15 +35,9 @@ fn spot_of(event: PointerEvent) -> Vector {
 
 pub fn press(event: PointerEvent) {
   if event.button != 0 or not game.is_aiming or @drag is not none { return }
-  if is_second_click(event) { return }
+  if is_second_click(event) or fingers.are_called_off { return }
   if waiting_bale_at(spot_of(event)) is some(index) { game.choose(index) }
-  @drag = Drag {
-    pointer: event.id,
-    place: game.place,
-    bale: game.chosen,
-    aim_before: game.chosen_aim,
-  }
-
+  @drag = Drag { pointer: event.id, place: game.place, bale: game.chosen }
   move(event)
 }
 
@@ -62,7 +56,9 @@ fn drag_of(event: PointerEvent) -> Drag? {
 
 pub fn move(event: PointerEvent) {
   arrow = spot_of(event) - game.chosen_bale.motion.position
-  if drag_of(event) is not none and arrow.length() >= reach { game.set_aim(Aim.from_arrow(arrow)) }
+  if drag_of(event) is not none and arrow.length() >= reach {
+    fingers.set_aim(Aim.from_arrow(arrow))
+  }
 }
 
 pub fn release(event: PointerEvent) {
@@ -70,6 +66,6 @@ pub fn release(event: PointerEvent) {
 }
 
 pub fn cancel(event: PointerEvent) {
-  if drag_of(event) is some(held) { game.set_aim(held.aim_before) }
+  if drag_of(event) is not none { fingers.put_back_aims() }
   release(event)
 }

@@ -31,13 +31,17 @@ test "a click on a waiting bale chooses it without turning it" {
   expect settings(tab) == ["80° E", "50%"]
 }
 
-test "a second finger is ignored, and an interrupted touch puts the aim back" {
+test "a second finger or an interruption puts the aim back, and chooses no other bale" {
   tab = open_game()
   (first, second) = (pixel_of(tab, Vector(24.0, 37.0)), pixel_of(tab, Vector(10.0, 35.0)))
   tab.finger_down(css("#map"), first.x, first.y)
-  tab.finger_down(css("#map"), second.x, second.y, finger: 2)
-  tab.finger_move(css("#map"), 5.0, 5.0, finger: 2)
   expect settings(tab) == ["180° S", "75%"]
+  if each(true, false) {
+    tab.finger_down(css("#map"), second.x, second.y, finger: 2)
+    tab.finger_move(css("#map"), 5.0, 5.0, finger: 2)
+    expect settings(tab) == ["90° E", "50%"]
+  }
+
   tab.cancel_touch()
   expect settings(tab) == ["90° E", "50%"]
 }

@@ -1,0 +1,50 @@
+// A finger aims as soon as it lands, before anyone can tell that it means to scroll or pinch. So
+// what a press replaces is noted, and is put back if the press is called off.
+import browser
+import ./game { AimNote }
+import ./rules/aim { Aim }
+
+// The aims that have been replaced since the first finger, or the mouse's button, came down.
+var replaced: List<AimNote> = []
+
+// This lasts until every finger has lifted.
+pub var are_called_off = false
+
+// These listen on the window, since a second finger makes a pinch wherever it lands.
+pub fn watch() {
+  window.on_pointerdown(event => land(event), capture: true)
+
+  // Once the page scrolls there are no more pointer events, but a slider still hears each finger.
+  window.on_touchstart(event => if event.touches.size > 1 { call_off() }, capture: true)
+  window.on_touchend(event => lift(event), capture: true)
+  window.on_touchcancel(event => lift(event), capture: true)
+}
+
+fn land(event: browser.PointerEvent) {
+  if event.is_primary { forget() } else { call_off() }
+}
+
+fn lift(event: TouchEvent) {
+  if event.touches.is_empty() { forget() }
+}
+
+fn forget() {
+  @replaced = []
+  @are_called_off = false
+}
+
+pub fn set_aim(next: Aim) {
+  if @are_called_off { return }
+  if not @replaced.any(note => game.is_for_chosen_bale(note)) { @replaced.push(game.note_aim()) }
+  game.set_aim(next)
+}
+
+pub fn put_back_aims() {
+  for note in @replaced { game.put_back(note) }
+  @replaced = []
+}
+
+pub fn call_off() {
+  put_back_aims()
+  @are_called_off = true
+}
