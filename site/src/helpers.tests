@@ -65,9 +65,18 @@ pub fn scroll_to(tab: BrowserTab, pixels: F64) {
   expect scrolled(tab) == pixels
 }
 
-// A spot is measured from the window's corner, and a finger lands on whatever is there.
+// A spot is measured from the window's corner. This gives the page or the dialog that's in front,
+// and the spot as it's measured from that.
+pub fn in_front(tab: BrowserTab, spot: Vector) -> (Text, Vector) {
+  layers = ["dialog.evening", "dialog", "html"].map(selector => css(selector))
+  front = layers.first_where(layer => tab.count(layer) > 0) else panic("there's no page")
+  box = tab.bounding_box(front)
+  (front, spot - Vector(box.x, box.y))
+}
+
 pub fn put_finger(tab: BrowserTab, spot: Vector, finger: Int = 1) {
-  tab.finger_down(css("html"), spot.x, spot.y + scrolled(tab), finger: finger)
+  (front, there) = in_front(tab, spot)
+  tab.finger_down(front, there.x, there.y, finger: finger)
 }
 
 pub fn slide_finger(tab: BrowserTab, spot: Vector, finger: Int = 1) {
