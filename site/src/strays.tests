@@ -1,3 +1,5 @@
+import math { tau }
+import random { Rng }
 import test_tabs { BrowserTab, css, role, wait }
 import ./helpers {
   aims_shown, fates, finish_roll, in_front, middle_of, open_game, open_phone, pick_field,
@@ -85,4 +87,113 @@ test "a double tap on the report's Take back or Try again doesn't move a slider 
   expect (tab.value("Bearing"), tab.value("Strength")) == ("90", "100")
   tab.reload()
   expect aims_shown(tab) == List.filled(3, Aim(90, 100))
+}
+
+// All that a press could change: what's shown, the knobs, and what's saved.
+fn state_of(tab: BrowserTab) -> List<Text> {
+  saved = tab.stored_keys(:local).map(key => tab.stored(:local, key) else "")
+  [tab.screen()] + tab.texts(css("[aria-pressed=true], button:focus, input:focus")) + saved
+}
+
+// Returns whether the first press closed a dialog. The second is a little off, and may be held.
+fn expect_as_one_press(tab: BrowserTab, hand: Hand, spot: Vector, edit chance: Rng) -> Bool {
+  dialogs = tab.count(css("dialog"))
+  press(tab, hand, spot)
+  if tab.count(css("dialog")) == dialogs { return false }
+  after_one = state_of(tab)
+  wait(Duration.from_ms(chance.below(450)))
+  press_down(tab, hand, spot + Vector.along(chance.float() * tau) * (chance.float() * 8.0))
+  if chance.chance(0.3) { wait(600ms) }
+  let_go(tab, hand)
+  expect state_of(tab) == after_one
+  wait(600ms)
+  true
+}
+
+fn open_for(hand: Hand) -> BrowserTab {
+  if hand == :mouse { open_game() } else { open_phone() }
+}
+
+// The buttons are read from the page, so one that's added later is tried too.
+test "a double press on any button of any dialog does just what a single one does" {
+  set_time_limit(3m)
+  (hand, opener) = (each(Hand.mouse, Hand.finger), each("Help", "Fields", "Read the report"))
+  var chance = random.new(1), index = 0
+  tab = open_for(hand)
+  loop {
+    if opener == "Read the report" { hurry_to_evening(tab) }
+    tab.press_in(opener, "enter")
+    buttons = tab.bounding_boxes(css("dialog button"))
+    spot = Vector(buttons[index].x, buttons[index].y) + Vector(20.0, 15.0)
+    expect expect_as_one_press(tab, hand, spot, edit chance)
+    index += 1
+    if index == buttons.size { break }
+  }
+}
+
+// Pushes whichever bales are waiting, and closes the report.
+fn hurry_to_evening(tab: BrowserTab) {
+  while fates(tab).has("Waiting") {
+    for key in ["space", "h"] { tab.press(key) }
+    finish_roll(tab)
+  }
+
+  if tab.is_visible(role(:dialog)) { tab.press("escape") }
+}
+
+test "a double press that closes a dialog does no more, whichever control lies beneath" {
+  set_time_limit(3m)
+  hand = each(Hand.mouse, Hand.finger)
+  var chance = random.new(2), closed = 0
+  tab = open_for(hand)
+  if hand == :finger { tab.resize(390, 1500) }
+  for key in ["space", "z", "right"] { tab.press(key) }
+  for box in tab.bounding_boxes(css("#map, input, button:enabled")) {
+    spot = Vector(box.x + box.width * 0.4, box.y + box.height * 0.5)
+    tab.press_in(if hand == :mouse { "Help" } else { "Fields" }, "enter")
+    if expect_as_one_press(tab, hand, spot, edit chance) {
+      closed += 1
+    } else {
+      tab.press("escape")
+    }
+
+    if tab.texts(css("h2")) != ["Home Paddock"] { pick_field(tab, "Home Paddock") }
+  }
+
+  expect closed >= 10
+}
+
+test "a double click on a report that lies over Help doesn't go on to close Help" {
+  set_time_limit(2m)
+  var chance = random.new(3)
+  tab = open_game()
+  for _ in 0..2 { shove(tab, 90, 100) }
+  for button in ["Push!", "Help"] { tab.click(button) }
+  finish_roll(tab)
+  wait(1s)
+  expect expect_as_one_press(tab, :mouse, Vector(20.0, 400.0), edit chance)
+  expect tab.texts(css("dialog h2")) == ["How to play"]
+}
+
+test "after a press that closed a dialog, one elsewhere works at once, and one there soon after" {
+  hand = each(Hand.mouse, Hand.finger)
+  tab = open_for(hand)
+  for (pause, offset) in [(0ms, Vector(30.0, 0.0)), (510ms, Vector {})] {
+    tab.press_in("Fields", "enter")
+    (spot, aim) = (middle_of(tab, in_dialog("Home Paddock")), settings(tab))
+    press(tab, hand, spot)
+    wait(pause)
+    press(tab, hand, spot + offset)
+    expect settings(tab) != aim
+  }
+}
+
+test "after a double press that closed a dialog, the keys work the buttons and sliders at once" {
+  hand = each(Hand.mouse, Hand.finger)
+  tab = open_for(hand)
+  tab.click("Help")
+  press_twice(tab, hand, middle_of(tab, "Close"))
+  tab.press_in("Strength", "right")
+  tab.press_in("Mute", "enter")
+  expect settings(tab) == ["90° E", "51%"] and tab.is_visible("Unmute")
 }
