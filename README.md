@@ -15,6 +15,7 @@ Should a mended section cost another £15 if it's broken again? The request for 
 ## How to play
 
 - **Drag on the map** to aim, and press **Push!** A longer arrow is a harder push, and the dots show how the roll will begin. The sliders do the same, and so do the arrow keys and Space.
+- **A double click or tap** that closes a dialog, by a button or by its backdrop, does just what a single one does. Its second press is any that begins within half a second and 24 pixels of the first click.
 - **A scroll or a pinch** leaves every aim as it was before the first finger came down, on the page and as saved. A second finger makes a pinch wherever it lands, and nothing aims until all have lifted. The map doesn't zoom, and a bale that the first finger chose stays chosen. If a key pushes a bale in the middle of all that, the aims stand, so that the roll is undisturbed.
 - **Space** pushes the chosen bale, whichever button you last clicked or tapped. A button that you reach by the keyboard keeps its Space and Enter. Space never pushes while a dialog is open, and holding it pushes one bale at most.
 - **Click another bale** to send it first, or to turn it so that the others bounce off its side. A bumper never moves. A rolling bale collides as a circle, so the corners that it's drawn with can overlap what it stops against.
@@ -28,7 +29,7 @@ Should a mended section cost another £15 if it's broken again? The request for 
 - Mending isn't a push, and isn't taken back by itself. Taking back a push also undoes any mending since that push. Start over, a reload and a change of field leave no trace of it.
 - A bale that has rolled leaves a pale track on the ground, under the contours and the heights. It leaves none on water.
 - **Take back**, or Z, undoes the day's latest push, rolling or at rest, and then the one before, back to the morning. It's free, and holding Z takes back one push at most. That bale is waiting, dry and chosen, the fences are as they were just before that push, and every bale keeps its aim as you last set it.
-- Take back and Z work in the evening report too, which then closes until the day ends again. A double click on its button takes back one push, and doesn't aim on the map beneath. Z does nothing in Help or Fields. Every day that ends counts toward your best, whatever you take back.
+- Take back and Z work in the evening report too, which then closes until the day ends again. Z does nothing in Help or Fields. Every day that ends counts toward your best, whatever you take back.
 - **Tries.** The panel lists the chosen bale's last three pushes, newest first, each once its roll has ended. One that Take back or Start over interrupts is "Cut short". A try with the same bearing and strength as a listed one replaces it, even if it's cut short. Choosing a try gives a waiting bale that aim, and doesn't push.
 - While you aim, the map shows those tries' paths. A is the newest and is a bold line, B is dashed and C is dotted. A try shows what happened then, so the same aim can end differently once a bumper or a fence has changed.
 - **Start over** keeps your aims and your tries, and leaves no push to take back. So does picking the same field in the evening.
@@ -81,9 +82,10 @@ The proofs are about what a move does, such as aiming, pushing or mending. It's 
 - Proved: a new try goes to the top, and is followed by the two newest that have another aim. A try has the aim of the day's latest push, and is "Cut short" if and only if that bale is still rolling.
 - Only tested: that each push is noted as a try of its own bale, a try's ending, sections and path, the list and the paths on the page, and that the map, Push and Take back are in view and stay put.
 
-**A bale's aim changes only when you change it.** A double click on a dialog's button can break this today, by aiming on the map or the slider beneath. REVIEWS.md has the cases.
+**A bale's aim changes only when you change it.** A double click on a dialog's button, a scroll or a pinch never changes one.
 - Proved: setting an aim changes just the chosen bale's, and hands that same aim over to be saved for that bale and field.
 - Proved: putting an aim back, after a scroll, a pinch or an interrupted touch, changes just that bale's, to the one that was noted. It hands over the saved aim that was noted with it. Nothing but these two saves an aim.
+- Only tested: that the second half of a double click or tap changes nothing, for every dialog's buttons and over the map, the sliders and the page's buttons.
 - Only tested: telling a scroll or a pinch from a tap or a drag, and that each aim is noted before a finger changes it.
 - Proved: a field's aims read back from their saved text as they were. Text that isn't one valid aim for each bale gives the opening aims.
 - Proved: starting over, or picking the same field, keeps the aims. It keeps the tries too, though that's only tested if a bale is rolling.
@@ -110,6 +112,6 @@ The rest is only tested: which points are in the barn or a pond, rolling, skiddi
 - site/src/rules/ has the game, with no vars or views. Start at day.stet. The fields are in layouts.stet. If you change one, or the physics, farm.tests may need new winning pushes.
 - edges.stet and rounding.stet, in that folder, never run. They prove that rounding can't take a contour off the ground. Nor does taking_back.stet, which proves that a push that's taken back leaves no trace in the day.
 - site/src/paint/ draws on the canvases, which map.stet stacks.
-- The rest of site/src/ is the page. game.stet has its state and its clock. fingers.stet keeps a scroll or a pinch from aiming. records.stet and kept_aims.stet have what the browser remembers.
+- The rest of site/src/ is the page. game.stet has its state and its clock. fingers.stet keeps a scroll or a pinch from aiming, and strays.stet keeps a stray press from the whole page. records.stet and kept_aims.stet have what the browser remembers.
 
 The page uses Stet's look, icons, dialog, shortcuts and data table. It leaves out tabs for choosing a field, since their arrow keys would throw away a day while you meant to aim. It leaves out zoomable, since a drag on the map aims and the whole field is always in view, and toasts, since the news of a bale should stay until the next push. It leaves out undo, which goes back to a whole earlier copy and so would unturn the bales that you've turned since. The tries are three buttons and not a data table, since each is one choice with nothing to sort.

@@ -13,6 +13,7 @@ import ./picker { FieldPicker }
 import ./records
 import ./rules/farm
 import ./sound { Speaker, WebAudio }
+import ./strays
 
 with Speaker = WebAudio {}
 
@@ -25,6 +26,7 @@ var shows_help = false
 fn watch_input() {
   keys.watch_buttons()
   fingers.watch()
+  strays.watch()
 }
 
 view Page() {

@@ -4,7 +4,6 @@ import extra/data_table
 import widgets/dialog
 import ./game
 import ./keys
-import ./pointer
 import ./rules/fences { repair_fee }
 import ./rules/report { Report, dry_price, soggy_price }
 import ./stars { StarRow }
@@ -103,18 +102,13 @@ view Accounts(report: Report) {
   <p class="total">"Takings " <b>{words.money(report.takings())}</b></p>
 }
 
-fn take_back(click: PointerEvent) {
-  game.take_back()
-  pointer.ignore_second_click(click)
-}
-
 // The main button moves on after a good day, and tries again after a poor one.
 view Choices() {
   live moves_on = game.tally.stars() >= 2 and game.place.next() is not none
 
   <footer>
     <button class="ghost" on.click={@stage = :closed}>"See the field"</button>
-    <button on.click={take_back(event)}>"Take back"</button>
+    <button on.click={game.take_back()}>"Take back"</button>
     <button class.primary={not @moves_on} autofocus={not @moves_on} on.click={game.start_over()}>
       "Try again"
     </button>

@@ -13,29 +13,13 @@ data Drag { pointer: Int, place: Place, bale: Size }
 
 var drag: Drag? = none
 
-// Where in the window a button that lay over the map has just been clicked.
-var uncovered: Vector? = none
-
-// The second half of a double click on such a button would otherwise change an aim.
-pub action ignore_second_click(first: PointerEvent) {
-  restart if running
-
-  @uncovered = Vector(first.client_x, first.client_y)
-  await sleep(500ms)
-  @uncovered = none
-}
-
-fn is_second_click(event: PointerEvent) -> Bool {
-  @uncovered is some(first) and first.distance_to(Vector(event.client_x, event.client_y)) < 24.0
-}
-
 fn spot_of(event: PointerEvent) -> Vector {
   Camera { width: event.width, height: event.height }.to_field(Vector(event.x, event.y))
 }
 
 pub fn press(event: PointerEvent) {
   if event.button != 0 or not game.is_aiming or @drag is not none { return }
-  if is_second_click(event) or fingers.are_called_off { return }
+  if fingers.are_called_off { return }
   if waiting_bale_at(spot_of(event)) is some(index) { game.choose(index) }
   @drag = Drag { pointer: event.id, place: game.place, bale: game.chosen }
   move(event)
