@@ -1,6 +1,6 @@
 import math { tau }
 import random { Rng }
-import test_tabs { BrowserTab, css, role, wait }
+import test_tabs { BrowserTab, becomes_true, css, role, wait }
 import ./helpers {
   aims_shown, fates, finish_roll, in_front, middle_of, open_game, open_phone, pick_field,
   play_perfect_day, put_finger, scroll_to, set_sliders, settings, shove,
@@ -196,4 +196,38 @@ test "after a double press that closed a dialog, the keys work the buttons and s
   tab.press_in("Strength", "right")
   tab.press_in("Mute", "enter")
   expect settings(tab) == ["90° E", "51%"] and tab.is_visible("Unmute")
+}
+
+fn is_report_open(tab: BrowserTab) -> Bool { tab.count(css("dialog.evening")) == 1 }
+
+// Returns as the last bale stops, which is before the report opens.
+fn sink_last_bale(tab: BrowserTab) {
+  for _ in 0..2 { shove(tab, 90, 100) }
+  set_sliders(tab, 110, 100)
+  scroll_to(tab, 0.0)
+  push_until_dusk(tab)
+}
+
+fn push_until_dusk(tab: BrowserTab) {
+  for button in ["Push!", "Hurry"] { tab.press_in(button, "enter") }
+  expect becomes_true(1m, () => tab.is_visible("Read the report"))
+}
+
+fn await_report(tab: BrowserTab) { expect becomes_true(1s, () => is_report_open(tab)) }
+
+test "a tap meant for Take back does nothing in a report that has just opened, but a later one works" {
+  set_time_limit(2m)
+  tab = open_phone(height: 664)
+  sink_last_bale(tab)
+  spot = middle_of(tab, "Take back")
+  await_report(tab)
+  wait(100ms)
+  press(tab, :finger, spot)
+  expect tab.texts(css("h2")) == ["Home Paddock", "Evening report"]
+  expect tab.has_text(role(:dialog), "2 of 3") and tab.texts(css(".total b")) == ["£80"]
+
+  wait(1s)
+  tab.tap(in_dialog("Take back"))
+  expect fates(tab)[2] == "Waiting" and settings(tab) == ["110° E", "100%"]
+  expect tab.texts(css(".try b")) == ["110° at 100%"]
 }
