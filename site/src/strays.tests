@@ -231,3 +231,75 @@ test "a tap meant for Take back does nothing in a report that has just opened, b
   expect fates(tab)[2] == "Waiting" and settings(tab) == ["110° E", "100%"]
   expect tab.texts(css(".try b")) == ["110° at 100%"]
 }
+
+// Takes back the last push and makes it again, with the keys.
+fn repeat_dusk(tab: BrowserTab) {
+  tab.press("z")
+  push_until_dusk(tab)
+}
+
+test "no press changes anything if it begins before a report has been open for half a second" {
+  set_time_limit(3m)
+  hand = each(Hand.mouse, Hand.finger)
+  tab = open_for(hand)
+  sink_last_bale(tab)
+  await_report(tab)
+  buttons = tab.bounding_boxes(css("dialog button")).map(box => Vector(box.x + 20.0, box.y + 15.0))
+  spots = buttons + [Vector(4.0, 4.0)]
+  opened = state_of(tab)
+  for pause in [0ms, 240ms, 240ms] {
+    wait(pause)
+    for spot in spots {
+      press(tab, hand, spot)
+      expect state_of(tab) == opened
+    }
+  }
+
+  // These are let go after the half second, and the first comes down before the report opens.
+  for (spot, is_early) in [(spots[0], true), (spots[0], false), (spots[buttons.size], false)] {
+    repeat_dusk(tab)
+    if is_early { press_down(tab, hand, spot) }
+    await_report(tab)
+    if not is_early { press_down(tab, hand, spot) }
+    wait(600ms)
+    let_go(tab, hand)
+    expect state_of(tab) == opened
+  }
+}
+
+test "the report takes a press after half a second, a key at once, and a press at once if asked for" {
+  set_time_limit(3m)
+  hand = each(Hand.mouse, Hand.finger)
+  tab = open_for(hand)
+  sink_last_bale(tab)
+  await_report(tab)
+  leave = middle_of(tab, "See the field")
+  wait(510ms)
+  press(tab, hand, leave)
+  expect not is_report_open(tab)
+
+  for has_opened in [false, true] {
+    repeat_dusk(tab)
+    if has_opened {
+      await_report(tab)
+      tab.press("escape")
+    }
+
+    press(tab, hand, middle_of(tab, "Read the report"))
+    expect is_report_open(tab)
+    press(tab, hand, leave)
+    expect not becomes_true(2s, () => is_report_open(tab))
+  }
+
+  repeat_dusk(tab)
+  await_report(tab)
+  tab.press("z")
+  press(tab, hand, middle_of(tab, "Take back"))
+  expect fates(tab) == ["In the barn", "Waiting", "Waiting"]
+
+  for _ in 0..2 { shove(tab, 90, 100) }
+  repeat_dusk(tab)
+  await_report(tab)
+  tab.press("enter")
+  expect tab.texts(css("h2")) == ["Sidelong"]
+}
