@@ -16,6 +16,7 @@ Should a mended section cost another £15 if it's broken again? The request for 
 
 - **Drag on the map** to aim, and press **Push!** A longer arrow is a harder push, and the dots show how the roll will begin. The sliders do the same, and so do the arrow keys and Space.
 - **A double click or tap** that closes a dialog, by a button or by its backdrop, does just what a single one does. Its second press is any that begins within half a second and 24 pixels of the first click.
+- **The evening report** opens by itself a moment after the last bale stops. A click or tap does nothing if it begins in the report's first half second, or was already under way. Keys work at once, and so does a report that you open yourself.
 - **A scroll or a pinch** leaves every aim as it was before the first finger came down, on the page and as saved. A second finger makes a pinch wherever it lands, and nothing aims until all have lifted. The map doesn't zoom, and a bale that the first finger chose stays chosen. If a key pushes a bale in the middle of all that, the aims stand, so that the roll is undisturbed.
 - **Space** pushes the chosen bale, whichever button you last clicked or tapped. A button that you reach by the keyboard keeps its Space and Enter. Space never pushes while a dialog is open, and holding it pushes one bale at most.
 - **Click another bale** to send it first, or to turn it so that the others bounce off its side. A bumper never moves. A rolling bale collides as a circle, so the corners that it's drawn with can overlap what it stops against.
@@ -105,7 +106,7 @@ It's also proved that:
 - Every bale that's neither rolling nor delivered counts as a bumper. Bouncing off one is only tested.
 - Three stars need every bale home dry and no section broken, even one that's been mended. Two need half of a perfect day's takings, and one needs a profit.
 
-The rest is only tested: which points are in the barn or a pond, rolling, skidding, swinging and bouncing, that no bale leaps or goes through anything, that rolls end inside the hedges, and that every field can be won with three stars. So are your saved best days, and that ponds, mud, molehills, trees, hedges, fences and the barn are drawn where a bale meets them, to within a meter.
+The rest is only tested: that a report which has just opened takes no press, which points are in the barn or a pond, rolling, skidding, swinging and bouncing, that no bale leaps or goes through anything, that rolls end inside the hedges, and that every field can be won with three stars. So are your saved best days, and that ponds, mud, molehills, trees, hedges, fences and the barn are drawn where a bale meets them, to within a meter.
 
 ## The code
 

@@ -7,11 +7,15 @@ import ./keys
 import ./rules/fences { repair_fee }
 import ./rules/report { Report, dry_price, soggy_price }
 import ./stars { StarRow }
+import ./strays
 import ./words
 
-type Stage = unread | open | closed
+// The report is new for a moment after it has opened by itself, and takes no press until that's
+// over.
+type Stage = unread | new | open | closed
 
 var stage = Stage.unread
+pub live is_new = @stage == :new
 
 pub fn open() { @stage = :open }
 
@@ -21,7 +25,11 @@ task open_at_dusk {
   @stage = :unread
   if not game.is_evening { return }
   await sleep(900ms)
-  if @stage == :unread { open() }
+  if @stage != :unread { return }
+  @stage = :new
+  strays.ignore_held_press()
+  await sleep(strays.moment)
+  if @is_new { open() }
 }
 
 pub data Entry { item: Text, details: Text, amount: Text }
@@ -61,7 +69,7 @@ fn hay_details(report: Report) -> Text {
 }
 
 pub view EveningReport() {
-  if @stage == :open and game.is_evening {
+  if @stage is :new | :open and game.is_evening {
     <dialog.Dialog
       class="evening light"
       aria-label="Evening report"

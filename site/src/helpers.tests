@@ -124,6 +124,9 @@ pub fn set_sliders(tab: BrowserTab, bearing: Int, strength: Int) {
 pub fn finish_roll(tab: BrowserTab) {
   expect becomes_true(1m, () => not fates(tab).has("Rolling"))
   wait(1s)
+
+  // A report that has just opened takes no click.
+  if tab.count(css("dialog.evening")) > 0 { wait(500ms) }
 }
 
 pub fn shove(tab: BrowserTab, bearing: Int, strength: Int) {

@@ -1,10 +1,12 @@
 // A stray press lands on something that its owner hadn't seen yet. The second half of a double
-// click is one, if the first half closed a dialog. No part of the page hears a stray press.
+// click is one, if the first half closed a dialog, and so is any that the evening report opens
+// under. No part of the page hears a stray press.
 import browser
+import ./evening
 import ./fingers
 import ./rules/vector { Vector }
 
-const moment = 500ms
+pub const moment = 500ms
 
 // The two halves of a double click are within this many pixels of each other.
 const same_spot = 24.0
@@ -14,8 +16,11 @@ data Click { spot: Vector, dialog: HTMLDialogElement }
 // The latest click or tap, if it was in a dialog or on its backdrop, and only a moment ago.
 var recent_click: Click? = none
 
-// This is true from when a stray press comes down until its click.
-var is_stray = false
+type Press = meant | stray
+
+// The latest press, from when it comes down until its click.
+var current: Press? = none
+live is_stray = @current == :stray
 
 pub fn watch() {
   window.on_pointerdown(event => begin(event), capture: true)
@@ -31,7 +36,7 @@ pub fn watch() {
 fn spot_of(event: browser.PointerEvent) -> Vector { Vector(event.client_x, event.client_y) }
 
 fn begin(event: browser.PointerEvent) {
-  @is_stray = is_second_half(event)
+  @current = if is_second_half(event) or evening.is_new { :stray } else { :meant }
   if not @is_stray { @recent_click = none }
   swallow_if_stray(event)
 }
@@ -41,13 +46,18 @@ fn is_second_half(event: browser.PointerEvent) -> Bool {
   not first.dialog.is_connected and first.spot.distance_to(spot_of(event)) < same_spot
 }
 
+// A finger's click goes to whatever is there when it lifts, and not to what it came down on.
+pub fn ignore_held_press() {
+  if @current is not none { @current = :stray }
+}
+
 fn finish(click: browser.PointerEvent) {
   swallow_if_stray(click)
   if not @is_stray and click.target_element?.closest("dialog") is some(dialog) {
     remember(Click { spot: spot_of(click), dialog })
   }
 
-  @is_stray = false
+  @current = none
 }
 
 action remember(click: Click) {
