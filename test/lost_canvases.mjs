@@ -1,0 +1,47 @@
+#!/usr/bin/env node
+// When the browser's graphics process restarts, it wipes every canvas. The pictures have to return.
+import assert from "node:assert/strict"
+import { withGame } from "./chromium.mjs"
+
+// A hash of each canvas's pixels. They're read from a copy, since Chromium takes a canvas that's
+// read away from the graphics process.
+function pictures() {
+  return [...document.querySelectorAll("canvas")].map(canvas => {
+    const copy = new OffscreenCanvas(canvas.width, canvas.height).getContext("2d")
+    copy.drawImage(canvas, 0, 0)
+    const pixels = copy.getImageData(0, 0, canvas.width, canvas.height).data
+    const hash = pixels.reduce((sum, byte) => (Math.imul(sum, 31) + byte) | 0, 0)
+    return `${canvas.id || canvas.parentElement.textContent}: ${hash || "blank"}`
+  })
+}
+
+// Waits for two seconds, and on a busy machine for the frames that those should have had.
+async function settle() {
+  const seconds = pause(2000)
+  for (let count = 0; count < 20; count++) await frame()
+  await seconds
+}
+
+async function restartGraphics({ inPage, send }) {
+  await inPage(() => {
+    window.restored = new Promise(resolve => addEventListener("contextrestored", resolve, true))
+  })
+
+  await send("Browser.crashGpuProcess")
+  await inPage(async () => { await restored })
+  await inPage(settle)
+}
+
+await withGame(1280, 800, async game => {
+  const { inPage } = game
+  await inPage(() => shove(90, 100))
+  await inPage(settle)
+  const before = await inPage(pictures)
+  assert.ok(before.every(picture => !picture.endsWith("blank")))
+
+  await restartGraphics(game)
+  assert.deepEqual(await inPage(pictures), before)
+  assert.deepEqual(await inPage(() => texts(".tally dd")), ["1/3", "0", "0", "£40"])
+  await inPage(() => click("Take back"))
+  assert.deepEqual(await inPage(() => texts(".bale span")), ["Waiting", "Waiting", "Waiting"])
+})
