@@ -22,12 +22,16 @@ async function settle() {
   await seconds
 }
 
-async function restartGraphics({ inPage, send }) {
+// `meanwhile` runs in the page while its canvases are lost.
+async function restartGraphics({ inPage, send }, meanwhile = () => {}) {
   await inPage(() => {
-    window.restored = new Promise(resolve => addEventListener("contextrestored", resolve, true))
+    const next = name => new Promise(resolve => addEventListener(name, resolve, true))
+    Object.assign(window, { lost: next("contextlost"), restored: next("contextrestored") })
   })
 
   await send("Browser.crashGpuProcess")
+  await inPage(async () => { await lost })
+  await inPage(meanwhile)
   await inPage(async () => { await restored })
   await inPage(settle)
 }
@@ -44,4 +48,25 @@ await withGame(1280, 800, async game => {
   assert.deepEqual(await inPage(() => texts(".tally dd")), ["1/3", "0", "0", "£40"])
   await inPage(() => click("Take back"))
   assert.deepEqual(await inPage(() => texts(".bale span")), ["Waiting", "Waiting", "Waiting"])
+})
+
+// The canvases are read from the page, so one that's added later is checked too.
+await withGame(390, 800, async game => {
+  const { inPage } = game
+  await inPage(() => click("Fields"))
+  await inPage(settle)
+  const before = await inPage(pictures)
+  assert.deepEqual(before.filter(picture => picture.endsWith("blank")), ["tracks: blank"])
+
+  await restartGraphics(game)
+  assert.deepEqual(await inPage(pictures), before)
+
+  // It happens again, and this time the map and Fields are asked for while nothing can be drawn.
+  await inPage(async () => { for (const label of ["Sidelong", "Fields"]) await click(label) })
+  await inPage(settle)
+  await restartGraphics(game, async () => {
+    for (const label of ["Home Paddock", "Fields"]) await click(label)
+  })
+
+  assert.deepEqual(await inPage(pictures), before)
 })
