@@ -6,6 +6,7 @@ It's a web page that draws on a 2D canvas, written in Stet. Stet's pages are exp
 
     stet run --watch    # serves the page
     stet test           # runs the tests, some of them in Chromium
+    stet test --scripts # also runs test/, which drives the built page in Chromium
     stet prove          # proves the claims
 
 ## An open question
@@ -97,6 +98,9 @@ The proofs are about what a move does, such as aiming, pushing or mending. It's 
 - Proved: a push asks for its sound, and so does each of the others when it's marked on the map. A sound that's asked for sends a tone to the speaker if and only if the game isn't muted.
 - Only tested, with a fake speaker: that a roll marks what happens in it, and which tones make up each sound.
 - Neither: that the browser's Web Audio, behind the speaker, makes those tones audible, or stops them on taking back.
+
+**The map is never left blank.** If the browser loses its canvases, as when its graphics process restarts, the map and the small maps in Fields are painted again as soon as it gives them back.
+- Only tested, by restarting that process in Chromium: that every canvas comes back pixel for pixel, and that the day goes on.
 
 It's also proved that:
 - A bale gets only one push, unless that's taken back, and only one rolls at a time. It sets off from where the field has it, with the speed and heading of its aim. Working those out from a bearing and a strength is only tested.

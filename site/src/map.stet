@@ -15,7 +15,11 @@ import ./pointer
 // This is none until the map has been measured.
 var lens: Camera? = none
 
-fn watch_size(frame: HTMLElement) {
+// A browser that loses its canvases, as when its graphics process restarts, gives them back blank.
+var restorations = 0
+
+fn watch_frame(frame: HTMLElement) {
+  frame.on_contextrestored(_ => @restorations += 1, capture: true)
   ResizeObserver(_ => measure(frame)).observe(frame)
 
   // A window that's moved to a sharper screen has more pixels, though its size is the same.
@@ -35,7 +39,7 @@ fn measure(frame: HTMLElement) {
 fn wipe(canvas: HTMLCanvasElement) -> Pen? { Pen.on_blank(canvas, try @lens) }
 
 task paint_land {
-  restart on @lens, game.place
+  restart on @lens, @restorations, game.place
 
   await next_draw()
   turf = wipe(document.element("canvas#turf")) else return
@@ -44,7 +48,7 @@ task paint_land {
 }
 
 task paint_tracks {
-  restart on @lens, game.tracks
+  restart on @lens, @restorations, game.tracks
 
   await next_draw()
   pen = wipe(document.element("canvas#tracks")) else return
@@ -93,7 +97,7 @@ pub view FieldMap() {
     tabindex="-1"
     role="img"
     aria-label="Contour map of {game.place.title}"
-    on.mount={await watch_size(element)}
+    on.mount={await watch_frame(element)}
     on.pointerdown={pointer.press(event)}
     on.pointermove={pointer.move(event)}
     on.pointerup={pointer.release(event)}

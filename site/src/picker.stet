@@ -32,7 +32,7 @@ pub view FieldPicker(on.close) {
 
 view PlaceCard(place: Place, on.pick) {
   <button class="plain place" aria-pressed={place == game.place} on.click={on.pick()}>
-    <canvas aria-hidden="true" on.mount={await paint_thumbnail(element, place)}></canvas>
+    <canvas aria-hidden="true" on.mount={await keep_painted(element, place)}></canvas>
     <b>{place.title}</b>
     <span class="best">
       if records.best_in(place) is some(best) {
@@ -42,6 +42,14 @@ view PlaceCard(place: Place, on.pick) {
       }
     </span>
   </button>
+}
+
+// A canvas that the browser has lost comes back blank.
+fn keep_painted(canvas: HTMLCanvasElement, place: Place) {
+  loop {
+    await paint_thumbnail(canvas, place)
+    _ = await canvas.next_contextrestored()
+  }
 }
 
 // The maps are painted one to a frame, so that the dialog opens at once.
