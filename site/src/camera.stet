@@ -29,7 +29,7 @@ pub fn Camera.to_field(self, pixel: Vector) -> Vector {
   @unturned(pixel - @origin()) / @pixels_per_meter()
 }
 
-// The point of the field that's this far above another on the screen.
-pub fn Camera.above(self, point: Vector, meters: F64) -> Vector {
-  point + @unturned(Vector(0.0, -meters))
+// Where a point of the field is on the screen, in meters from the canvas's top left corner.
+pub fn Camera.as_seen(self, point: Vector) -> Vector {
+  if @is_turned() { Vector(point.y, @height / @pixels_per_meter() - point.x) } else { point }
 }

@@ -42,9 +42,6 @@ pub fn mark_fate(bale: Bale, is_soggy: Bool) {
   if bale.fate == :tipped { show(:tip, bale.motion, caption: "Tipped!") }
 }
 
-pub fn grow_older(seconds: F64) {
-  for edit burst in @showing { burst.age += seconds }
-  @showing.retain(burst => burst.age < bursts.lifetime)
-}
+pub fn grow_older(seconds: F64) { bursts.grow_older(edit @showing, seconds) }
 
 pub fn clear() { @showing = [] }

@@ -5,6 +5,7 @@ import ./camera { Camera }
 import ./effects
 import ./game
 import ./paint/bursts
+import ./paint/captions
 import ./paint/ducks
 import ./paint/guides
 import ./paint/pen { Pen }
@@ -67,6 +68,7 @@ fn animate(canvas: HTMLCanvasElement) {
     ducks.draw(pen, game.today, if prefers_stillness { 0.0 } else { now / 1000.0 })
     paint_action(pen)
     for burst in effects.showing { bursts.draw(pen, burst) }
+    captions.draw(pen, effects.showing)
   }
 }
 

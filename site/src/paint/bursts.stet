@@ -1,4 +1,4 @@
-// Draws the flying straw, splinters and spray that mark an event, and the word that floats over it.
+// Draws the flying straw, splinters and spray that mark an event.
 import ../rules/motion { Motion }
 import ../rules/vector { Vector }
 import ./bales { golden_angle }
@@ -20,16 +20,15 @@ pub table Cue | pieces: Int | reach: F64 | color: Str {
 // `motion` is the bale's at the time, and `age` is in seconds.
 pub data Burst { cue: Cue, motion: Motion, caption: Text, age: F64 = 0.0 }
 
+pub fn grow_older(edit showing: List<Burst>, seconds: F64) {
+  for edit burst in showing { burst.age += seconds }
+  showing.retain(burst => burst.age < lifetime)
+}
+
 pub fn draw(pen: Pen, burst: Burst) {
   left = 1.0 - burst.age / lifetime
   if burst.cue == :delivery { draw_going_in(pen, burst) }
   pen.faded(left * left, () => pen.lines(pieces(burst, 1.0 - left.powi(4)), 0.2, burst.cue.color))
-
-  spot = pen.camera.above(burst.motion.position, 4.5 - 2.0 * left)
-  pen.faded(
-    min(left * 3.0, 1.0),
-    () => pen.label(burst.caption, spot, 2.0, "#5a2412", halo: "#fffaec"),
-  )
 }
 
 fn pieces(burst: Burst, spread: F64) -> List<Line> {
