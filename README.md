@@ -102,6 +102,10 @@ The proofs are about what a move does, such as aiming, pushing or mending. It's 
 **The map is never left blank.** If the browser loses its canvases, as when its graphics process restarts, the map and the small maps in Fields are painted again as soon as it gives them back.
 - Only tested, by restarting that process in Chromium: that every canvas comes back pixel for pixel, and that the day goes on.
 
+**No caption covers another, and each broken section gets its own.** A caption such as "−£15" floats up from where it happened. If an earlier one is in the way, it begins higher or lower, toward the middle of the map, and near a hedge it begins far enough in to be seen whole.
+- Proved: in every frame's layout, each burst that has words gets one caption with those words, and the room that's given to one never overlaps another's.
+- Only tested: that each broken section makes a burst, that the captions are drawn where they're laid out and their letters keep apart in Chromium's font, and that up to five at once stay on the map and never jump.
+
 It's also proved that:
 - A bale gets only one push, unless that's taken back, and only one rolls at a time. It sets off from where the field has it, with the speed and heading of its aim. Working those out from a bearing and a strength is only tested.
 - A bale is given up as stranded or sunk only when it's moving at under 2.4 cm a second.

@@ -15,6 +15,8 @@ pub fn Camera.rotation(self) -> F64 {
 
 pub fn Camera.pixels_per_meter(self) -> F64 { max(@width, @height) / extent.x }
 
+pub fn Camera.size_in_meters(self) -> Vector { Vector(@width, @height) / @pixels_per_meter() }
+
 // The pixel at the field's north-west corner.
 pub fn Camera.origin(self) -> Vector {
   Vector(0.0, if @is_turned() { @height } else { 0.0 })
@@ -31,5 +33,5 @@ pub fn Camera.to_field(self, pixel: Vector) -> Vector {
 
 // Where a point of the field is on the screen, in meters from the canvas's top left corner.
 pub fn Camera.as_seen(self, point: Vector) -> Vector {
-  if @is_turned() { Vector(point.y, @height / @pixels_per_meter() - point.x) } else { point }
+  if @is_turned() { Vector(point.y, @size_in_meters().y - point.x) } else { point }
 }

@@ -20,12 +20,14 @@ pub table Cue | pieces: Int | reach: F64 | color: Str {
 // `motion` is the bale's at the time, and `age` is in seconds.
 pub data Burst { cue: Cue, motion: Motion, caption: Text, age: F64 = 0.0 }
 
+// A burst that has faded is kept until they all have, or a caption would jump into its place.
 pub fn grow_older(edit showing: List<Burst>, seconds: F64) {
   for edit burst in showing { burst.age += seconds }
-  showing.retain(burst => burst.age < lifetime)
+  if showing.all(burst => burst.age >= lifetime) { showing.clear() }
 }
 
 pub fn draw(pen: Pen, burst: Burst) {
+  if burst.age >= lifetime { return }
   left = 1.0 - burst.age / lifetime
   if burst.cue == :delivery { draw_going_in(pen, burst) }
   pen.faded(left * left, () => pen.lines(pieces(burst, 1.0 - left.powi(4)), 0.2, burst.cue.color))

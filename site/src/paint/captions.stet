@@ -34,20 +34,42 @@ fn lay_out(showing: [Burst], camera: Camera) -> List<Caption> {
 
   var placed = List<Caption>()
   for burst in showing {
-    if burst.caption != "" { placed.push(place(burst, camera)) }
+    if burst.caption != "" { placed.push(place(burst, camera, placed)) }
   }
 
   placed
 }
 
-fn place(burst: Burst, camera: Camera) -> Caption {
-  start = camera.as_seen(burst.motion.position) - Vector(0.0, clearance)
+// All captions rise at the same speed, so each makes way for the earlier ones just as it did when
+// it began. It does that toward the middle of the map, where there's most room.
+fn place(burst: Burst, camera: Camera, earlier: [Caption]) -> Caption {
+  claim result.text == burst.caption and earlier.all(other => not overlap(other, result))
+
+  start = start_of(burst, camera)
+  step = if start.y < camera.size_in_meters().y / 2.0 { 0.25 } else { -0.25 }
   middle = start - Vector(0.0, rise * burst.age / lifetime)
-  Caption { text: burst.caption, middle, age: burst.age }
+  var caption = Caption { text: burst.caption, middle, age: burst.age }
+  while earlier.any(other => is_in_the_way(other, caption)) { caption.middle.y += step }
+  caption
+}
+
+// Near a hedge, a caption begins far enough in to stay on the map.
+fn start_of(burst: Burst, camera: Camera) -> Vector {
+  (spot, margin) = (camera.as_seen(burst.motion.position), width_of(burst.caption) / 2.0)
+  Vector(
+    min(max(spot.x, margin), camera.size_in_meters().x - margin),
+    max(spot.y - clearance, rise + line_height / 2.0),
+  )
+}
+
+fn is_in_the_way(other: Caption, caption: Caption) -> Bool {
+  gap = other.middle - caption.middle
+  gap.y.abs() < line_height and gap.x.abs() < (width_of(other.text) + width_of(caption.text)) / 2.0
 }
 
 pub fn draw(pen: Pen, showing: [Burst]) {
   for caption in lay_out(showing, pen.camera) {
+    if caption.age >= lifetime { continue }
     spot = pen.camera.to_field(caption.middle * pen.camera.pixels_per_meter())
     pen.faded(
       min(3.0 * (1.0 - caption.age / lifetime), 1.0),
