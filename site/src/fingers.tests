@@ -113,6 +113,11 @@ fn open_outdated_phone() -> BrowserTab {
   tab
 }
 
+fn do_knobs_match(tab: BrowserTab) -> Bool {
+  settings(tab)[0].starts_with("{tab.value("Bearing")}°")
+    and settings(tab)[1] == "{tab.value("Strength")}%"
+}
+
 fn expect_nothing_aimed(tab: BrowserTab, saved: Text?) {
   expect saved_aims(tab) == saved
   expect aims_shown(tab) == [Aim(87, 70), Aim(99, 50), Aim(80, 50)]
@@ -129,7 +134,7 @@ test "wherever two fingers land, and however they go on, no aim changes, shown o
     scroll_to(tab, halfway)
     spots = landing_spots(tab)
     pinch_at_random(tab, spots[first], spots[second], edit chance)
-    expect saved_aims(tab) == saved
+    expect saved_aims(tab) == saved and do_knobs_match(tab)
   }
 
   expect_nothing_aimed(tab, saved)
@@ -148,7 +153,7 @@ test "wherever a scroll starts, and however it veers, no aim changes, shown or s
       slide_finger(tab, near(spot + Vector(0.0, down), edit chance).toward(spot, 0.3))
       slide_finger(tab, Vector(20.0 + chance.float() * 350.0, spot.y + down * 0.7))
       tab.finger_up()
-      expect scrolled(tab) != halfway and saved_aims(tab) == saved
+      expect scrolled(tab) != halfway and saved_aims(tab) == saved and do_knobs_match(tab)
     }
   }
 
@@ -191,6 +196,14 @@ test "a drag along a slider aims, and a later scroll keeps that aim and leaves t
   tab.finger_up()
   tab.press_in("Strength", "left")
   expect settings(tab) == ["87° E", "99%"]
+}
+
+test "a touch on a slider that's interrupted puts the aim and the knob back" {
+  tab = open_aimed_phone()
+  tab.finger_down("Strength", 100.0, 12.0)
+  if each(true, false) { tab.finger_move("Strength", 100.0, 112.0) }
+  tab.cancel_touch()
+  expect_aim_kept(tab)
 }
 
 test "a bale that's pushed under one finger keeps the aim that it went with, if a second lands" {
