@@ -16,7 +16,7 @@ Should a mended section cost another £15 if it's broken again? The request for 
 ## How to play
 
 - **Drag on the map** to aim, and press **Push!** A longer arrow is a harder push, and the dots show how the roll will begin. The sliders do the same, and so do the arrow keys and Space.
-- **A double click or tap** that closes a dialog, by a button or by its backdrop, does just what a single one does. Its second press is any that begins within half a second and 24 pixels of the first click.
+- **A double click or tap** that closes a dialog, by a button or by its backdrop, does just what a single one does. Its second press is any that begins within half a second and 24 pixels of the first click. If the page is too busy to answer when a half second ends, here or in the report, it lasts until the page is free.
 - **The evening report** opens by itself a moment after the last bale stops. A click or tap does nothing if it begins in the report's first half second, or was already under way. Keys work at once, and so does a report that you open yourself.
 - **A scroll or a pinch** leaves every aim as it was before the first finger came down, on the page and as saved. A second finger makes a pinch wherever it lands, and nothing aims until all have lifted. The map doesn't zoom, and a bale that the first finger chose stays chosen. If a key pushes a bale in the middle of all that, the aims stand, so that the roll is undisturbed.
 - **Space** pushes the chosen bale, whichever button you last clicked or tapped. A button that you reach by the keyboard keeps its Space and Enter. Space never pushes while a dialog is open, and holding it pushes one bale at most.

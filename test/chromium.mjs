@@ -49,7 +49,10 @@ function addSteps() {
   window.shove = async (...aim) => {
     for (const [index, slider] of document.querySelectorAll("input").entries()) {
       slider.value = aim[index]
-      slider.dispatchEvent(new Event("input", { bubbles: true }))
+      for (const name of ["input", "change"]) {
+        slider.dispatchEvent(new Event(name, { bubbles: true }))
+      }
+
       await frame()
     }
 
@@ -59,7 +62,7 @@ function addSteps() {
 }
 
 // Opens the game with nothing saved, and with the ducks kept still. `steps` is given `inPage`,
-// which runs a function in the page, and `send`, which sends a DevTools command to the browser.
+// which runs a function in the page, and `send`, which sends a DevTools command to its tab.
 export async function withGame(width, height, steps) {
   const server = createServer(serve).listen(0, "127.0.0.1")
   const profile = mkdtempSync(join(tmpdir(), "hay-bale-"))
@@ -86,7 +89,7 @@ export async function withGame(width, height, steps) {
     await send("Page.navigate", { url: `http://127.0.0.1:${server.address().port}/` }, sessionId)
     await inPage(addSteps)
     await inPage(() => until(() => document.querySelector("#land[width]")))
-    await steps({ inPage, send })
+    await steps({ inPage, send: (method, params) => send(method, params, sessionId) })
   }
 
   try {

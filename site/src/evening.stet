@@ -27,9 +27,11 @@ task open_at_dusk {
   await sleep(900ms)
   if @stage != :unread { return }
   @stage = :new
-  strays.ignore_held_press()
+  strays.ignore_earlier_presses()
   await sleep(strays.moment)
-  if @is_new { open() }
+  if not @is_new { return }
+  strays.ignore_earlier_presses()
+  open()
 }
 
 pub data Entry { item: Text, details: Text, amount: Text }

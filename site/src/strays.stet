@@ -11,16 +11,20 @@ pub const moment = 500ms
 // The two halves of a double click are within this many pixels of each other.
 const same_spot = 24.0
 
-data Click { spot: Vector, dialog: HTMLDialogElement }
+// `stale_from` is when its moment ended, once it has.
+data Click { spot: Vector, dialog: HTMLDialogElement, stale_from: F64? = none }
 
-// The latest click or tap, if it was in a dialog or on its backdrop, and only a moment ago.
-var recent_click: Click? = none
+// The latest click or tap, if it was in a dialog or on its backdrop.
+var latest_click: Click? = none
 
-type Press = meant | stray
+// A press that began before this time is stray.
+var heeded_from = 0.0
+
+data Press { began: F64, began_stray: Bool }
 
 // The latest press, from when it comes down until its click.
 var current: Press? = none
-live is_stray = @current == :stray
+live is_stray = @current is some(held) and (held.began_stray or held.began < @heeded_from)
 
 pub fn watch() {
   window.on_pointerdown(event => begin(event), capture: true)
@@ -33,23 +37,26 @@ pub fn watch() {
   window.on_click(event => if event.detail > 0 { finish(event) }, capture: true)
 }
 
+// A busy page hears of a press late, so each is judged by its time stamp. This is on that clock.
+fn now() -> F64 { Event("now").time_stamp }
+
 fn spot_of(event: browser.PointerEvent) -> Vector { Vector(event.client_x, event.client_y) }
 
 fn begin(event: browser.PointerEvent) {
-  @current = if is_second_half(event) or evening.is_new { :stray } else { :meant }
-  if not @is_stray { @recent_click = none }
+  @current = Press { began: event.time_stamp, began_stray: is_second_half(event) or evening.is_new }
+  if not @is_stray { @latest_click = none }
   swallow_if_stray(event)
 }
 
 fn is_second_half(event: browser.PointerEvent) -> Bool {
-  first = @recent_click else return false
+  first = @latest_click else return false
+  if first.stale_from is some(time) and event.time_stamp >= time { return false }
   not first.dialog.is_connected and first.spot.distance_to(spot_of(event)) < same_spot
 }
 
-// A finger's click goes to whatever is there when it lifts, and not to what it came down on.
-pub fn ignore_held_press() {
-  if @current is not none { @current = :stray }
-}
+// That covers one that's still held, since a finger's click goes to whatever is there when it
+// lifts.
+pub fn ignore_earlier_presses() { @heeded_from = now() }
 
 fn finish(click: browser.PointerEvent) {
   swallow_if_stray(click)
@@ -63,9 +70,9 @@ fn finish(click: browser.PointerEvent) {
 action remember(click: Click) {
   restart if running
 
-  @recent_click = click
+  @latest_click = click
   await sleep(moment)
-  @recent_click = none
+  if edit @latest_click is some(latest) { latest.stale_from = now() }
 }
 
 fn swallow_if_stray(event: Event) {
