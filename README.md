@@ -4,14 +4,10 @@ A farmer would rather roll the hay home than fetch the tractor. Study the contou
 
 It's a web page that draws on a 2D canvas, written in Stet. Stet's pages are experimental, and this one has only been tried in Chromium.
 
-    stet run --watch    # serves the page
-    stet test           # runs the tests, some of them in Chromium
-    stet test --scripts # also runs test/, which drives the built page in Chromium
-    stet prove          # proves the claims
-
-## An open question
-
-Should a mended section cost another £15 if it's broken again? The request for mending doesn't say, and SPEC.md says that each broken section is charged exactly once. So it costs nothing more, and counts once in Fences and in the report.
+    stet run --watch       # serves the page
+    stet test              # runs the tests, some of them in Chromium
+    stet test --scripts    # also runs test/, which drives the built page in Chromium
+    stet prove             # proves the claims
 
 ## How to play
 
@@ -27,7 +23,7 @@ Should a mended section cost another £15 if it's broken again? The request for 
 - Any profit earns a star, half of a perfect day's takings earns two, and a perfect day three.
 - **Mend fences**, or M, puts every flattened section back up at once, except any that's within 1.3 m of the middle of a bale in the field. A bale in the barn holds none down. It works only while you aim, and only if some section can go up. M does nothing in a dialog, and holding it through a roll mends nothing.
 - Mending is free and refunds nothing. The news says how many sections went up, until the next push or take-back. It never moves or turns a bale, and changes no aim and no try.
-- A mended section has two battens across it on the map, and is just as strong as it was in the morning. If it's broken again, it cracks and counts among that try's broken sections, but isn't charged again.
+- A mended section has two battens across it on the map, and is just as strong as it was in the morning. If it's broken again, it cracks and counts among that try's broken sections, but costs nothing more, and counts once in Fences and in the report.
 - Mending isn't a push, and isn't taken back by itself. Taking back a push also undoes any mending since that push. Start over, a reload and a change of field leave no trace of it.
 - A bale that has rolled leaves a pale track on the ground, under the contours and the heights. It leaves none on water.
 - **Take back**, or Z, undoes the day's latest push, rolling or at rest, and then the one before, back to the morning. It's free, and holding Z takes back one push at most. That bale is waiting, dry and chosen, the fences are as they were just before that push, and every bale keeps its aim as you last set it.
@@ -38,6 +34,13 @@ Should a mended section cost another £15 if it's broken again? The request for 
 - **The browser remembers** your field, your best days, Mute, and every bale's aim in every field, as you last set it. It doesn't keep the day. After a reload or a visit to another field, every bale is waiting at its kept aim, every fence stands, and there are no tries and no push to take back.
 - A field whose saved aims are damaged, out of range or for the wrong number of bales gets its opening aims, and nothing else is lost. If the browser can't save, aims are kept until the reload.
 - Aiming in a second tab never turns a bale in the first tab's day, even on starting over. The first tab takes up those aims when it reloads or next comes to that field.
+
+## Its limits
+
+- A bale that's leaning on a flattened section is just 1.3 m from it, so rounding may decide whether that section can go up.
+- A click or tap that just misses a bale doesn't choose it, and aims the chosen one.
+- A slider that's held while N is pressed goes on to aim the next bale.
+- Some of the legend's samples are blank in high contrast. The map is unchanged.
 
 ## The rules that it keeps
 
@@ -69,7 +72,7 @@ The proofs are about what a move does, such as aiming, pushing or mending. It's 
 - Only tested: working out how near a bale is to a section and how fast it's closing, that a joint in a fence makes no difference to a bounce, that no field has a section laid twice, and the figures on the page.
 
 **No section is ever put up through a bale, and mending changes nothing but the fences.** A bale counts as a circle here, so a corner that it's drawn with can overlap a mended section.
-- Proved: mending puts up just the flattened sections that are more than 1.3 m from the middle of every bale that isn't in the barn, and counts them. It puts up none while a bale rolls, or in the evening. A bale that's leaning on a section is just 1.3 m from it, so rounding decides whether that one can go up.
+- Proved: mending puts up just the flattened sections that are more than 1.3 m from the middle of every bale that isn't in the barn, and counts them. It puts up none while a bale rolls, or in the evening.
 - Proved: it moves and turns no bale, isn't a push, leaves the bill as it is, changes no aim or try, and saves nothing.
 - Only tested: working out how near a bale is to a section, and that taking back never stands a section up through a bale.
 - Only tested: the battens, that the dots follow a mended fence, that no button moves, and that a new day has no trace of mending.
