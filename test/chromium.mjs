@@ -1,7 +1,8 @@
 // Drives the built site in Chromium through DevTools, for what a page test can't do or see.
 import { spawn } from "node:child_process"
 import { once } from "node:events"
-import { mkdtempSync, readFileSync, rmSync } from "node:fs"
+import { mkdtempSync, readFileSync } from "node:fs"
+import { rm } from "node:fs/promises"
 import { createServer } from "node:http"
 import { tmpdir } from "node:os"
 import { extname, join } from "node:path"
@@ -95,9 +96,10 @@ export async function withGame(width, height, steps) {
   try {
     await Promise.race([play(), closed.then(() => { throw new Error("Chromium has stopped") })])
   } finally {
-    browser.kill()
+    // If it's killed, its helpers go on writing in the profile for a while.
+    if (browser.stdio[3].writable) send("Browser.close")
     await closed
     server.close()
-    rmSync(profile, { recursive: true, force: true, maxRetries: 10 })
+    await rm(profile, { recursive: true, force: true, maxRetries: 10 })
   }
 }
