@@ -14,7 +14,7 @@ It's a web page that draws on a 2D canvas, written in Stet. Stet's pages are exp
 - **Drag on the map** to aim, and press **Push!** A longer arrow is a harder push, and the dots show how the roll will begin. The sliders do the same, and so do the arrow keys and Space.
 - **A double click or tap** that closes a dialog, by a button or by its backdrop, does just what a single one does. Its second press is any that begins within half a second and 24 pixels of the first click. If the page is too busy to answer when a half second ends, here or in the report, it lasts until the page is free.
 - **The evening report** opens by itself a moment after the last bale stops. A click or tap does nothing if it begins in the report's first half second, or was already under way. Keys work at once, and so does a report that you open yourself.
-- **A scroll or a pinch** leaves every aim as it was before the first finger came down, on the page and as saved. A second finger makes a pinch wherever it lands, and nothing aims until all have lifted. The map doesn't zoom, and a bale that the first finger chose stays chosen. If a key pushes a bale in the middle of all that, the aims stand, so that the roll is undisturbed.
+- **A scroll or a pinch** leaves every aim as it was before the first finger came down, on the page and as saved. A second finger makes a pinch wherever it lands, and nothing aims until all have lifted. The map doesn't zoom, and a bale that the first finger chose stays chosen. If a key pushes a bale under the first finger, that bale keeps the aim that it went with, and no aim is put back while it rolls.
 - **Space** pushes the chosen bale, whichever button you last clicked or tapped. A button that you reach by the keyboard keeps its Space and Enter. Space never pushes while a dialog is open, and holding it pushes one bale at most.
 - **Click another bale** to send it first, or to turn it so that the others bounce off its side. A bumper never moves. A rolling bale collides as a circle, so the corners that it's drawn with can overlap what it stops against.
 - Only a bale's ends feel the ground, so one that straddles a molehill rolls over it untouched.
@@ -89,7 +89,7 @@ The proofs are about what a move does, such as aiming, pushing or mending. It's 
 
 **A bale's aim changes only when you change it.** A double click on a dialog's button, a scroll or a pinch never changes one.
 - Proved: setting an aim changes just the chosen bale's, and hands that same aim over to be saved for that bale and field.
-- Proved: putting an aim back, after a scroll, a pinch or an interrupted touch, changes just that bale's, to the one that was noted. It hands over the saved aim that was noted with it. Nothing but these two saves an aim.
+- Proved: putting an aim back, after a scroll, a pinch or an interrupted touch, changes just that bale's, to the one that was noted, unless it has been pushed or a bale is rolling. It hands over the saved aim that was noted with it. Nothing but these two saves an aim.
 - Only tested: that the second half of a double click or tap changes nothing, for every dialog's buttons and over the map, the sliders and the page's buttons.
 - Only tested: telling a scroll or a pinch from a tap or a drag, and that each aim is noted before a finger changes it.
 - Proved: a field's aims read back from their saved text as they were. Text that isn't one valid aim for each bale gives the opening aims.
@@ -106,8 +106,8 @@ The proofs are about what a move does, such as aiming, pushing or mending. It's 
 - Only tested, by restarting that process in Chromium: that every canvas comes back pixel for pixel, and that the day goes on.
 
 **No caption covers another, and each broken section gets its own.** A caption such as "−£15" floats up from where it happened. If an earlier one is in the way, it begins higher or lower, toward the middle of the map, and near a hedge it begins far enough in to be seen whole.
-- Proved: in every frame's layout, each burst that has words gets one caption with those words, and the room that's given to one never overlaps another's.
-- Only tested: that each broken section makes a burst, that the captions are drawn where they're laid out and their letters keep apart in Chromium's font, and that up to five at once stay on the map and never jump.
+- Proved: in each frame's layout, every event that has words gets one caption with those words, and the room that's given to one never overlaps another's.
+- Only tested: that each broken section is marked on the map, that the captions are drawn where they're laid out and their letters keep apart in Chromium's font, and that up to five at once stay on the map and never jump.
 
 It's also proved that:
 - A bale gets only one push, unless that's taken back, and only one rolls at a time. It sets off from where the field has it, with the speed and heading of its aim. Working those out from a bearing and a strength is only tested.
@@ -117,7 +117,7 @@ It's also proved that:
 - Every bale that's neither rolling nor delivered counts as a bumper. Bouncing off one is only tested.
 - Three stars need every bale home dry and no section broken, even one that's been mended. Two need half of a perfect day's takings, and one needs a profit.
 
-The rest is only tested: that a report which has just opened takes no press, which points are in the barn or a pond, rolling, skidding, swinging and bouncing, that no bale leaps or goes through anything, that rolls end inside the hedges, and that every field can be won with three stars. So are your saved best days, and that ponds, mud, molehills, trees, hedges, fences and the barn are drawn where a bale meets them, to within a meter.
+The rest is only tested: which points are in the barn or a pond, rolling, skidding, swinging and bouncing, that no bale leaps or goes through anything, that rolls end inside the hedges, and that every field can be won with three stars. So are your saved best days, the report's first half second, and that ponds, mud, molehills, trees, hedges, fences and the barn are drawn where a bale meets them, to within a meter.
 
 ## The code
 
