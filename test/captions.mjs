@@ -64,3 +64,23 @@ for (const width of [1280, 390]) {
     assert.deepEqual([fences, takings], ["2", "£50"])
   })
 }
+
+// A soggy delivery has two captions, and each floats up from where it happened.
+await withGame(1280, 800, async ({ inPage }) => {
+  await inPage(async () => {
+    for (const label of ["Fields", "Duck Bottom", "Bale 4"]) await click(label)
+  })
+
+  await inPage(watchCaptions)
+  const captions = (await inPage(framesOfPush, 59, 100)).flat()
+  assert.deepEqual([...new Set(captions.map(it => it.text))], ["Quack!", "+£20"])
+
+  // The field is 80 meters wide. Duck Pond is 14 by 10, and the barn's door is 10 across.
+  const meter = await inPage(() => document.querySelector("#action").width / 80)
+  for (const [text, x, y, reach] of [["Quack!", 42, 25, 10], ["+£20", 70, 25, 8]]) {
+    const path = captions.filter(it => it.text === text)
+    const { left, top, right, bottom } = path[0]
+    assert.ok(Math.hypot((left + right) / 2 / meter - x, (top + bottom) / 2 / meter - y) < reach)
+    assert.ok(path.at(-1).top < top - meter)
+  }
+})

@@ -47,7 +47,7 @@ function addSteps() {
     await frame()
   }
 
-  window.shove = async (...aim) => {
+  window.setSliders = async (...aim) => {
     for (const [index, slider] of document.querySelectorAll("input").entries()) {
       slider.value = aim[index]
       for (const name of ["input", "change"]) {
@@ -56,7 +56,10 @@ function addSteps() {
 
       await frame()
     }
+  }
 
+  window.shove = async (bearing, strength) => {
+    await setSliders(bearing, strength)
     await click("Push!")
     await until(() => !texts(".bale span").includes("Rolling"))
   }

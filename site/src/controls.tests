@@ -1,6 +1,6 @@
 import test_tabs { css, wait }
 import ./helpers {
-  color_on, fates, finish_roll, open_game, set_sliders, settings, shove, shows_straw,
+  fates, news, open_game, pick_field, set_sliders, settings, shove, shove_bale, shows_straw, tally,
 }
 import ./rules/vector { Vector }
 
@@ -59,4 +59,13 @@ test "the tally shows a loss as soon as a fence is down" {
   tab = open_game()
   shove(tab, 65, 100)
   expect tab.texts(css(".tally dd")) == ["0/3", "2", "0", "−£30"]
+}
+
+test "a bale that gets home through a pond fetches half price, and the news says so" {
+  set_time_limit(2m)
+  tab = open_game()
+  pick_field(tab, "Duck Bottom")
+  shove_bale(tab, 4, 59, 100)
+  expect news(tab) == "Bale 4 is home, but soggy hay fetches half price."
+  expect tally(tab) == ["1/4", "0", "1", "£20"]
 }

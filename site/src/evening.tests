@@ -1,7 +1,7 @@
 import test_tabs { BrowserTab, becomes_true, css, role, wait }
 import ./helpers {
-  fates, finish_roll, is_drawn_over, land_color, open_game, play_perfect_day, play_poor_day,
-  set_sliders, settings, shove, tally,
+  chosen_bale, fates, finish_roll, is_drawn_over, land_color, open_game, pick_field,
+  play_perfect_day, play_poor_day, set_sliders, settings, shove, tally,
 }
 import ./rules/vector { Vector }
 
@@ -41,6 +41,33 @@ test "a perfect day leads on to the next field, with its own map and no old trac
   low_pond = land_color(tab, Vector(43.0, 42.0))
   expect low_pond.b > low_pond.g
   expect not is_drawn_over(tab, Vector(45.0, 25.0))
+}
+
+test "a day with nothing delivered has no stars, and its main button is Try again" {
+  set_time_limit(2m)
+  tab = open_game()
+  for _ in 0..3 { shove(tab, 270, 10) }
+  expect fates(tab) == ["Stranded", "Stranded", "Stranded"]
+  expect tab.texts(css("dialog .details")) == ["Not a wisp", "All standing", "Ducks undisturbed"]
+  expect tab.texts(css(".total b")) == ["£0"] and tab.is_visible(role(:img, "0 of 3 stars"))
+  expect tab.texts(css(".verdict")) == ["The farmer sighs, and goes to fetch the tractor."]
+  expect tab.texts(css("dialog .primary")) == ["Try again"] and tab.is_focused("Try again")
+  expect tab.is_visible("Next field")
+}
+
+test "a perfect day in the last field has no Next field, and Enter plays the same one again" {
+  set_time_limit(2m)
+  tab = open_game()
+  pick_field(tab, "The Long Way Home")
+  for (bearing, strength) in [(83, 85), (67, 95), (56, 100), (51, 80), (34, 100)] {
+    shove(tab, bearing, strength)
+  }
+
+  expect tab.texts(css(".total b")) == ["£200"] and tab.is_visible(role(:img, "3 of 3 stars"))
+  expect tab.texts(css("dialog button")) == ["See the field", "Take back", "Try again"]
+  tab.press("enter")
+  expect tab.texts(css("h2")) == ["The Long Way Home"] and fates(tab) == List.filled(5, "Waiting")
+  expect chosen_bale(tab) == "Bale 1" and settings(tab) == ["83° E", "85%"]
 }
 
 test "the amounts aren't cut off on a phone" {

@@ -1,8 +1,8 @@
 import random { Rng }
 import test_tabs { BrowserTab, css, wait }
 import ./helpers {
-  aims_shown, fates, middle_of, open_game, open_phone, pick_field, put_finger, scroll_to, scrolled,
-  set_sliders, settings, slide_finger,
+  aims_shown, chosen_bale, fates, middle_of, open_game, open_phone, pick_field, pixel_of,
+  put_finger, scroll_to, scrolled, set_sliders, settings, slide_finger,
 }
 import ./rules/aim { Aim }
 import ./rules/vector { Vector }
@@ -62,6 +62,21 @@ test "a pinch on the map keeps the aim, and then one finger aims as usual" {
   tab.finger_move(css("#map"), 13.0 * meter, 56.0 * meter)
   tab.finger_up()
   expect settings(tab) == ["0° N", "75%"]
+}
+
+test "a bale that a pinch's first finger chose and turned stays chosen, and gets its aim back" {
+  set_time_limit(2m)
+  tab = open_aimed_phone()
+  scroll_to(tab, 0.0)
+  (on_third, away) = (pixel_of(tab, Vector(10.0, 35.0)), pixel_of(tab, Vector(10.0, 23.0)))
+  tab.finger_down(css("#map"), on_third.x, on_third.y)
+  tab.finger_move(css("#map"), away.x, away.y)
+  expect chosen_bale(tab) == "Bale 3" and settings(tab) == ["0° N", "75%"]
+  tab.finger_down(css("#map"), 100.0, 100.0, finger: 2)
+  for finger in [1, 2] { tab.finger_up(finger: finger) }
+  expect chosen_bale(tab) == "Bale 3" and settings(tab) == ["80° E", "50%"]
+  tab.reload()
+  expect aims_shown(tab) == [Aim(87, 70), Aim(99, 50), Aim(80, 50)]
 }
 
 fn saved_aims(tab: BrowserTab) -> Text? { tab.stored(:local, "hay-bale-aims/home_paddock") }

@@ -1,5 +1,8 @@
 import test_tabs { BrowserTab, css, role, wait }
-import ./helpers { fates, finish_roll, open_game, pick_field, play_perfect_day, point_to, settings }
+import ./helpers {
+  chosen_bale, fates, finish_roll, open_game, pick_field, play_perfect_day, point_to, settings,
+  shove_bale,
+}
 
 with test_tabs
 
@@ -12,6 +15,16 @@ test "a bale can be chosen, aimed and pushed with the keys, even after a button 
   expect fates(tab) == ["Waiting", "Waiting", "Rolling"]
   tab.press("r")
   expect fates(tab) == ["Waiting", "Waiting", "Waiting"]
+}
+
+test "N goes round the bales that are waiting, and passes over one that has gone" {
+  tab = open_game()
+  shove_bale(tab, 2, 90, 100)
+  expect fates(tab)[1] == "In the barn" and chosen_bale(tab) == "Bale 1"
+  for next in ["Bale 3", "Bale 1", "Bale 3"] {
+    tab.press("n")
+    expect chosen_bale(tab) == next
+  }
 }
 
 test "holding Space pushes just one bale, and the keys can't steer it" {

@@ -1,12 +1,18 @@
 import test_tabs { BrowserTab, css, wait }
 import ./helpers {
-  aims_shown, color_on, fates, is_drawn_over, open_game, pick_field, pixel_of, point_to, settings,
-  shove,
+  aims_shown, chosen_bale, color_on, fates, is_drawn_over, open_game, pick_field, pixel_of,
+  point_to, set_sliders, settings, shove,
 }
 
 with test_tabs
 
-// The first bale is at (24, 25), and the third at (10, 35).
+// The first bale is at (24, 25), the second at (13, 16) and the third at (10, 35).
+
+fn click_on_map(tab: BrowserTab, x: F64, y: F64) {
+  point_to(tab, x, y)
+  tab.pointer_down()
+  tab.pointer_up()
+}
 
 test "the arrow follows a drag, and letting go doesn't push" {
   tab = open_game()
@@ -24,11 +30,20 @@ test "the arrow follows a drag, and letting go doesn't push" {
 
 test "a click on a waiting bale chooses it without turning it" {
   tab = open_game()
-  point_to(tab, 9.5, 35.5)
-  tab.pointer_down()
-  tab.pointer_up()
+  click_on_map(tab, 9.5, 35.5)
   expect tab.texts(css(".bale[aria-pressed=true] b")) == ["Bale 3"]
   expect settings(tab) == ["80° E", "50%"]
+}
+
+test "a click 2 m from a bale's middle chooses it, and one 3 m from it aims the chosen bale" {
+  tab = open_game()
+  set_sliders(tab, 87, 70)
+  click_on_map(tab, 13.0, 18.0)
+  expect chosen_bale(tab) == "Bale 2" and settings(tab) == ["99° E", "50%"]
+  tab.click("Bale 1 Waiting")
+  expect settings(tab) == ["87° E", "70%"]
+  click_on_map(tab, 13.0, 19.0)
+  expect chosen_bale(tab) == "Bale 1" and settings(tab) == ["299° NW", "78%"]
 }
 
 test "a second finger or an interruption puts the aim back, and chooses no other bale" {
