@@ -10,28 +10,26 @@ import ./stars { StarRow }
 import ./strays
 import ./words
 
-// The report is new for a moment after it has opened by itself, and takes no press until that's
-// over.
-type Stage = unread | new | open | closed
+type Stage = unread | open | closed
 
 var stage = Stage.unread
-pub live is_new = @stage == :new
 
 pub fn open() { @stage = :open }
+
+fn close() {
+  @stage = :closed
+  strays.stop_shielding()
+}
 
 task open_at_dusk {
   restart on game.is_evening
 
   @stage = :unread
-  if not game.is_evening { return }
+  if not game.is_evening { return strays.stop_shielding() }
   await sleep(900ms)
   if @stage != :unread { return }
-  @stage = :new
-  strays.ignore_earlier_presses()
-  await sleep(strays.moment)
-  if not @is_new { return }
-  strays.ignore_earlier_presses()
   open()
+  strays.shield_report()
 }
 
 pub data Entry { item: Text, details: Text, amount: Text }
@@ -71,11 +69,11 @@ fn hay_details(report: Report) -> Text {
 }
 
 pub view EveningReport() {
-  if @stage is :new | :open and game.is_evening {
+  if @stage == :open and game.is_evening {
     <dialog.Dialog
       class="evening light"
       aria-label="Evening report"
-      on.close={@stage = :closed}
+      on.close={close()}
       on.keydown={keys.press_in_report(event)}
     >
       <div class="dusk">
@@ -117,7 +115,7 @@ view Choices() {
   live moves_on = game.tally.stars() >= 2 and game.place.next() is not none
 
   <footer>
-    <button class="ghost" on.click={@stage = :closed}>"See the field"</button>
+    <button class="ghost" on.click={close()}>"See the field"</button>
     <button on.click={game.take_back()}>"Take back"</button>
     <button class.primary={not @moves_on} autofocus={not @moves_on} on.click={game.start_over()}>
       "Try again"

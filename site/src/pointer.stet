@@ -13,14 +13,14 @@ data Drag { pointer: Int, place: Place, bale: Size }
 
 var drag: Drag? = none
 
-fn spot_of(event: PointerEvent) -> Vector {
+fn meters_of(event: PointerEvent) -> Vector {
   Camera { width: event.width, height: event.height }.to_field(Vector(event.x, event.y))
 }
 
 pub fn press(event: PointerEvent) {
   if event.button != 0 or not game.is_aiming or @drag is not none { return }
   if fingers.are_called_off { return }
-  if waiting_bale_at(spot_of(event)) is some(index) { game.choose(index) }
+  if waiting_bale_at(meters_of(event)) is some(index) { game.choose(index) }
   @drag = Drag { pointer: event.id, place: game.place, bale: game.chosen }
   move(event)
 }
@@ -39,7 +39,7 @@ fn drag_of(event: PointerEvent) -> Drag? {
 }
 
 pub fn move(event: PointerEvent) {
-  arrow = spot_of(event) - game.chosen_bale.motion.position
+  arrow = meters_of(event) - game.chosen_bale.motion.position
   if drag_of(event) is not none and arrow.length() >= reach {
     fingers.set_aim(Aim.from_arrow(arrow))
   }
