@@ -2,7 +2,6 @@
 import icons { Icon }
 import ./controls { Controls }
 import ./evening { EveningReport }
-import ./fingers
 import ./game
 import ./help { Help }
 import ./kept_aims
@@ -14,6 +13,7 @@ import ./records
 import ./rules/farm
 import ./sound { Speaker, WebAudio }
 import ./strays
+import ./tentative_aims
 
 with Speaker = WebAudio {}
 
@@ -25,7 +25,7 @@ var shows_help = false
 
 fn watch_input() {
   keys.watch_buttons()
-  fingers.watch()
+  tentative_aims.watch()
   strays.watch()
 }
 

@@ -1,10 +1,10 @@
 // The panel beside the map, in which a bale is chosen, aimed and pushed.
 import ./evening
-import ./fingers
 import ./game
 import ./gauge { LeanGauge }
 import ./rules/aim { Aim, strongest, weakest }
 import ./rules/bale { side_slope }
+import ./tentative_aims
 import ./try_list { TryList }
 import ./words
 
@@ -60,8 +60,8 @@ view Sliders() {
       max="359"
       disabled={not game.is_aiming}
       value={@bearing}
-      on.input={fingers.set_aim(Aim(value, @strength))}
-      on.pointercancel={fingers.call_off()}
+      on.input={tentative_aims.set(Aim(value, @strength))}
+      on.pointercancel={tentative_aims.call_off()}
     />
   </label>
   <label>
@@ -73,8 +73,8 @@ view Sliders() {
       max={strongest}
       disabled={not game.is_aiming}
       value={@strength}
-      on.input={fingers.set_aim(Aim(@bearing, value))}
-      on.pointercancel={fingers.call_off()}
+      on.input={tentative_aims.set(Aim(@bearing, value))}
+      on.pointercancel={tentative_aims.call_off()}
     />
   </label>
 }

@@ -38,6 +38,10 @@ pub type Headline = settled(bale: Size) | mended(sections: Size)
 pub var headline: Headline? = none
 pub var is_hurried = false
 
+// A drag or a note can outlast its field, so it knows a bale by its field as well as its index.
+pub data BaleId { place: Place, index: Size }
+
+pub live chosen_id = BaleId { place: @place, index: @chosen }
 pub live chosen_aim = @aims[@chosen]
 pub live chosen_bale = @today.bales[@chosen]
 pub live chosen_tries: List<Try> = @bale_tries.get(@chosen)?.listed else []
@@ -124,36 +128,34 @@ pub fn set_aim(next: Aim) {
 }
 
 // A bale's aim as it's shown and as it's kept, which differ if another tab has aimed it since.
-pub type AimNote { place: Place, bale: Size, shown: Aim, kept: Aim }
+pub type AimNote { pub readonly bale: BaleId, shown: Aim, kept: Aim }
 
 pub fn note_aim() -> AimNote {
   kept = kept_aims.recall(@place, @today.field)[@chosen]
-  AimNote { place: @place, bale: @chosen, shown: @chosen_aim, kept }
+  AimNote { bale: @chosen_id, shown: @chosen_aim, kept }
 }
-
-pub fn is_for_chosen_bale(note: AimNote) -> Bool { note.place == @place and note.bale == @chosen }
 
 // A bale that has been pushed keeps the aim that it went with, and no bumper turns during a roll.
 pub fn put_back(note: AimNote) {
   // Just the noted bale gets an aim, which is the one that it had, and so does the browser.
-  spec is_here = note.place == old @place
-  spec can_turn = old (@is_aiming and @today.bales[note.bale].fate == :waiting)
+  spec is_here = note.bale.place == old @place
+  spec can_turn = old (@is_aiming and @today.bales[note.bale.index].fate == :waiting)
   claim @aims.size == old @aims.size and every index, earlier in old @aims {
-    @aims[index] == if is_here and index == note.bale and can_turn { note.shown } else { earlier }
+    @aims[index] == if is_here and index == note.bale.index and can_turn { note.shown } else { earlier }
   }
 
   claim kept_aims.keep.calls.size == if not is_here or can_turn { 1 } else { 0 }
   claim before kept_aims.keep(where_kept, _, index, aim) {
-    where_kept == note.place and index == note.bale and aim == note.kept
+    where_kept == note.bale.place and index == note.bale.index and aim == note.kept
   }
 
-  if note.place == @place {
-    if not @is_aiming or @today.bales[note.bale].fate != :waiting { return }
-    @aims[note.bale] = note.shown
-    @today.turn(note.bale, note.shown)
+  if note.bale.place == @place {
+    if not @is_aiming or @today.bales[note.bale.index].fate != :waiting { return }
+    @aims[note.bale.index] = note.shown
+    @today.turn(note.bale.index, note.shown)
   }
 
-  kept_aims.keep(note.place, note.place.field(), note.bale, note.kept)
+  kept_aims.keep(note.bale.place, note.bale.place.field(), note.bale.index, note.kept)
 }
 
 pub fn push() {

@@ -1,15 +1,14 @@
 // Aiming on the map. The arrow follows a drag, and a press on a waiting bale chooses that one.
 import ./camera { Camera }
-import ./fingers
-import ./game
+import ./game { BaleId }
 import ./rules/aim { Aim }
-import ./rules/farm { Place }
 import ./rules/vector { Vector }
+import ./tentative_aims
 
 // A press counts as being on a bale if it's this many meters from its middle.
 const reach = 2.2
 
-data Drag { pointer: Int, place: Place, bale: Size }
+data Drag { pointer: Int, bale: BaleId }
 
 var drag: Drag? = none
 
@@ -19,9 +18,9 @@ fn meters_of(event: PointerEvent) -> Vector {
 
 pub fn press(event: PointerEvent) {
   if event.button != 0 or not game.is_aiming or @drag is not none { return }
-  if fingers.are_called_off { return }
+  if tentative_aims.are_called_off { return }
   if waiting_bale_at(meters_of(event)) is some(index) { game.choose(index) }
-  @drag = Drag { pointer: event.id, place: game.place, bale: game.chosen }
+  @drag = Drag { pointer: event.id, bale: game.chosen_id }
   move(event)
 }
 
@@ -32,17 +31,13 @@ fn waiting_bale_at(spot: Vector) -> Size? {
 }
 
 // A drag can outlast its bale or its field, if a key is pressed. It mustn't go on to aim another.
-fn drag_of(event: PointerEvent) -> Drag? {
-  held = try @drag
-  is_same_bale = held.place == game.place and held.bale == game.chosen
-  if held.pointer == event.id and is_same_bale { held } else { none }
+fn is_dragging(event: PointerEvent) -> Bool {
+  @drag == Drag { pointer: event.id, bale: game.chosen_id }
 }
 
 pub fn move(event: PointerEvent) {
   arrow = meters_of(event) - game.chosen_bale.motion.position
-  if drag_of(event) is not none and arrow.length() >= reach {
-    fingers.set_aim(Aim.from_arrow(arrow))
-  }
+  if is_dragging(event) and arrow.length() >= reach { tentative_aims.set(Aim.from_arrow(arrow)) }
 }
 
 pub fn release(event: PointerEvent) {
@@ -50,6 +45,6 @@ pub fn release(event: PointerEvent) {
 }
 
 pub fn cancel(event: PointerEvent) {
-  if drag_of(event) is not none { fingers.put_back_aims() }
+  if is_dragging(event) { tentative_aims.put_back() }
   release(event)
 }

@@ -2,8 +2,8 @@
 // It's either the second half of a double click whose first half closed a dialog, or too early for
 // an evening report that has opened by itself.
 import browser
-import ./fingers
 import ./rules/vector { Vector }
+import ./tentative_aims
 
 // The two halves of a double click are within this many pixels of each other.
 const same_spot = 24.0
@@ -43,7 +43,7 @@ pub fn watch() {
   window.on_mousedown(event => swallow_if_stray(event), capture: true)
 
   // A slider follows a finger even if its pointer's events are swallowed.
-  window.on_touchstart(_ => if @is_stray { fingers.call_off() }, capture: true)
+  window.on_touchstart(_ => if @is_stray { tentative_aims.call_off() }, capture: true)
 
   // A button that's pressed by a key gets a click too, whose count is 0.
   window.on_click(event => if event.detail > 0 { finish(event) }, capture: true)

@@ -1,5 +1,6 @@
-// A finger aims as soon as it lands, before anyone can tell that it means to scroll or pinch. So
-// what a press replaces is noted, and is put back if the press is called off.
+// An aim from the map or a slider is tentative. A finger aims as soon as it lands, before anyone
+// can tell that it means to scroll or pinch, so what it replaces is noted and can be put back. The
+// mouse and a slider's keys raise the same events, so their aims come this way too.
 import browser
 import ./game { AimNote }
 import ./rules/aim { Aim }
@@ -33,18 +34,18 @@ fn forget() {
   @are_called_off = false
 }
 
-pub fn set_aim(next: Aim) {
+pub fn set(next: Aim) {
   if @are_called_off { return }
-  if not @replaced.any(note => game.is_for_chosen_bale(note)) { @replaced.push(game.note_aim()) }
+  if not @replaced.any(note => note.bale == game.chosen_id) { @replaced.push(game.note_aim()) }
   game.set_aim(next)
 }
 
-pub fn put_back_aims() {
+pub fn put_back() {
   for note in @replaced { game.put_back(note) }
   @replaced = []
 }
 
 pub fn call_off() {
-  put_back_aims()
+  put_back()
   @are_called_off = true
 }
