@@ -1,9 +1,10 @@
 // The panel beside the map, in which a bale is chosen, aimed and pushed.
+import ./clock
 import ./evening
 import ./game
 import ./gauge { LeanGauge }
+import ./news
 import ./rules/aim { Aim, strongest, weakest }
-import ./rules/bale { side_slope }
 import ./tentative_aims
 import ./try_list { TryList }
 import ./words
@@ -82,23 +83,13 @@ view Sliders() {
 // Hurrying has a button of its own, so that a late click can't push the next bale by accident.
 view PushButton() {
   <button class="primary" disabled={not game.is_aiming} on.click={game.push()}>"Push!"</button>
-  <button disabled={not game.is_rolling or game.is_hurried} on.click={game.hurry()}>"Hurry"</button>
+  <button disabled={not game.is_rolling or clock.is_hurried} on.click={clock.hurry()}>
+    "Hurry"
+  </button>
 }
 
 view News() {
-  live news = match game.headline {
-    some(:settled(index)) if not game.is_rolling => bale_news(index)
-    some(:mended(sections)) if not game.is_rolling => words.mending_news(sections)
-    else => bale_news(game.chosen)
-  }
-
-  <p class="news" role="status">{@news}</p>
-}
-
-fn bale_news(index: Size) -> Text {
-  bale = game.today.bales[index]
-  slope = side_slope(game.today.field.ground, bale.motion)
-  "Bale {index + 1} {words.fate_news(bale.fate, game.today.is_soggy(index), slope)}"
+  <p class="news" role="status">{news.text(game.today, game.chosen)}</p>
 }
 
 view Tally() {

@@ -1,20 +1,16 @@
-// The state of the game, and the clock that drives it.
+// The day that's being played, and the moves that change it.
+import ./clock
 import ./effects
+import ./history
 import ./kept_aims
+import ./news
 import ./records
 import ./rules/aim { Aim }
 import ./rules/day { Day }
 import ./rules/farm { Place }
 import ./rules/field { Field }
-import ./rules/motion { tick_seconds }
 import ./rules/report { Report }
-import ./rules/tries { Tries, Try, latest_try }
-import ./rules/vector { Vector }
 import ./sound { Speaker }
-
-// Seconds in the field for each of the player's.
-const usual_pace = 1.5
-const hurried_pace = 6.0
 
 pub var place = records.last_place
 pub var today = first_morning(@place)
@@ -26,25 +22,13 @@ pub var chosen: Size = 0
 // are recalled only on coming to a field, so another tab can't turn a bale in this one's day.
 var aims = kept_aims.recall(@place, @today.field)
 
-// The path of each bale that isn't waiting, by its index.
-pub var tracks = Map<Size, List<Vector>>()
-
-// Each bale's tries, by its index. These outlast taking back and starting over.
-var bale_tries = Map<Size, Tries>()
-
-pub type Headline = settled(bale: Size) | mended(sections: Size)
-
-// What happened most recently, unless a push has been taken back since.
-pub var headline: Headline? = none
-pub var is_hurried = false
-
 // A drag or a note can outlast its field, so it knows a bale by its field as well as its index.
 pub data BaleId { place: Place, index: Size }
 
 pub live chosen_id = BaleId { place: @place, index: @chosen }
 pub live chosen_aim = @aims[@chosen]
 pub live chosen_bale = @today.bales[@chosen]
-pub live chosen_tries: List<Try> = @bale_tries.get(@chosen)?.listed else []
+pub live chosen_tries = history.tries_of(@chosen)
 pub live is_aiming = @chosen_bale.fate == :waiting
 pub live is_rolling = @chosen_bale.fate == :rolling
 pub live is_evening = @today.is_over()
@@ -67,7 +51,7 @@ fn morning(field: Field, bale_aims: [Aim]) -> Day {
 pub fn go_to(next: Place) {
   // The aims and the tries are only ever replaced on leaving their field.
   claim if next == old @place {
-    @aims == old @aims and identical(@bale_tries, old @bale_tries)
+    @aims == old @aims and identical(history.bale_tries, old history.bale_tries)
   }
 
   // A day that's under way goes on.
@@ -79,24 +63,24 @@ pub fn go_to(next: Place) {
   field = next.field()
   @place = next
   @aims = kept_aims.recall(next, field)
-  @bale_tries = Map()
+  history.clear_tries()
   begin_day(field)
   records.note_visit(next)
 }
 
 pub fn start_over() {
   claim @aims == old @aims
-  claim if not old @is_rolling { identical(@bale_tries, old @bale_tries) }
+  claim if not old @is_rolling { identical(history.bale_tries, old history.bale_tries) }
 
-  if @is_rolling { note_try() }
+  if @is_rolling { history.note_try(@today, @chosen) }
   begin_day(@today.field)
 }
 
 fn begin_day(field: Field) {
   @today = morning(field, @aims)
   @chosen = 0
-  @tracks = Map()
-  @headline = none
+  history.clear_tracks()
+  news.clear()
   effects.clear()
 }
 
@@ -141,7 +125,8 @@ pub fn put_back(note: AimNote) {
   spec is_here = note.bale.place == old @place
   spec can_turn = old (@is_aiming and @today.bales[note.bale.index].fate == :waiting)
   claim @aims.size == old @aims.size and every index, earlier in old @aims {
-    @aims[index] == if is_here and index == note.bale.index and can_turn { note.shown } else { earlier }
+    @aims[index]
+      == if is_here and index == note.bale.index and can_turn { note.shown } else { earlier }
   }
 
   claim kept_aims.keep.calls.size == if not is_here or can_turn { 1 } else { 0 }
@@ -162,18 +147,18 @@ pub fn push() {
   claim not (Day.push returned true) or sound.play(:shove) called
 
   if not @today.push(@chosen, @chosen_aim) { return }
-  @is_hurried = false
-  @tracks[@chosen] = []
+  clock.stop_hurrying()
+  history.begin_track(@chosen)
   effects.show(:shove, @chosen_bale.motion)
 }
 
 pub fn mend_fences() {
   claim identical(@today.bales, old @today.bales) and @chosen == old @chosen
-  claim @aims == old @aims and identical(@bale_tries, old @bale_tries)
+  claim @aims == old @aims and identical(history.bale_tries, old history.bale_tries)
   claim never uses Storage
 
   sections = @today.mend()
-  if sections > 0 { @headline = :mended(sections) }
+  if sections > 0 { news.announce(:mended(sections)) }
 }
 
 pub fn take_back() {
@@ -187,54 +172,29 @@ pub fn take_back() {
 fn undo_latest_push() -> Bool {
   claim @aims == old @aims
 
-  if @is_rolling { note_try() }
+  if @is_rolling { history.note_try(@today, @chosen) }
   @chosen = @today.take_back() else return false
-  _ = @tracks.swap_remove(@chosen)
-  @headline = none
+  history.remove_track(@chosen)
+  news.clear()
   effects.clear()
   true
 }
 
-pub fn hurry() { @is_hurried = true }
-
 task roll {
   run while @is_rolling
 
-  var last_frame = await Window.next_frame()
-  var owed_seconds = 0.0
-  loop {
-    now = await Window.next_frame()
-
-    // A hidden tab gets no frames, so a long gap counts as a short one.
-    seconds = min(now - last_frame, 250.0) / 1000.0
-    last_frame = now
-    owed_seconds += seconds * (if @is_hurried { hurried_pace } else { usual_pace })
-    while owed_seconds >= tick_seconds and @is_rolling {
-      owed_seconds -= tick_seconds
-      tick()
-    }
-  }
+  await clock.run(() => if @is_rolling { tick() })
 }
 
 fn tick() {
   happenings = @today.tick()
   for happening in happenings { effects.mark_happening(happening, @chosen_bale.motion) }
-  extend_track()
+  history.extend_track(@chosen, @chosen_bale.motion.position)
   if @is_rolling { return }
 
   effects.mark_fate(@chosen_bale, @today.is_soggy(@chosen))
-  note_try()
-  @headline = :settled(@chosen)
+  history.note_try(@today, @chosen)
+  news.announce(:settled(@chosen))
   @chosen = @today.first_waiting_bale() else @chosen
   if @is_evening { records.note_day(@place, @tally) }
-}
-
-fn extend_track() {
-  here = @chosen_bale.motion.position
-  if @tracks[@chosen].last() is some(last) and last.distance_to(here) < 0.4 { return }
-  @tracks[@chosen].push(here)
-}
-
-fn note_try() {
-  @bale_tries.get_or_insert(@chosen, Tries()).add(latest_try(@today, @tracks[@chosen]))
 }

@@ -1,6 +1,7 @@
 // Playing from the keyboard.
 import browser
 import widgets/shortcuts { Command }
+import ./clock
 import ./game
 
 pub type Move =
@@ -47,7 +48,7 @@ fn obey(event: KeyEvent, allowed: [Command<Move>]) {
     :take_back => if game.can_take_back and not event.repeat { game.take_back() } else { return }
     // Nor mend a gap the moment that the roll which made it ends.
     :mend => if game.can_mend and not event.repeat { game.mend_fences() } else { return }
-    :hurry => game.hurry()
+    :hurry => clock.hurry()
     :next_bale => game.choose_next()
     :start_over => game.start_over()
   }

@@ -4,6 +4,7 @@ import browser
 import ./camera { Camera }
 import ./effects
 import ./game
+import ./history
 import ./paint/bursts
 import ./paint/captions
 import ./paint/ducks
@@ -49,11 +50,11 @@ task paint_land {
 }
 
 task paint_tracks {
-  restart on @lens, @restorations, game.tracks
+  restart on @lens, @restorations, history.tracks
 
   await next_draw()
   pen = wipe(document.element("canvas#tracks")) else return
-  for _, track in game.tracks { guides.draw_track(pen, track) }
+  for _, track in history.tracks { guides.draw_track(pen, track) }
 }
 
 fn animate(canvas: HTMLCanvasElement) {
