@@ -1,5 +1,6 @@
 // The Runaway Hay Bale, a game in which round bales are rolled over a contour map to the barn.
 import icons { Icon }
+import ./aiming
 import ./controls { Controls }
 import ./evening { EveningReport }
 import ./game
@@ -18,7 +19,10 @@ import ./tentative_aims
 with Speaker = WebAudio {}
 
 // Only aiming a bale or putting its aim back saves one. Coming to a field or loading never does.
-claim never uses kept_aims.keep except [game.set_aim, game.put_back]
+claim never uses kept_aims.keep except [aiming.set_aim, aiming.put_back]
+
+// Any other caller would turn a bale and leave its aim unsaved.
+claim never uses game.turn except [aiming.set_aim, aiming.put_back]
 
 var is_picking = false
 var shows_help = false

@@ -13,14 +13,16 @@ import ./rules/report { Report }
 import ./sound { Speaker }
 
 pub var place = records.last_place
-pub var today = first_morning(@place)
-
-// The bale that's being aimed or is rolling, or in the evening the one that went last.
-pub var chosen: Size = 0
+live field = @place.field()
 
 // Each bale keeps its aim when the day starts over, so that a near miss can be corrected. These
 // are recalled only on coming to a field, so another tab can't turn a bale in this one's day.
-var aims = kept_aims.recall(@place, @today.field)
+pub var aims = kept_aims.recall(@place, @field)
+
+pub var today = morning(@field, @aims)
+
+// The bale that's being aimed or is rolling, or in the evening the one that went last.
+pub var chosen: Size = 0
 
 // A drag or a note can outlast its field, so it knows a bale by its field as well as its index.
 pub data BaleId { place: Place, index: Size }
@@ -36,11 +38,6 @@ pub live can_take_back = not @today.pushes.is_empty()
 pub live can_mend = not @today.mendable().is_empty()
 pub live tally = Report(@today)
 pub live forecast = if @is_aiming { @today.forecast(@chosen, @chosen_aim) } else { [] }
-
-fn first_morning(first: Place) -> Day {
-  field = first.field()
-  morning(field, kept_aims.recall(first, field))
-}
 
 fn morning(field: Field, bale_aims: [Aim]) -> Day {
   var fresh = Day(field)
@@ -60,11 +57,10 @@ pub fn go_to(next: Place) {
     return
   }
 
-  field = next.field()
   @place = next
-  @aims = kept_aims.recall(next, field)
+  @aims = kept_aims.recall(next, @field)
   history.clear_tries()
-  begin_day(field)
+  begin_day()
   records.note_visit(next)
 }
 
@@ -73,11 +69,11 @@ pub fn start_over() {
   claim if not old @is_rolling { identical(history.bale_tries, old history.bale_tries) }
 
   if @is_rolling { history.note_try(@today, @chosen) }
-  begin_day(@today.field)
+  begin_day()
 }
 
-fn begin_day(field: Field) {
-  @today = morning(field, @aims)
+fn begin_day() {
+  @today = morning(@field, @aims)
   @chosen = 0
   history.clear_tracks()
   news.clear()
@@ -94,53 +90,13 @@ pub fn choose_next() {
   choose(following.first_where(index => @today.bales[index].fate == :waiting) else return)
 }
 
-pub fn set_aim(next: Aim) {
-  // Just the chosen bale gets the aim, and the browser is given the same.
-  claim @aims.size == old @aims.size and every index, earlier in old @aims {
-    @aims[index] == if index == old @chosen and old @is_aiming { next } else { earlier }
-  }
-
-  claim kept_aims.keep.calls.size == if old @is_aiming { 1 } else { 0 }
-  claim before kept_aims.keep(where_kept, _, index, aim) {
-    where_kept == old @place and index == old @chosen and aim == next
-  }
-
-  if not @is_aiming { return }
-  @aims[@chosen] = next
-  @today.turn(@chosen, next)
-  kept_aims.keep(@place, @today.field, @chosen, next)
-}
-
-// A bale's aim as it's shown and as it's kept, which differ if another tab has aimed it since.
-pub type AimNote { pub readonly bale: BaleId, shown: Aim, kept: Aim }
-
-pub fn note_aim() -> AimNote {
-  kept = kept_aims.recall(@place, @today.field)[@chosen]
-  AimNote { bale: @chosen_id, shown: @chosen_aim, kept }
-}
-
-// A bale that has been pushed keeps the aim that it went with, and no bumper turns during a roll.
-pub fn put_back(note: AimNote) {
-  // Just the noted bale gets an aim, which is the one that it had, and so does the browser.
-  spec is_here = note.bale.place == old @place
-  spec can_turn = old (@is_aiming and @today.bales[note.bale.index].fate == :waiting)
-  claim @aims.size == old @aims.size and every index, earlier in old @aims {
-    @aims[index]
-      == if is_here and index == note.bale.index and can_turn { note.shown } else { earlier }
-  }
-
-  claim kept_aims.keep.calls.size == if not is_here or can_turn { 1 } else { 0 }
-  claim before kept_aims.keep(where_kept, _, index, aim) {
-    where_kept == note.bale.place and index == note.bale.index and aim == note.kept
-  }
-
-  if note.bale.place == @place {
-    if not @is_aiming or @today.bales[note.bale.index].fate != :waiting { return }
-    @aims[note.bale.index] = note.shown
-    @today.turn(note.bale.index, note.shown)
-  }
-
-  kept_aims.keep(note.bale.place, note.bale.place.field(), note.bale.index, note.kept)
+// Returns false if it can't be turned. A bale that has been pushed keeps the aim that it went with,
+// and no bumper turns during a roll. This saves nothing, so aim a bale through aiming.stet.
+pub fn turn(index: Size, aim: Aim) -> Bool {
+  if not @is_aiming or @today.bales[index].fate != :waiting { return false }
+  @aims[index] = aim
+  @today.turn(index, aim)
+  true
 }
 
 pub fn push() {
@@ -169,6 +125,8 @@ pub fn take_back() {
   if undo_latest_push() { sound.hush() }
 }
 
+// This is apart from `take_back` for the sake of its claim. The prover has to suppose that a port,
+// such as the speaker, could change any var.
 fn undo_latest_push() -> Bool {
   claim @aims == old @aims
 

@@ -3,6 +3,7 @@ import ./helpers {
   aims_shown, chosen_bale, color_on, fates, finish_roll, open_game, pick_field, set_sliders,
   settings, shove, shove_bale, shows_straw, tally, tries_shown,
 }
+import ./rules/aim { Aim }
 import ./rules/vector { Vector }
 
 with test_tabs

@@ -1,6 +1,7 @@
 // Playing from the keyboard.
 import browser
 import widgets/shortcuts { Command }
+import ./aiming
 import ./clock
 import ./game
 
@@ -40,8 +41,8 @@ fn obey(event: KeyEvent, allowed: [Command<Move>]) {
   if is_for_focused_control(event) { return }
   move = @listener.press(event, allowed) else return
   match move {
-    :turn(degrees) => game.set_aim(game.chosen_aim.adjusted(turn: degrees))
-    :strengthen(percent) => game.set_aim(game.chosen_aim.adjusted(harder: percent))
+    :turn(degrees) => aiming.set_aim(game.chosen_aim.adjusted(turn: degrees))
+    :strengthen(percent) => aiming.set_aim(game.chosen_aim.adjusted(harder: percent))
     // A key that's held down mustn't send off every bale in turn.
     :push => if not event.repeat { game.push() }
     // Nor must it undo the whole day.

@@ -2,7 +2,8 @@
 // can tell that it means to scroll or pinch, so what it replaces is noted and can be put back. The
 // mouse and a slider's keys raise the same events, so their aims come this way too.
 import browser
-import ./game { AimNote }
+import ./aiming { AimNote }
+import ./game
 import ./rules/aim { Aim }
 
 // The aims that have been replaced since the first finger, or the mouse's button, came down.
@@ -36,12 +37,12 @@ fn forget() {
 
 pub fn set(next: Aim) {
   if @are_called_off { return }
-  if not @replaced.any(note => note.bale == game.chosen_id) { @replaced.push(game.note_aim()) }
-  game.set_aim(next)
+  if not @replaced.any(note => note.bale == game.chosen_id) { @replaced.push(aiming.note_aim()) }
+  aiming.set_aim(next)
 }
 
 pub fn put_back() {
-  for note in @replaced { game.put_back(note) }
+  for note in @replaced { aiming.put_back(note) }
   @replaced = []
 }
 

@@ -1,4 +1,5 @@
 // The chosen bale's last tries, any of which can be taken up as its aim.
+import ./aiming
 import ./game
 import ./paint/guides { Mark }
 import ./words
@@ -10,7 +11,11 @@ pub view TryList() {
       <p class="muted">"None yet. Push it, take it back, and compare."</p>
     }
     for age, attempt in game.chosen_tries key attempt.aim {
-      <button class="plain try" disabled={not game.is_aiming} on.click={game.set_aim(attempt.aim)}>
+      <button
+        class="plain try"
+        disabled={not game.is_aiming}
+        on.click={aiming.set_aim(attempt.aim)}
+      >
         <Swatch mark={Mark.all[age]}/>
         <b>"{attempt.aim.bearing}° at {attempt.aim.strength}% "</b>
         <span>{words.outcome(attempt)}</span>
