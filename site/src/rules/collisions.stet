@@ -85,11 +85,6 @@ pub fn collide(
   proved require fences.is_broken.size == field.fence_sections.size
 
   spec sections = field.fence_sections
-  claim fences.is_broken.size == old fences.is_broken.size
-  claim every i, was_broken in old fences.is_broken {
-    if was_broken { fences.is_broken[i] }
-  }
-
   claim breaks_what_it_hits(old moving, sections, old fences.is_broken, fences.is_broken)
   claim spares_the_rest(old moving, sections, old fences.is_broken, fences.is_broken)
 

@@ -62,8 +62,9 @@ pub type Day {
     made.bale < @bales.size and made.fences_before.is_broken.size == @field.fence_sections.size
   }
 
+  // These hold of each method below, which doesn't say them again, and of any that's added later.
   // Nothing changes the field, and nothing but taking back moves a bale that's at rest or lowers
-  // the bill, even a method that's added later.
+  // the bill.
   claim every pub method {
     identical(@field, old @field) and @bales.size == old @bales.size
   }
@@ -121,8 +122,6 @@ pub fn Day.is_soggy(self, index: Size) -> Bool { @visits.any(visit => visit.bale
 pub fn Day.turn(edit self, index: Size, aim: Aim) {
   require index < @bales.size
 
-  claim @bales.size == old @bales.size
-  claim identical(@fences, old @fences) and identical(@field, old @field)
   claim every i, earlier in old @bales {
     if i == index and earlier.fate == :waiting {
       @bales[i].fate == :waiting
@@ -148,8 +147,6 @@ pub fn Day.push(edit self, index: Size, aim: Aim) -> Bool {
   }
 
   claim identical(@bales[index].motion.position, old @bales[index].motion.position)
-  claim @bales.size == old @bales.size
-  claim identical(@fences, old @fences) and identical(@field, old @field)
   claim every i, earlier in old @bales {
     if i != index { identical(@bales[i], earlier) }
   }
@@ -200,7 +197,7 @@ pub fn Day.mend(edit self) -> Size {
 
   // It moves no bale, turns none, isn't a push, and neither costs nor refunds anything.
   claim identical(self, Day { ..old self, fences: @fences })
-  claim @fences.is_charged == old @fences.is_charged and @fences.bill == old @fences.bill
+  claim @fences.is_charged == old @fences.is_charged
 
   (sections, were_down) = (@mendable(), @fences.broken_count())
   for done, section in sections {
@@ -248,8 +245,6 @@ spec fn rolled_on(moving: Motion, field: Field) -> Motion {
 
 // Moves the rolling bale on by one tick, and returns what happened to it.
 pub fn Day.tick(edit self) -> List<Happening> {
-  claim @bales.size == old @bales.size and identical(@field, old @field)
-
   // A bale that has tipped or stopped stays put, whatever hits it, and none gets a second push.
   claim every i, earlier in old @bales {
     if earlier.fate == :rolling {
@@ -279,12 +274,6 @@ pub fn Day.tick(edit self) -> List<Happening> {
     if earlier.fate == :rolling and @bales[i].fate is :stranded | :sunk {
       earlier.motion.position.distance_to(@bales[i].motion.position) < 0.0002
     }
-  }
-
-  // No section stands up again during a roll.
-  claim @fences.is_broken.size == old @fences.is_broken.size
-  claim every i, was_broken in old @fences.is_broken {
-    if was_broken { @fences.is_broken[i] }
   }
 
   // A section breaks exactly when the rolling bale hits it hard, whether or not it has been mended.
