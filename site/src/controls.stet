@@ -95,7 +95,7 @@ view News() {
 view Tally() {
   <dl class="tally">
     <div><dt>"Hay"</dt><dd>"{game.tally.delivered()}/{game.tally.bales}"</dd></div>
-    <div><dt>"Fences"</dt><dd>{game.tally.fences_flattened}</dd></div>
+    <div><dt>"Fences"</dt><dd>{game.tally.sections_charged}</dd></div>
     <div><dt>"Ponds"</dt><dd>{game.tally.ponds_visited.size}</dd></div>
     <div><dt>"Takings"</dt><dd>{words.money(game.tally.takings())}</dd></div>
   </dl>

@@ -37,7 +37,7 @@ pub Entry is fields.Fields
 
 fn entries(report: Report) -> List<Entry> {
   ponds = report.ponds_visited
-  fences = report.fences_flattened
+  fences = report.sections_charged
   [
     Entry {
       item: "Hay delivered: {report.delivered()} of {report.bales}",

@@ -102,7 +102,7 @@ test "soggy hay and several ponds are spelled out" {
     bales: 5,
     delivered_dry: 1,
     delivered_soggy: 3,
-    fences_flattened: 7,
+    sections_charged: 7,
     repairs: 105,
     ponds_visited: ["Duck Pond", "The Dip"],
   }

@@ -9,7 +9,7 @@ import ./scenery { shadow }
 
 pub fn draw_fences(pen: Pen, today: Day) {
   for index, section in today.field.fence_sections {
-    if today.fences.is_broken[index] {
+    if today.fences.is_down[index] {
       draw_splinters(pen, section)
     } else {
       draw_rails(pen, section)

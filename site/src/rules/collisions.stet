@@ -45,12 +45,12 @@ spec fn hits_hard(moving: Motion, section: Line) -> Bool {
 }
 
 // Of the standing sections that the bale touches, this is the nearest, or the first if they tie.
-spec fn is_met(index: Int, moving: Motion, sections: [Line], is_broken: [Bool]) -> Bool {
-  if not (0 <= index < sections.size <= is_broken.size) { return false }
+spec fn is_met(index: Int, moving: Motion, sections: [Line], is_down: [Bool]) -> Bool {
+  if not (0 <= index < sections.size <= is_down.size) { return false }
   gap = gap_to(moving, sections[index])
-  not is_broken[index] and is_touching(moving, sections[index]) and every i, other in sections {
+  not is_down[index] and is_touching(moving, sections[index]) and every i, other in sections {
     is_ahead = if i < index { gap_to(moving, other) <= gap } else { gap_to(moving, other) < gap }
-    is_broken[i] or not is_ahead
+    is_down[i] or not is_ahead
   }
 }
 
@@ -82,11 +82,11 @@ pub fn collide(
   field: Field,
   bales: [Bale],
 ) -> List<Happening> {
-  proved require fences.is_broken.size == field.fence_sections.size
+  proved require fences.is_down.size == field.fence_sections.size
 
   spec sections = field.fence_sections
-  claim breaks_what_it_hits(old moving, sections, old fences.is_broken, fences.is_broken)
-  claim spares_the_rest(old moving, sections, old fences.is_broken, fences.is_broken)
+  claim breaks_what_it_hits(old moving, sections, old fences.is_down, fences.is_down)
+  claim spares_the_rest(old moving, sections, old fences.is_down, fences.is_down)
 
   // A bale that's clear of every fence costs nothing.
   spec is_clear = every fence in sections { not is_touching(old moving, fence) }
@@ -97,13 +97,13 @@ pub fn collide(
   claim fences.bill == old fences.bill + repair_fee * result.count(it => it == :crack)
 
   // Each section that falls is heard, whether or not it's charged.
-  claim fences.broken_count()
-    == (old fences).broken_count()
+  claim fences.down_count()
+    == (old fences).down_count()
       + result.count(it => it == :crack)
       + result.count(it => it == :crack_again)
 
   var heard = List<Happening>()
-  if section_met(moving, field.fence_sections, fences.is_broken) is some(index) {
+  if section_met(moving, field.fence_sections, fences.is_down) is some(index) {
     contact = field.fence_sections[index].nearest_to(moving.position)
     if moving.speed_toward(contact) > breaking_speed {
       heard.push(if fences.is_charged[index] { :crack_again } else { :crack })
@@ -120,27 +120,27 @@ pub fn collide(
 
 // A bale sinks in a little during a tick, and may then touch the next section's post too. It's
 // heading for that post at a different speed, so only the nearest section counts.
-fn section_met(moving: Motion, sections: [Line], is_broken: [Bool]) -> Size? {
-  proved require is_broken.size == sections.size
+fn section_met(moving: Motion, sections: [Line], is_down: [Bool]) -> Size? {
+  proved require is_down.size == sections.size
 
-  claim if result is some(index) { is_met(index, moving, sections, is_broken) }
+  claim if result is some(index) { is_met(index, moving, sections, is_down) }
   claim if result is none {
-    every i, section in sections { is_broken[i] or not is_touching(moving, section) }
+    every i, section in sections { is_down[i] or not is_touching(moving, section) }
   }
 
   var nearest: Size? = none, least_gap = motion.radius + Solid.fence.girth
   for index, section in sections {
     invariant if nearest is some(best) {
       best < index
-        and is_met(best, moving, sections[..index], is_broken)
+        and is_met(best, moving, sections[..index], is_down)
         and least_gap == gap_to(moving, sections[best])
     } else {
       least_gap == 1.3
-        and every i in 0..index { is_broken[i] or not is_touching(moving, sections[i]) }
+        and every i in 0..index { is_down[i] or not is_touching(moving, sections[i]) }
     }
 
     gap = moving.position.distance_to(section.nearest_to(moving.position))
-    if not is_broken[index] and gap < least_gap { (nearest, least_gap) = (index, gap) }
+    if not is_down[index] and gap < least_gap { (nearest, least_gap) = (index, gap) }
   }
 
   nearest

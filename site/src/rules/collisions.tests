@@ -47,7 +47,7 @@ test "beside a post, a fence breaks or turns a bale just as one long rail would"
   _ = collide(edit at_fence, edit jointed, field, [])
 
   beside = if (start.position.y < post.y) == (rail.from == north) { 0 } else { 1 }
-  expect jointed.is_broken[beside] == (start.velocity.x > 3.0) and jointed.bill == whole.bill
+  expect jointed.is_down[beside] == (start.velocity.x > 3.0) and jointed.bill == whole.bill
   expect at_fence.velocity.distance_to(at_rail.velocity) < 1e-9
 }
 

@@ -25,7 +25,7 @@ pub type Day {
   // The latest is last.
   pub readonly pushes: List<Push> = [],
 }
-  claim @fences.is_broken.size == @field.fence_sections.size
+  claim @fences.is_down.size == @field.fence_sections.size
 
   // No bale lies in a pond that the report will leave out.
   claim every i, bale in @bales {
@@ -59,7 +59,7 @@ pub type Day {
     if bale.fate == :rolling { @pushes.last()?.bale == i }
   }
   claim every made in @pushes {
-    made.bale < @bales.size and made.fences_before.is_broken.size == @field.fence_sections.size
+    made.bale < @bales.size and made.fences_before.is_down.size == @field.fence_sections.size
   }
 
   // These hold of each method below, which doesn't say them again, and of any that's added later.
@@ -75,8 +75,8 @@ pub type Day {
   }
   claim every pub method except [take_back] { charges_what_fell(old @fences, @fences) }
   claim every pub method except [mend, take_back] {
-    every i, was_broken in old @fences.is_broken {
-      if was_broken { @fences.is_broken[i] }
+    every i, was_down in old @fences.is_down {
+      if was_down { @fences.is_down[i] }
     }
   }
   claim every pub method except [tick, mend, take_back] { identical(@fences, old @fences) }
@@ -88,7 +88,7 @@ pub type Day {
   // No section is put up through a bale. Taking back only returns to how things stood before.
   claim every pub method except [take_back] {
     every i, section in @field.fence_sections {
-      if old @fences.is_broken[i] and not @fences.is_broken[i] { is_clear_of(@bales, section) }
+      if old @fences.is_down[i] and not @fences.is_down[i] { is_clear_of(@bales, section) }
     }
   }
 
@@ -162,7 +162,7 @@ spec fn can_go_up(today: Day, index: Int) -> Bool {
   today.bales.all(it => it.fate != :rolling)
     and today.bales.any(it => it.fate == :waiting)
     and 0 <= index < today.field.fence_sections.size
-    and today.fences.is_broken[index]
+    and today.fences.is_down[index]
     and is_clear_of(today.bales, today.field.fence_sections[index])
 }
 
@@ -173,7 +173,7 @@ pub fn Day.mendable(self) -> List<Size> {
   var found = List<Size>()
   if @rolling_bale() is not none or @is_over() { return found }
   for index, section in @field.fence_sections {
-    if @fences.is_broken[index] and not @bales.any(bale => holds_down(bale, section)) {
+    if @fences.is_down[index] and not @bales.any(bale => holds_down(bale, section)) {
       found.push(index)
     }
   }
@@ -189,26 +189,26 @@ fn holds_down(bale: Bale, section: Line) -> Bool {
 
 // Puts up every section that can go up, and returns how many did.
 pub fn Day.mend(edit self) -> Size {
-  claim every i, was_broken in old @fences.is_broken {
-    @fences.is_broken[i] == (was_broken and not can_go_up(old self, i))
+  claim every i, was_down in old @fences.is_down {
+    @fences.is_down[i] == (was_down and not can_go_up(old self, i))
   }
 
-  claim result == (old @fences.is_broken).count(it => it) - @fences.is_broken.count(it => it)
+  claim result == (old @fences.is_down).count(it => it) - @fences.is_down.count(it => it)
 
   // It moves no bale, turns none, isn't a push, and neither costs nor refunds anything.
   claim identical(self, Day { ..old self, fences: @fences })
   claim @fences.is_charged == old @fences.is_charged
 
-  (sections, were_down) = (@mendable(), @fences.broken_count())
+  (sections, were_down) = (@mendable(), @fences.down_count())
   for done, section in sections {
-    invariant every i, was_broken in old @fences.is_broken {
-      @fences.is_broken[i] == (was_broken and not sections[..done].has(i))
+    invariant every i, was_down in old @fences.is_down {
+      @fences.is_down[i] == (was_down and not sections[..done].has(i))
     }
 
     @fences.mend(section)
   }
 
-  were_down - @fences.broken_count()
+  were_down - @fences.down_count()
 }
 
 // Undoes the latest push and any mending since, and returns its bale. The others are left alone, so
@@ -283,8 +283,8 @@ pub fn Day.tick(edit self) -> List<Happening> {
       breaks_what_it_hits(
         rolled_on(earlier.motion, @field),
         @field.fence_sections,
-        old @fences.is_broken,
-        @fences.is_broken,
+        old @fences.is_down,
+        @fences.is_down,
       )
     }
   }

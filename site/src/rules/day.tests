@@ -12,13 +12,13 @@ fn fenced_field(bales: [Vector]) -> Field {
 
 test "a fast bale flattens the section that it hits, and rolls on" {
   today = play(fenced_field([Vector(10.0, 25.0)]), [Aim(90, 70)])
-  expect today.fences.is_broken == [false, true, false] and today.fences.bill == 15
+  expect today.fences.is_down == [false, true, false] and today.fences.bill == 15
   expect today.bales[0].motion.position.x > 30.0
 }
 
 test "a bale that hits a post takes the sections on both sides" {
   today = play(fenced_field([Vector(10.0, 23.0)]), [Aim(90, 70)])
-  expect today.fences.is_broken == [true, true, false] and today.fences.bill == 30
+  expect today.fences.is_down == [true, true, false] and today.fences.bill == 30
 }
 
 test "a slow bale is turned back, free of charge" {
@@ -114,12 +114,12 @@ test "with no push to take back, nothing changes" {
   expect today.take_back() is none and today == morning
 }
 
-test "taking back mends just the sections that the latest push broke" {
+test "taking back stands up just the sections that the latest push broke" {
   field = fenced_field([Vector(14.0, 25.0), Vector(10.0, 29.0)])
   var today = play(field, [Aim(90, 100), Aim(90, 70)])
-  expect today.fences.is_broken == [false, true, true]
+  expect today.fences.is_down == [false, true, true]
   expect today.take_back() == 1
-  expect today.fences.is_broken == [false, true, false] and today.fences.bill == 15
+  expect today.fences.is_down == [false, true, false] and today.fences.bill == 15
   expect today.take_back() == 0
   expect today.fences.bill == 0 and today.bales.map(it => it.motion.position) == field.bales
 }
@@ -136,14 +136,14 @@ test "a pond stays visited until each bale that has been in it is taken back" {
 // The first bale has gone through the middle section, and the others are waiting at these places.
 fn day_with_a_gap(others: [Vector]) -> Day {
   today = play(fenced_field([Vector(14.0, 25.0)] + others), [Aim(90, 100)])
-  expect today.fences.is_broken == [false, true, false]
+  expect today.fences.is_down == [false, true, false]
   today
 }
 
 test "mending puts a section up, and changes nothing else" {
   before = day_with_a_gap([Vector(10.0, 25.0)])
   var today = copy before
-  expect today.mend() == 1 and today.fences.is_broken == [false, false, false]
+  expect today.mend() == 1 and today.fences.is_down == [false, false, false]
   expect today.fences.bill == 15 and today.bales == before.bales and today.pushes == before.pushes
   expect today.mend() == 0
 }
@@ -156,7 +156,7 @@ test "nothing is mended while a bale rolls, or in the evening" {
     _ = today.tick()
   }
 
-  expect today.mend() == 0 and today.fences.is_broken == [false, true, false]
+  expect today.mend() == 0 and today.fences.is_down == [false, true, false]
 }
 
 test "a section stays down within 1.3 m of a bale's middle, be that beside it or past its end" {
@@ -184,8 +184,8 @@ test "a mended section turns a bale back or gives way, just as it did in the mor
   var today = day_with_a_gap([start])
   expect today.mend() == 1
   roll_out(edit today, 1, aim)
-  expect today.bales[1] == morning.bales[0] and today.fences.is_broken == morning.fences.is_broken
-  if aim.strength is 40 | 50 { expect today.fences.is_broken[1] == (aim.strength == 50) }
+  expect today.bales[1] == morning.bales[0] and today.fences.is_down == morning.fences.is_down
+  if aim.strength is 40 | 50 { expect today.fences.is_down[1] == (aim.strength == 50) }
 }
 
 test "a section that's broken a second time cracks, but is charged only once" {
@@ -193,7 +193,7 @@ test "a section that's broken a second time cracks, but is charged only once" {
   expect today.mend() == 1 and today.push(1, Aim(90, 60))
   var heard = List<Happening>()
   while today.rolling_bale() is not none { heard += today.tick() }
-  expect heard == [:crack_again] and today.fences.is_broken == [false, true, false]
+  expect heard == [:crack_again] and today.fences.is_down == [false, true, false]
   expect today.fences.bill == 15 and today.mend() == 1 and today.fences.bill == 15
 }
 

@@ -85,7 +85,7 @@ fn expect_room_for(today: Day, index: Size) {
   }
 
   for number, section in field.fence_sections {
-    if today.fences.is_broken[number] { continue }
+    if today.fences.is_down[number] { continue }
     expect section.nearest_to(here).distance_to(here) > 1.3 - most_squash
   }
 
@@ -104,14 +104,14 @@ test "in a whole day, no bale leaps or goes through anything, and only a section
   for index in order {
     expect today.push(index, Aim(chance.below(360), 10 + chance.below(91)))
     for _ in 0..120 * ticks_per_second {
-      was_broken = copy today.fences.is_broken
+      was_down = copy today.fences.is_down
       before = copy today.bales[index].motion
       _ = today.tick()
       expect_no_leap(before, today.bales[index].motion)
       expect_room_for(today, index)
       here = today.bales[index].motion.position
       for number, section in today.field.fence_sections {
-        if today.fences.is_broken[number] == was_broken[number] { continue }
+        if today.fences.is_down[number] == was_down[number] { continue }
         expect section.nearest_to(here).distance_to(here) < 1.3 + most_squash
       }
 
@@ -132,7 +132,7 @@ test "a bale that glances off Skittle Alley's fence beside a post pays nothing" 
 
 test "a bale that hits Gate Close's fence beside a post breaks that section, and not the next" {
   today = play(Place.gate_close.field(), [Aim(277, 48)])
-  expect today.fences.is_broken[2] and today.fences.bill == 15
+  expect today.fences.is_down[2] and today.fences.bill == 15
 }
 
 test "a bale that another has stopped against doesn't leap when it's given a gentle push" {
@@ -204,8 +204,8 @@ fn expect_mending(edit today: Day) {
   count = today.mend()
   for number, section in before.field.fence_sections {
     is_held = middles.any(middle => section.nearest_to(middle).distance_to(middle) <= 1.3)
-    goes_up = is_aiming and before.fences.is_broken[number] and not is_held
-    expect today.fences.is_broken[number] == (before.fences.is_broken[number] and not goes_up)
+    goes_up = is_aiming and before.fences.is_down[number] and not is_held
+    expect today.fences.is_down[number] == (before.fences.is_down[number] and not goes_up)
     if goes_up { mended += 1 }
   }
 
@@ -248,11 +248,11 @@ test "after any pushes, mending and take-backs, each section that has been down 
   var model = Day(field), fallen = Set<Int>()
   for deed in deeds {
     carry_out(edit model, deed)
-    for number, is_down in model.fences.is_broken {
+    for number, is_down in model.fences.is_down {
       if is_down { _ = fallen.add(number) }
     }
   }
 
   expect today == model
-  expect Report(today).fences_flattened == fallen.size and Report(today).repairs == 15 * fallen.size
+  expect Report(today).sections_charged == fallen.size and Report(today).repairs == 15 * fallen.size
 }

@@ -9,7 +9,8 @@ pub data Report {
   bales: Size,
   delivered_dry: Size,
   delivered_soggy: Size,
-  fences_flattened: Size,
+  // Those that have been down at any time today. The page calls them the fences flattened.
+  sections_charged: Size,
   repairs: Int,
   ponds_visited: List<Text>,
 }
@@ -21,8 +22,8 @@ spec fn earned_by(today: Day, index: Int) -> Int {
 }
 
 pub fn Report.new(today: Day) -> Report {
-  claim result.fences_flattened == today.fences.is_charged.count(it => it)
-  claim result.repairs == repair_fee * result.fences_flattened
+  claim result.sections_charged == today.fences.is_charged.count(it => it)
+  claim result.repairs == repair_fee * result.sections_charged
   claim result.delivered() == today.bales.count(it => it.fate == :delivered)
   claim result.bales == today.bales.size
 
@@ -46,7 +47,7 @@ pub fn Report.new(today: Day) -> Report {
     bales: today.bales.size,
     delivered_dry: dry,
     delivered_soggy: soggy,
-    fences_flattened: today.fences.charged_count(),
+    sections_charged: today.fences.charged_count(),
     repairs: today.fences.bill,
     ponds_visited: ponds_visited(today),
   }

@@ -17,7 +17,7 @@ test "a mixed day is added up" {
 
   report = Report(play(field, [Aim(90, 50), Aim(90, 100), Aim(90, 100), Aim(90, 10)]))
   expect (report.delivered_dry, report.delivered_soggy, report.bales) == (1, 2, 4)
-  expect report.fences_flattened == 1 and report.ponds_visited == ["The Ford"]
+  expect report.sections_charged == 1 and report.ponds_visited == ["The Ford"]
   expect report.takings() == 40 + 20 + 20 - 15
 }
 
@@ -26,7 +26,7 @@ fn stars_for(dry: Size, soggy: Size, fences: Size) -> Stars {
     bales: 4,
     delivered_dry: dry,
     delivered_soggy: soggy,
-    fences_flattened: fences,
+    sections_charged: fences,
     repairs: fences * 15,
     ponds_visited: [],
   }

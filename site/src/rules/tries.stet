@@ -26,7 +26,7 @@ pub fn latest_try(today: Day, track: [Vector]) -> Try {
     } else {
       :at_rest(bale.fate, today.is_soggy(latest.bale))
     },
-    sections_broken: Int(today.fences.broken_count()) - latest.fences_before.broken_count(),
+    sections_broken: Int(today.fences.down_count()) - latest.fences_before.down_count(),
     path: [today.field.bales[latest.bale]] + track + [bale.motion.position],
   }
 }

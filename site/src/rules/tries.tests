@@ -26,7 +26,7 @@ test "a try counts just the sections that its own push broke" {
   roll_out(edit today, 0, Aim(270, 100))
   roll_out(edit today, 2, Aim(260, 100))
   latest = latest_try(today, [])
-  expect today.fences.broken_count() == 4 and latest.sections_broken == 2
+  expect today.fences.down_count() == 4 and latest.sections_broken == 2
   expect latest.aim == Aim(260, 100) and latest.ending == :at_rest(:stranded, false)
 }
 
