@@ -5,13 +5,15 @@ import ./camera { Camera }
 import ./effects
 import ./game
 import ./history
+import ./paint/bales
 import ./paint/bursts
 import ./paint/captions
 import ./paint/ducks
+import ./paint/fences
 import ./paint/guides
 import ./paint/pen { Pen }
-import ./paint/scene
 import ./paint/scenery
+import ./paint/tracks
 import ./pointer
 
 // This is none until the map has been measured.
@@ -54,7 +56,7 @@ task paint_tracks {
 
   await next_draw()
   pen = wipe(document.element("canvas#tracks")) else return
-  for _, track in history.tracks { guides.draw_track(pen, track) }
+  for _, track in history.tracks { tracks.draw(pen, track) }
 }
 
 fn animate(canvas: HTMLCanvasElement) {
@@ -74,13 +76,13 @@ fn animate(canvas: HTMLCanvasElement) {
 }
 
 fn paint_action(pen: Pen) {
-  scene.draw_fences(pen, game.today)
+  fences.draw(pen, game.today)
   if game.is_aiming { paint_aim(pen) }
   if not game.is_evening {
     guides.draw_farmer(pen, game.today.field.bales[game.chosen], game.chosen_aim)
   }
 
-  scene.draw_bales(pen, game.today)
+  bales.draw(pen, game.today)
   if game.is_aiming {
     guides.draw_letters(pen, game.chosen_tries, game.today.bales)
   }

@@ -1,8 +1,5 @@
 import test_tabs { BrowserTab, TestColor, css, open_tab, wait }
-import ./helpers {
-  color_on, fates, is_warning_red, land_color, open_game, pick_field, set_sliders, shove,
-  shows_straw,
-}
+import ./helpers { fates, is_warning_red, land_color, open_game, pick_field, shove, shows_straw }
 import ./rules/aim { Aim }
 import ./rules/day { Day }
 import ./rules/farm { Place }
@@ -59,17 +56,6 @@ test "a bale that crosses the scarp's red wedges aslant tips, and is drawn there
   expect fates(tab) == ["On its end", "In the barn", "Waiting"] and shows_straw(tab, spot)
 }
 
-test "only the section that was flattened is missing from the fence" {
-  tab = open_game()
-  (first, second) = (Vector(62.375, 34.875), Vector(63.125, 38.625))
-  expect color_on(tab, "#action", first).a == 255
-
-  // The valley bends this push north, into the first section.
-  shove(tab, 110, 100)
-  wait(2s)
-  expect color_on(tab, "#action", first).a < 200 and color_on(tab, "#action", second).a == 255
-}
-
 test "the map is drawn again for a sharper screen, though its size is the same" {
   tab = open_game()
   for (ratio, pixels) in [(1.0, "960"), (2.0, "1920")] {
@@ -77,26 +63,4 @@ test "the map is drawn again for a sharper screen, though its size is the same" 
     wait(500ms)
     expect tab.attribute(css("#land"), "width") == pixels
   }
-}
-
-fn are_on_tracks(tab: BrowserTab, spots: [Vector]) -> List<Bool> {
-  wait(500ms)
-  spots.map(spot => color_on(tab, "#tracks", spot).a > 0)
-}
-
-test "a track follows a rolling bale, outlasts a resize, and goes with its push or its day" {
-  set_time_limit(2m)
-  tab = open_game()
-  spots = [Vector(26.0, 25.0), Vector(15.0, 16.0)]
-  shove(tab, 90, 100)
-  set_sliders(tab, 90, 100)
-  tab.click("Push!")
-  wait(1s)
-  expect fates(tab)[1] == "Rolling" and are_on_tracks(tab, spots) == [true, true]
-  tab.click("Take back")
-  expect are_on_tracks(tab, spots) == [true, false]
-  tab.resize(390, 800)
-  expect are_on_tracks(tab, spots) == [true, false]
-  if each(true, false) { tab.click("Start over") } else { pick_field(tab, "Sidelong") }
-  expect are_on_tracks(tab, spots) == [false, false]
 }

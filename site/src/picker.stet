@@ -3,8 +3,9 @@ import browser
 import widgets/dialog
 import ./camera { Camera }
 import ./game
+import ./paint/bales
+import ./paint/fences
 import ./paint/pen { Pen }
-import ./paint/scene
 import ./paint/scenery
 import ./records
 import ./rules/day { Day }
@@ -58,6 +59,6 @@ fn paint_thumbnail(canvas: HTMLCanvasElement, place: Place) {
   pen = Pen.on_blank(canvas, Camera { width: 480.0, height: 300.0 }) else return
   morning = Day(place.field())
   scenery.draw(pen, pen, morning.field)
-  scene.draw_fences(pen, morning)
-  scene.draw_bales(pen, morning)
+  fences.draw(pen, morning)
+  bales.draw(pen, morning)
 }

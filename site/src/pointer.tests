@@ -1,7 +1,7 @@
 import test_tabs { BrowserTab, css, wait }
 import ./helpers {
-  aims_shown, chosen_bale, color_on, fates, is_drawn_over, open_game, pick_field, pixel_of,
-  point_to, set_sliders, settings, shove,
+  aims_shown, chosen_bale, color_on, fates, open_game, pick_field, pixel_of, point_to, set_sliders,
+  settings, shove,
 }
 
 with test_tabs
@@ -59,14 +59,6 @@ test "a second finger or an interruption puts the aim back, and chooses no other
 
   tab.cancel_touch()
   expect settings(tab) == ["90° E", "50%"]
-}
-
-test "a bale leaves a track where it rolled" {
-  tab = open_game()
-  expect not is_drawn_over(tab, Vector(45.0, 25.0))
-  shove(tab, 90, 100)
-  expect is_drawn_over(tab, Vector(45.0, 25.0))
-  expect not is_drawn_over(tab, Vector(45.0, 29.0))
 }
 
 // Whether anything is drawn on the two meters east of this point, which is on the first bale's way.

@@ -1,6 +1,8 @@
-// Draws a bale from above.
+// Draws the bales from above.
 import browser
 import math { tau }
+import ../rules/bale { Bale }
+import ../rules/day { Day }
 import ../rules/motion { Motion, corner_radius, radius }
 import ../rules/shapes { Line }
 import ../rules/vector { Vector }
@@ -13,6 +15,34 @@ const corner = Vector(radius, radius)
 
 // Steps of this angle spread things evenly round a circle, with no pattern to catch the eye.
 pub const golden_angle = 2.39996
+
+pub fn draw(pen: Pen, today: Day) {
+  for index, bale in today.bales { draw_bale(pen, bale, index + 1) }
+}
+
+fn draw_bale(pen: Pen, bale: Bale, number: Int) {
+  // Just a tipped bale stands on its end, and each is drawn where it is.
+  claim draw_on_end.calls.size == if bale.fate == :tipped { 1 } else { 0 }
+  claim draw_on_side.calls.size == if bale.fate is :tipped | :delivered { 0 } else { 1 }
+  claim before draw_on_end(_, center) { identical(center, bale.motion.position) }
+  claim before draw_on_side(_, lying) { identical(lying, bale.motion) }
+
+  position = bale.motion.position
+  match bale.fate {
+    :waiting => {
+      draw_on_side(pen, bale.motion)
+      pen.label("{number}", position, 1.3, "#4a2c06")
+    }
+    :rolling | :stranded => draw_on_side(pen, bale.motion)
+    :tipped => draw_on_end(pen, position)
+    :sunk => {
+      draw_on_side(pen, bale.motion)
+      pen.disc(position, 1.8, "#74b7cf77")
+      pen.ring(position, 1.8, 0.12, "#ffffffaa")
+    }
+    :delivered => return
+  }
+}
 
 pub fn draw_on_side(pen: Pen, motion: Motion) {
   pen.placed(
@@ -56,7 +86,7 @@ fn straws(turned: F64) -> List<Line> {
   seen
 }
 
-pub fn draw_on_end(pen: Pen, center: Vector) {
+fn draw_on_end(pen: Pen, center: Vector) {
   pen.path([center, center + shadow_offset * 1.6], 2.0 * radius, shadow)
   pen.disc(center, radius, "#f5cf5f")
   pen.ring(center, radius, 0.12, outline)

@@ -27,13 +27,6 @@ pub fn draw_forecast(pen: Pen, points: [Vector]) {
   }
 }
 
-// A track is a pale band as wide as the bale. Any line along it would pass for a contour.
-pub fn draw_track(pen: Pen, points: [Vector]) {
-  pen.context.line_cap = :butt
-  pen.path(points, 2.2, "#fffdf055")
-  pen.context.line_cap = :round
-}
-
 // How each listed try is marked, from the newest. The lengths are in meters. They have letters,
 // since the bales and the heights have numbers.
 pub table Mark | letter: Str | width: F64 | dash: F64 | gap: F64 {

@@ -1,4 +1,4 @@
-// Draws the things in a field that never move.
+// Draws all of a field that never changes: the land, and the things that stand on it.
 import math { tau }
 import random { Rng }
 import ../rules/collisions { hedges }

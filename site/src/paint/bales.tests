@@ -2,7 +2,6 @@ import test_tabs { BrowserTab, wait }
 import ../helpers { color_on, fates, open_close_up, set_sliders, shove }
 import ../rules/aim { Aim }
 import ../rules/farm { Place }
-import ../rules/motion { Motion }
 
 with test_tabs
 
@@ -74,15 +73,4 @@ test "a bale is drawn where it came to rest, on its end only if it tipped, and w
   expect fates(tab)[0] == fate and look_of(tab, rest) == look
   beside = color_on(tab, "#action", rest.position + rest.forward().right() * 1.55)
   expect (beside.b > beside.r) == (fate == "In a pond")
-}
-
-test "every section of fence is drawn where a bale would hit it" {
-  tab = open_close_up(:skittle_alley)
-  for section in Place.skittle_alley.field().fence_sections {
-    aside = (section.to - section.from).unit().right() * 0.4
-    for share in [0.25, 0.75] {
-      spots = [-1.0, 0.0, 1.0].map(side => section.at(share) + aside * side)
-      expect spots.map(spot => color_on(tab, "#action", spot).a == 255) == [false, true, false]
-    }
-  }
 }

@@ -1,13 +1,11 @@
-// Draws everything that changes during a day, on a canvas that lies over the land.
-import ../rules/bale { Bale }
+// Draws each section of fence as it is now: standing, flattened or mended.
 import ../rules/day { Day }
 import ../rules/shapes { Line }
 import ../rules/vector { Vector }
-import ./bales
 import ./pen { Pen }
 import ./scenery { shadow }
 
-pub fn draw_fences(pen: Pen, today: Day) {
+pub fn draw(pen: Pen, today: Day) {
   for index, section in today.field.fence_sections {
     if today.fences.is_down[index] {
       draw_splinters(pen, section)
@@ -46,32 +44,4 @@ fn draw_splinters(pen: Pen, section: Line) {
 
   pen.lines(planks, 0.34, "#4d331c88")
   pen.lines(planks, 0.18, "#e6d8b8")
-}
-
-pub fn draw_bales(pen: Pen, today: Day) {
-  for index, bale in today.bales { draw_bale(pen, bale, index + 1) }
-}
-
-fn draw_bale(pen: Pen, bale: Bale, number: Int) {
-  // Just a tipped bale stands on its end, and each is drawn where it is.
-  claim bales.draw_on_end.calls.size == if bale.fate == :tipped { 1 } else { 0 }
-  claim bales.draw_on_side.calls.size == if bale.fate is :tipped | :delivered { 0 } else { 1 }
-  claim before bales.draw_on_end(_, center) { identical(center, bale.motion.position) }
-  claim before bales.draw_on_side(_, lying) { identical(lying, bale.motion) }
-
-  position = bale.motion.position
-  match bale.fate {
-    :waiting => {
-      bales.draw_on_side(pen, bale.motion)
-      pen.label("{number}", position, 1.3, "#4a2c06")
-    }
-    :rolling | :stranded => bales.draw_on_side(pen, bale.motion)
-    :tipped => bales.draw_on_end(pen, position)
-    :sunk => {
-      bales.draw_on_side(pen, bale.motion)
-      pen.disc(position, 1.8, "#74b7cf77")
-      pen.ring(position, 1.8, 0.12, "#ffffffaa")
-    }
-    :delivered => return
-  }
 }
