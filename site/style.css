@@ -4,7 +4,8 @@
 
 :root {
   --font-heading: Georgia, "Iowan Old Style", "Liberation Serif", serif;
-  --paper: #fffaec;
+  --cream: #fffaec;
+  --guide-blue: #24527a;
   --rule: #dccca3;
 }
 
@@ -13,8 +14,8 @@ h2, h3 { font-family: var(--font-heading) }
 
 /* The table in the evening report takes its background from these. */
 dialog {
-  --background: var(--paper);
-  --card: var(--paper);
-  --popover: var(--paper);
-  background: var(--paper);
+  --background: var(--cream);
+  --card: var(--cream);
+  --popover: var(--cream);
+  background: var(--cream);
 }

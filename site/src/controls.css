@@ -6,7 +6,7 @@ aside {
   padding: 0.75rem 1rem;
   border: 1px solid var(--rule);
   border-radius: 10px;
-  background: var(--paper);
+  background: var(--cream);
 }
 
 .bales { display: grid; gap: 2px }

@@ -1,5 +1,6 @@
 // The bursts that are on show. They're only decoration, and nothing in the rules reads them.
-import ./paint/bursts { Burst, Cue }
+import ./cues { Cue }
+import ./paint/bursts { Burst }
 import ./rules/bale { Bale }
 import ./rules/collisions { Happening }
 import ./rules/fences { repair_fee }

@@ -19,4 +19,8 @@ i { width: 1.5rem; height: 0.8rem }
 .mud { border-radius: 60% 40% 55% 45%; background: #7f6038 }
 .molehill { width: 0.8rem; border-radius: 50%; background: radial-gradient(#8b6440, #4d331f) }
 .mended { width: 2.4rem; height: 1rem; stroke-linecap: round }
-.forecast { background: radial-gradient(circle, #fffaec 2px, #24527a 2px 3px, #0000 3.5px) 0 / 0.5rem }
+
+.forecast {
+  background:
+    radial-gradient(circle, var(--cream) 2px, var(--guide-blue) 2px 3px, #0000 3.5px) 0 / 0.5rem;
+}

@@ -1,6 +1,6 @@
 // The sounds, each of which is a few sliding tones.
 import browser
-import ./paint/bursts { Cue }
+import ./cues { Cue }
 import ./records
 
 // A tone slides from one pitch to another. The pitches are in hertz, and the times in seconds.

@@ -20,9 +20,22 @@ p { grid-row: span 3; margin: 0.2rem 0 0 }
 .try:enabled:hover { background: #f7e3a6 }
 .try span { color: var(--muted-foreground); font-size: 0.8rem }
 
-svg { grid-row: span 2; width: 3.4em; height: 1.5em; stroke: #24527a; stroke-linecap: round }
-circle { fill: var(--paper); stroke-width: 0.14 }
-text { fill: #24527a; stroke: none; font: bold 1.6px system-ui, sans-serif; text-anchor: middle }
+svg {
+  grid-row: span 2;
+  width: 3.4em;
+  height: 1.5em;
+  stroke: var(--guide-blue);
+  stroke-linecap: round;
+}
+
+circle { fill: var(--cream); stroke-width: 0.14 }
+
+text {
+  fill: var(--guide-blue);
+  stroke: none;
+  font: bold 1.6px system-ui, sans-serif;
+  text-anchor: middle;
+}
 
 /* Where Push stays beside the map, the tries follow it and the news. */
 @media (max-width: 900px) and (orientation: portrait), (max-width: 540px), (max-height: 500px) {

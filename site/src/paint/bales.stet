@@ -6,8 +6,8 @@ import ../rules/day { Day }
 import ../rules/motion { Motion, corner_radius, radius }
 import ../rules/shapes { Line }
 import ../rules/vector { Vector }
+import ./colors { shadow }
 import ./pen { Pen }
-import ./scenery { shadow }
 
 const outline = "#5d3d0c"
 const shadow_offset = Vector(0.4, 0.4)

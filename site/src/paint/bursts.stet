@@ -1,20 +1,23 @@
 // Draws the flying straw, splinters and spray that mark an event.
+import ../cues { Cue }
 import ../rules/motion { Motion }
+import ../rules/shapes { Line }
 import ../rules/vector { Vector }
 import ./bales { golden_angle }
 import ./pen { Pen }
-import ../rules/shapes { Line }
 
 pub const lifetime = 1.4
 
 // `reach` is how many meters the pieces fly.
-pub table Cue | pieces: Int | reach: F64 | color: Str {
-  shove       | 10          | 2.6        | "#d9a52e"
-  thump       | 12          | 3.0        | "#d9a52e"
-  crack       | 16          | 5.0        | "#6b4726"
-  splash      | 30          | 4.6        | "#f2fbff"
-  tip         | 20          | 3.6        | "#b07a1a"
-  delivery    | 36          | 7.0        | "#ffd84d"
+data Spray { pieces: Int, reach: F64, color: Literal }
+
+table spray_of(cue: Cue) -> Spray {
+  :shove    => Spray { pieces: 10, reach: 2.6, color: "#d9a52e" }
+  :thump    => Spray { pieces: 12, reach: 3.0, color: "#d9a52e" }
+  :crack    => Spray { pieces: 16, reach: 5.0, color: "#6b4726" }
+  :splash   => Spray { pieces: 30, reach: 4.6, color: "#f2fbff" }
+  :tip      => Spray { pieces: 20, reach: 3.6, color: "#b07a1a" }
+  :delivery => Spray { pieces: 36, reach: 7.0, color: "#ffd84d" }
 }
 
 // `motion` is the bale's at the time, and `age` is in seconds.
@@ -30,14 +33,16 @@ pub fn draw(pen: Pen, burst: Burst) {
   if burst.age >= lifetime { return }
   left = 1.0 - burst.age / lifetime
   if burst.cue == :delivery { draw_going_in(pen, burst) }
-  pen.faded(left * left, () => pen.lines(pieces(burst, 1.0 - left.powi(4)), 0.2, burst.cue.color))
+  spray = spray_of(burst.cue)
+  lines = pieces(spray, burst.motion.position, 1.0 - left.powi(4))
+  pen.faded(left * left, () => pen.lines(lines, 0.2, spray.color))
 }
 
-fn pieces(burst: Burst, spread: F64) -> List<Line> {
-  List.filled_by(burst.cue.pieces, index => {
+fn pieces(spray: Spray, center: Vector, spread: F64) -> List<Line> {
+  List.filled_by(spray.pieces, index => {
     angle = F64(index) * golden_angle
-    distance = 1.0 + (burst.cue.reach - 1.0) * spread * F64(index + 1) / F64(burst.cue.pieces)
-    piece = burst.motion.position + Vector.along(angle) * distance
+    distance = 1.0 + (spray.reach - 1.0) * spread * F64(index + 1) / F64(spray.pieces)
+    piece = center + Vector.along(angle) * distance
     Line(piece, piece + Vector.along(angle + spread * F64(index % 5)) * 0.5)
   })
 }

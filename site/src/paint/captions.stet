@@ -3,6 +3,7 @@
 import ../camera { Camera }
 import ../rules/vector { Vector }
 import ./bursts { Burst, lifetime }
+import ./colors { cream }
 import ./pen { Pen }
 
 const letter_size = 2.0
@@ -73,7 +74,7 @@ pub fn draw(pen: Pen, showing: [Burst]) {
     spot = pen.camera.to_field(caption.middle * pen.camera.pixels_per_meter())
     pen.faded(
       min(3.0 * (1.0 - caption.age / lifetime), 1.0),
-      () => pen.label(caption.text, spot, letter_size, "#5a2412", halo: "#fffaec"),
+      () => pen.label(caption.text, spot, letter_size, "#5a2412", halo: cream),
     )
   }
 }

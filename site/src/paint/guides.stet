@@ -4,8 +4,8 @@ import ../rules/aim { Aim }
 import ../rules/bale { Bale }
 import ../rules/tries { Try }
 import ../rules/vector { Vector }
+import ./colors { cream, guide_blue, shadow }
 import ./pen { Pen }
-import ./scenery { shadow }
 
 pub fn draw_arrow(pen: Pen, start: Vector, aim: Aim) {
   length = aim.arrow().length()
@@ -13,8 +13,8 @@ pub fn draw_arrow(pen: Pen, start: Vector, aim: Aim) {
     neck = length - 1.5
     one_side = [Vector(0.0, 0.3), Vector(neck, 0.3), Vector(neck, 0.9), Vector(length, 0.0)]
     outline = one_side + one_side.reversed().map(point => Vector(point.x, -point.y))
-    pen.path(outline, 0.3, "#fffaec")
-    pen.polygon(outline, "#24527a")
+    pen.path(outline, 0.3, cream)
+    pen.polygon(outline, guide_blue)
   })
 }
 
@@ -22,8 +22,8 @@ pub fn draw_arrow(pen: Pen, start: Vector, aim: Aim) {
 pub fn draw_forecast(pen: Pen, points: [Vector]) {
   for index, point in points {
     size = 0.24 - 0.1 * F64(index) / F64(points.size)
-    pen.disc(point, size + 0.08, "#24527a")
-    pen.disc(point, size, "#fffaec")
+    pen.disc(point, size + 0.08, guide_blue)
+    pen.disc(point, size, cream)
   }
 }
 
@@ -36,7 +36,7 @@ pub table Mark | letter: Str | width: F64 | dash: F64 | gap: F64 {
 }
 
 // The contours show through this.
-const try_ink = "#24527ab0"
+const try_ink = "{guide_blue}b0"
 
 pub fn draw_tries(pen: Pen, tries: [Try]) {
   for age, attempt in reverse tries {
@@ -51,9 +51,9 @@ pub fn draw_tries(pen: Pen, tries: [Try]) {
 pub fn draw_letters(pen: Pen, tries: [Try], bales: [Bale]) {
   bumpers = bales.filter(it => it.is_bumper()).map(it => it.motion.position)
   for age, spot in letter_spots(tries, bumpers) {
-    pen.disc(spot, 1.05, "#fffaec")
-    pen.ring(spot, 1.05, 0.14, "#24527a")
-    pen.label(Mark.all[age].letter, spot, 1.6, "#24527a")
+    pen.disc(spot, 1.05, cream)
+    pen.ring(spot, 1.05, 0.14, guide_blue)
+    pen.label(Mark.all[age].letter, spot, 1.6, guide_blue)
   }
 }
 

@@ -6,11 +6,11 @@ import ../rules/contours { Contour }
 import ../rules/ground { Facet, Ground, Peg, extent, to_meters }
 import ../rules/shapes { Line }
 import ../rules/vector { Vector }
+import ./colors { paper }
 import ./pen { Pen }
 
 const contour_ink = "#7a4f22"
 const steep_ink = "#c2402a"
-pub const paper = "#fbf5df"
 
 // Points to the north-west, where the light comes from.
 const toward_sun = Vector(-0.7, -0.7)

@@ -155,9 +155,9 @@ test "no wedge is drawn over The Scarp's height numbers" with test_tabs {
 
 // Anything that showed through or lay on top would make a color that isn't a mix of the two.
 fn is_ink_or_paper(color: TestColor) -> Bool {
-  paper = F64(color.r - 122) / 129.0
-  F64(color.g).is_near(79.0 + 166.0 * paper, 4.0)
-    and F64(color.b).is_near(34.0 + 189.0 * paper, 4.0)
+  share = F64(color.r - 122) / 129.0
+  F64(color.g).is_near(79.0 + 166.0 * share, 4.0)
+    and F64(color.b).is_near(34.0 + 189.0 * share, 4.0)
 }
 
 fn expect_readable_numbers(tab: BrowserTab, field: Field) {

@@ -4,6 +4,7 @@ import math { tau }
 import ../camera { Camera }
 import ../rules/shapes { Line }
 import ../rules/vector { Vector }
+import ./colors { paper }
 
 pub type Pen { pub context: CanvasRenderingContext2D, pub camera: Camera }
 
@@ -98,8 +99,10 @@ pub fn Pen.lines(self, lines: [Line], width: F64, color: Str) {
 // Browsers lay out tiny fonts badly, so text is set at this size and then scaled down to meters.
 const font_pixels = 20.0
 
+const usual_halo = "{paper}cc"
+
 // Centered text that's `size` meters high, with a halo to set it off from the map.
-pub fn Pen.label(self, text: Str, center: Vector, size: F64, color: Str, halo: Str = "#fbf5dfcc") {
+pub fn Pen.label(self, text: Str, center: Vector, size: F64, color: Str, halo: Str = usual_halo) {
   @placed(center, -@camera.rotation(), () => {
     @context.scale(size / font_pixels, size / font_pixels)
     @context.font = "bold {font_pixels}px system-ui, sans-serif"

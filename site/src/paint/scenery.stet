@@ -7,10 +7,9 @@ import ../rules/field {
 }
 import ../rules/shapes { Line, Patch }
 import ../rules/vector { Vector }
+import ./colors { dark_brown, paper, shadow }
 import ./land
 import ./pen { Pen }
-
-pub const shadow = "#28301444"
 
 // This spot is open, gentle ground in every field.
 const north_arrow = Vector(4.0, 16.0)
@@ -147,7 +146,7 @@ fn draw_yard(pen: Pen, side: F64) {
 
 fn draw_north_arrow(pen: Pen) {
   needle = [Vector(0.0, -1.0), Vector(0.7, 1.4), Vector(0.0, 0.8), Vector(-0.7, 1.4)]
-  pen.oval(north_arrow - Vector(0.0, 0.4), 1.3, 2.5, land.paper)
-  pen.polygon(needle.map(corner => north_arrow + corner), "#4d331c")
-  pen.label("N", north_arrow - Vector(0.0, 1.9), 1.2, "#4d331c", halo: "transparent")
+  pen.oval(north_arrow - Vector(0.0, 0.4), 1.3, 2.5, paper)
+  pen.polygon(needle.map(corner => north_arrow + corner), dark_brown)
+  pen.label("N", north_arrow - Vector(0.0, 1.9), 1.2, dark_brown, halo: "transparent")
 }
