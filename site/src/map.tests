@@ -1,9 +1,9 @@
-import test_tabs { BrowserTab, TestColor, css, open_tab, wait }
+import test_tabs { TestColor, css, open_tab, wait }
 import ./helpers { fates, is_warning_red, land_color, open_game, pick_field, shove, shows_straw }
 import ./rules/aim { Aim }
-import ./rules/day { Day }
 import ./rules/farm { Place }
 import ./rules/ground { Ground }
+import ./rules/helpers as rule_helpers { play }
 import ./rules/vector { Vector }
 
 with test_tabs
@@ -45,10 +45,7 @@ test "a bale that crosses the scarp's red wedges aslant tips, and is drawn there
   expect is_warning_red(land_color(tab, Vector(27.5, 24.5)))
   expect not is_warning_red(land_color(tab, Vector(10.5, 24.5)))
 
-  var expected = Day(Place.the_scarp.field())
-  expect expected.push(0, Aim(70, 80))
-  while expected.rolling_bale() is not none { _ = expected.tick() }
-  spot = expected.bales[0].motion.position
+  spot = play(Place.the_scarp.field(), [Aim(70, 80)]).bales[0].motion.position
   expect not shows_straw(tab, spot)
 
   shove(tab, 70, 80)

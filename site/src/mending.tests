@@ -4,8 +4,8 @@ import ./helpers {
   set_sliders, settings, shove, shove_bale, tally, tries_shown,
 }
 import ./rules/aim { Aim }
-import ./rules/day { Day }
 import ./rules/farm { Place }
+import ./rules/helpers as rule_helpers { play }
 import ./rules/vector { Vector }
 
 with test_tabs
@@ -65,20 +65,12 @@ test "a bale glances off a mended fence, and taking back undoes only the mending
   expect fences_shown(tab, :skittle_alley) == ([], [])
 }
 
-// Where the rules take a field's first bale.
-fn after_first_push(place: Place, aim: Aim) -> Day {
-  var today = Day(place.field())
-  expect today.push(0, aim)
-  while today.rolling_bale() is not none { _ = today.tick() }
-  today
-}
-
 test "a section stays down under a stranded bale" {
   set_time_limit(2m)
   tab = open_field(:skittle_alley)
   shove(tab, 10, 70)
   expect fates(tab)[0] == "Stranded" and tally(tab) == ["0/4", "2", "0", "−£30"]
-  rest = after_first_push(:skittle_alley, Aim(10, 70)).bales[0].motion.position
+  rest = play(Place.skittle_alley.field(), [Aim(10, 70)]).bales[0].motion.position
   on_bale = List.filled_by(9, step => rest + Vector(F64(step % 3 - 1), F64(step / 3 - 1)) * 0.7)
   expect fences_shown(tab, :skittle_alley) == ([4, 7], [])
   look = on_bale.map(spot => color_on(tab, "#action", spot))
@@ -170,7 +162,7 @@ test "a mended section that's broken again is in that try, and isn't charged aga
 test "the dots follow a mended fence at once" {
   set_time_limit(2m)
   (tab, aim) = (open_field(:skittle_alley), Aim(322, 60))
-  var today = after_first_push(:skittle_alley, Aim(45, 70))
+  var today = play(Place.skittle_alley.field(), [Aim(45, 70)])
   through_gap = today.forecast(3, aim)[12]
   expect today.mend() == 2
   ends = [through_gap, today.forecast(3, aim)[12]]

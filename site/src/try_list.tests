@@ -5,7 +5,7 @@ import ./helpers {
 }
 import ./rules/aim { Aim }
 import ./rules/farm { Place }
-import ./rules/helpers as rule_helpers
+import ./rules/helpers as rule_helpers { play }
 
 with test_tabs
 
@@ -48,7 +48,7 @@ test "a try has just its own broken sections, and outlasts Take back and Start o
 
   tab.click("Take back")
   wait(500ms)
-  first = rule_helpers.play(Place.gate_close.field(), [Aim(270, 100)]).bales[0]
+  first = play(Place.gate_close.field(), [Aim(270, 100)]).bales[0]
   expect chosen_bale(tab) == "Bale 3" and shows_straw(tab, first.motion.position)
   expect tally(tab) == ["0/3", "2", "0", "−£30"]
   expect tries_shown(tab) == ["260° at 100%: Stranded, broke 2 sections"]

@@ -2,6 +2,7 @@ import test_tabs { BrowserTab, wait }
 import ../helpers { color_on, fates, open_close_up, set_sliders, shove }
 import ../rules/aim { Aim }
 import ../rules/farm { Place }
+import ../rules/helpers as rule_helpers { play, roll }
 
 with test_tabs
 
@@ -28,18 +29,6 @@ fn look_of(tab: BrowserTab, lying: Motion) -> Look {
   }
 }
 
-// Where the rules take a field's first bale, tick by tick.
-fn first_roll(place: Place, aim: Aim) -> List<Motion> {
-  var today = Day(place.field()), path = List<Motion>()
-  expect today.push(0, aim)
-  while today.rolling_bale() is not none {
-    _ = today.tick()
-    path.push(today.bales[0].motion)
-  }
-
-  path
-}
-
 test "a waiting bale is drawn on its side, facing the way that it's aimed" {
   tab = open_close_up(:home_paddock)
   set_sliders(tab, 30, 50)
@@ -55,7 +44,8 @@ test "a rolling bale is drawn on its side, on its way" {
   tab.click("Push!")
   wait(1s)
   expect fates(tab)[0] == "Rolling"
-  expect first_roll(:home_paddock, Aim(80, 60))[80..190].any(it => look_of(tab, it) == :on_side)
+  var today = Day(Place.home_paddock.field())
+  expect roll(edit today, 0, Aim(80, 60))[80..190].any(it => look_of(tab, it) == :on_side)
 }
 
 test "a bale is drawn where it came to rest, on its end only if it tipped, and wet only if it sank" {
@@ -69,7 +59,7 @@ test "a bale is drawn where it came to rest, on its end only if it tipped, and w
   tab = open_close_up(place)
   shove(tab, aim.bearing, aim.strength)
   wait(1s)
-  rest = first_roll(place, aim).last() else panic("it never rolled")
+  rest = play(place.field(), [aim]).bales[0].motion
   expect fates(tab)[0] == fate and look_of(tab, rest) == look
   beside = color_on(tab, "#action", rest.position + rest.forward().right() * 1.55)
   expect (beside.b > beside.r) == (fate == "In a pond")

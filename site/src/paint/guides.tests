@@ -1,20 +1,13 @@
 import test_tabs { BrowserTab, css, wait }
 import ../helpers { color_on, open_game, set_sliders, try_out }
-import ../rules/day { Day }
 import ../rules/farm { Place }
-import ../rules/field_aims
+import ../rules/helpers as rule_helpers { first_morning, longest_roll, roll }
 import ../rules/tries { latest_try }
 
-// The try that a push makes first thing in the morning, if it's left to roll for this many ticks.
-fn try_of(place: Place, index: Size, aim: Aim, ticks: Int = 20_000) -> Try {
-  var today = Day(place.field()), track = List<Vector>()
-  for other, opening in field_aims.restore(none, today.field) { today.turn(other, opening) }
-  expect today.push(index, aim)
-  while track.size < ticks and today.rolling_bale() is not none {
-    _ = today.tick()
-    track.push(today.bales[index].motion.position)
-  }
-
+// The try that the first bale makes in the morning, if it's left to roll for this many ticks.
+fn first_try(place: Place, aim: Aim, ticks: Int = longest_roll) -> Try {
+  var today = first_morning(place.field())
+  track = roll(edit today, 0, aim, ticks: ticks).map(motion => motion.position)
   latest_try(today, track)
 }
 
@@ -47,7 +40,7 @@ test "the chosen bale's listed tries are drawn where they went, each as its row 
   set_sliders(tab, 0, 10)
   tab.resize(1280, 800, pixel_ratio: 2.0)
   wait(500ms)
-  paths = aims.map(aim => try_of(:home_paddock, 0, aim).path)
+  paths = aims.map(aim => first_try(:home_paddock, aim).path)
   expect paths.map(path => mark_along(tab, path, 41.0)) == [none, :dotted, :dashed, :bold]
   expect paths.map(path => shows_letter(tab, path[path.size - 1])) == [false, true, true, true]
   expect tab.texts(css(".try text")) == ["A", "B", "C"]
@@ -67,7 +60,7 @@ test "a try that's cut short is drawn only as far as it got" with test_tabs {
   tab.click(each("Take back", "Start over"))
   set_sliders(tab, 0, 10)
   wait(500ms)
-  path = try_of(:home_paddock, 0, Aim(90, 100)).path
+  path = first_try(:home_paddock, Aim(90, 100)).path
   expect mark_along(tab, path, 30.0) == :bold and mark_along(tab, path, 56.0) is none
 }
 
@@ -76,7 +69,7 @@ test "no letter covers another or a bale, though the tries end together or hardl
   aim: Aim,
   ticks: [u8; 3],
 ) {
-  tries = ticks.map(count => try_of(place, 0, aim, ticks: Int(count) * count / 16))
+  tries = ticks.map(count => first_try(place, aim, ticks: Int(count) * count / 16))
   bales = place.field().bales
   spots = letter_spots(tries, bales)
   for index, spot in spots {

@@ -1,12 +1,12 @@
 import test_tabs { BrowserTab, TestColor, css, wait }
 import ../helpers {
-  color_on, color_on, color_through, fates, is_warning_red, land_color, open_close_up, open_game,
-  pick_field, pixel_of, shove,
+  color_on, color_through, fates, is_warning_red, land_color, open_close_up, open_game, pick_field,
+  pixel_of, shove,
 }
 import ../rules/aim { Aim }
-import ../rules/day { Day }
 import ../rules/farm { Place }
 import ../rules/field { Field }
+import ../rules/helpers as rule_helpers { play }
 import ./scenery
 
 test "each label gives the height of the ground under it, and keeps to clear ground" {
@@ -88,9 +88,7 @@ test "the contours are as true on a phone's turned map" with test_tabs {
 }
 
 test "a bale that tips on the south-west half of a square was warned by a wedge" with test_tabs {
-  var today = Day(Place.long_way_home.field())
-  expect today.push(0, Aim(16, 100))
-  while today.rolling_bale() is not none { _ = today.tick() }
+  today = play(Place.long_way_home.field(), [Aim(16, 100)])
   under = ground.facet_under(today.bales[0].motion.position)
   other_half = today.field.ground.slope_on(Facet { ..under, is_north_east: true })
   expect today.bales[0].fate == :tipped and other_half.length() <= 0.25

@@ -1,6 +1,6 @@
 import ./field { Pond }
 import ./ground { Ground }
-import ./helpers { bare_field, play, roll_out }
+import ./helpers { bare_field, play, roll, roll_out }
 import ./shapes { Line, Patch }
 import ./vector { Vector }
 
@@ -94,8 +94,7 @@ test "a bale with an end in each of two ponds visits both" {
 test "a forecast is where the bale really goes, through a fence too" {
   var today = Day(fenced_field([Vector(10.0, 25.0)]))
   forecast = today.forecast(0, Aim(92, 80))
-  expect today.push(0, Aim(92, 80))
-  for _ in 0..13 * 24 { _ = today.tick() }
+  _ = roll(edit today, 0, Aim(92, 80), ticks: 13 * 24)
   expect forecast.last() == today.bales[0].motion.position and today.fences.bill == 15
 }
 
@@ -103,8 +102,7 @@ test "a waiting bale can be turned to send another north or south" {
   var today = Day(Field { ..bare_field(), bales: [Vector(10.0, 25.0), Vector(20.0, 25.0)] })
   (bearing, side) = each((70, 1.0), (110, -1.0))
   today.turn(1, Aim(bearing, 50))
-  expect today.push(0, Aim(90, 80))
-  for _ in 0..1200 { _ = today.tick() }
+  _ = roll(edit today, 0, Aim(90, 80), ticks: 1200)
   expect (today.bales[0].motion.position.y - 25.0) * side > 5.0
 }
 

@@ -2,7 +2,7 @@ import random
 import ./aim { Aim }
 import ./bale { tipping_limit }
 import ./day { Day }
-import ./helpers { expect_no_leap, play, roll_out }
+import ./helpers { expect_no_leap, first_morning, play, roll, roll_out }
 import ./motion { ticks_per_second }
 import ./report { Report }
 
@@ -55,14 +55,6 @@ test "no stretch of fence is laid twice, to be charged for twice" {
     middle = section.at(0.5)
     expect sections.count(other => other.nearest_to(middle).distance_to(middle) < 1.0) == 1
   }
-}
-
-// The page begins a field with each bale facing the barn's door.
-fn first_morning(field: Field) -> Day {
-  var today = Day(field)
-  for index, start in field.bales { today.turn(index, Aim.from_arrow(field.barn.door - start)) }
-
-  today
 }
 
 test "a bale that sinks with only its middle in The Gutter is in the report" {
@@ -151,10 +143,7 @@ type Deed = turn(bale: Size, aim: Aim) | push(bale: Size, aim: Aim, ticks: Int) 
 fn carry_out(edit today: Day, deed: Deed) {
   match deed {
     :turn(index, aim) => today.turn(index, aim)
-    :push(index, aim, ticks) => {
-      expect today.push(index, aim)
-      for _ in 0..ticks { _ = today.tick() }
-    }
+    :push(index, aim, ticks) => _ = roll(edit today, index, aim, ticks: ticks)
     :mend => _ = today.mend()
   }
 }

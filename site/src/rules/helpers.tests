@@ -2,6 +2,7 @@ import ./aim { Aim }
 import ./day { Day }
 import ./motion { Motion, tick_seconds, ticks_per_second }
 import ./field { Barn, Field }
+import ./field_aims
 import ./ground { Facet, Ground }
 import ./vector { Vector }
 
@@ -14,10 +15,30 @@ pub fn bare_field(slope: Vector = Vector {}) -> Field {
   }
 }
 
+// The page begins a field with each bale facing the barn's door.
+pub fn first_morning(field: Field) -> Day {
+  var today = Day(field)
+  for index, aim in field_aims.restore(none, field) { today.turn(index, aim) }
+  today
+}
+
 // The longest rolls, which creep for a while before they run away, take a minute and a half.
-pub fn roll_out(edit today: Day, index: Size, aim: Aim) {
+pub const longest_roll = 120 * ticks_per_second
+
+// Pushes a bale, and returns its motion after each tick, until it stops or has had this many.
+pub fn roll(edit today: Day, index: Size, aim: Aim, ticks: Int = longest_roll) -> List<Motion> {
   expect today.push(index, aim)
-  for _ in 0..120 * ticks_per_second { _ = today.tick() }
+  var path = List<Motion>()
+  while path.size < ticks and today.rolling_bale() is not none {
+    _ = today.tick()
+    path.push(today.bales[index].motion)
+  }
+
+  path
+}
+
+pub fn roll_out(edit today: Day, index: Size, aim: Aim) {
+  _ = roll(edit today, index, aim)
   expect today.rolling_bale() is none
 }
 
