@@ -1,6 +1,7 @@
-import test_tabs { css, wait }
+import test_tabs { wait }
 import ./helpers {
-  fates, news, open_game, pick_field, set_sliders, settings, shove, shove_bale, shows_straw, tally,
+  chosen_bale, fates, news, open_game, pick_field, set_sliders, settings, shove, shove_bale,
+  shows_straw, tally,
 }
 import ./rules/vector { Vector }
 
@@ -11,8 +12,8 @@ test "a good shove delivers a bale, and the next one is chosen" {
   expect shows_straw(tab, Vector(24.9, 25.0))
   shove(tab, 90, 80)
   expect fates(tab) == ["In the barn", "Waiting", "Waiting"]
-  expect tab.texts(css(".news")) == ["Bale 1 is home and dry."]
-  expect tab.texts(css(".bale[aria-pressed=true] b")) == ["Bale 2"]
+  expect news(tab) == "Bale 1 is home and dry."
+  expect chosen_bale(tab) == "Bale 2"
   expect not shows_straw(tab, Vector(24.9, 25.0))
 }
 
@@ -58,7 +59,7 @@ test "hurrying speeds up one roll, and not the next" {
 test "the tally shows a loss as soon as a fence is down" {
   tab = open_game()
   shove(tab, 65, 100)
-  expect tab.texts(css(".tally dd")) == ["0/3", "2", "0", "−£30"]
+  expect tally(tab) == ["0/3", "2", "0", "−£30"]
 }
 
 test "a bale that gets home through a pond fetches half price, and the news says so" {

@@ -1,7 +1,7 @@
-import test_tabs { BrowserTab, becomes_true, css, role, wait }
+import test_tabs { becomes_true, css, role, wait }
 import ./helpers {
-  chosen_bale, fates, finish_roll, is_drawn_over, land_color, open_game, pick_field,
-  play_perfect_day, play_poor_day, set_sliders, settings, shove, tally,
+  aim_last_bale, chosen_bale, fates, finish_roll, is_drawn_over, land_color, open_game, pick_field,
+  play_perfect_day, play_poor_day, reach_dusk, set_sliders, settings, shove, tally,
 }
 import ./rules/vector { Vector }
 
@@ -20,14 +20,13 @@ test "the report lists the hay delivered, the fences flattened and the ponds vis
 
   tab.click("See the field")
   expect fates(tab) == ["In the barn", "Stranded", "In a pond"]
-  expect tab.texts(css(".tally dd")) == ["1/3", "1", "1", "£25"]
+  expect tally(tab) == ["1/3", "1", "1", "£25"]
 
   // Reading it again doesn't charge for the fence again.
   tab.click("Read the report")
   expect tab.texts(css(".total b")) == ["£25"]
   tab.click("Try again")
-  expect tab.texts(css(".tally dd")) == ["0/3", "0", "0", "£0"]
-    and not tab.is_visible(role(:dialog))
+  expect tally(tab) == ["0/3", "0", "0", "£0"] and not tab.is_visible(role(:dialog))
 }
 
 test "a perfect day leads on to the next field, with its own map and no old tracks" {
@@ -79,19 +78,11 @@ test "the amounts aren't cut off on a phone" {
   expect tab.bounding_boxes(css("td")).all(cell => cell.x + cell.width < frame.x + frame.width)
 }
 
-// Returns as soon as the last bale has stopped, which is before the report opens by itself.
-fn reach_dusk() -> BrowserTab {
-  tab = open_game()
-  for _ in 0..2 { shove(tab, 90, 100) }
-  set_sliders(tab, 90, 100)
-  tab.click("Push!")
-  expect becomes_true(1m, () => tab.is_visible("Read the report"))
-  tab
-}
-
 test "starting over just before the report opens calls it off" {
   set_time_limit(2m)
-  tab = reach_dusk()
+  tab = open_game()
+  aim_last_bale(tab, 90)
+  reach_dusk(tab)
   tab.click("Start over")
   wait(3s)
   expect not tab.is_visible(role(:dialog))
@@ -117,8 +108,7 @@ test "soggy hay and several ponds are spelled out" {
 test "holding Space through the last roll doesn't skip the report" {
   set_time_limit(2m)
   tab = open_game()
-  for _ in 0..2 { shove(tab, 90, 100) }
-  set_sliders(tab, 90, 100)
+  aim_last_bale(tab, 90)
   tab.key_down("space")
   finish_roll(tab)
   tab.key_repeat("space")
@@ -148,7 +138,9 @@ test "only a fresh press of a key leaves the report, and not one that was down a
 
 test "a report that's opened early and closed stays closed" {
   set_time_limit(2m)
-  tab = reach_dusk()
+  tab = open_game()
+  aim_last_bale(tab, 90)
+  reach_dusk(tab)
   tab.click("Read the report")
   tab.click("See the field")
   wait(3s)
@@ -157,7 +149,9 @@ test "a report that's opened early and closed stays closed" {
 
 test "the report opens by itself just if it hasn't been read, on each evening" {
   set_time_limit(2m)
-  tab = reach_dusk()
+  tab = open_game()
+  aim_last_bale(tab, 90)
+  reach_dusk(tab)
   wait(each(0ms, 2s))
   if not tab.is_visible(role(:dialog)) { tab.click("Read the report") }
   if each(true, false) { tab.press("escape") } else { tab.click("See the field") }
@@ -193,8 +187,7 @@ test "taking back at dusk calls off the report, and each day that ends counts" {
   for _ in 0..2 { shove(tab, 90, 100) }
   for (bearing, best) in [(111, "Best £80 ★★☆"), (90, "Best £120 ★★★")] {
     set_sliders(tab, bearing, 100)
-    tab.click("Push!")
-    expect becomes_true(1m, () => tab.is_visible("Read the report"))
+    reach_dusk(tab)
     tab.click("Take back")
     expect not becomes_true(3s, () => tab.is_visible(role(:dialog)))
     tab.click("Fields")
@@ -205,7 +198,9 @@ test "taking back at dusk calls off the report, and each day that ends counts" {
 
 test "Z is the only key of the game that works in the report, and only a fresh press of it" {
   set_time_limit(2m)
-  tab = reach_dusk()
+  tab = open_game()
+  aim_last_bale(tab, 90)
+  reach_dusk(tab)
   tab.focus("Take back")
   wait(2s)
   tab.click(css("dialog h2"))
@@ -225,7 +220,9 @@ test "Z is the only key of the game that works in the report, and only a fresh p
 
 test "Z closes a report that has opened over Help, and then does nothing in Help" {
   set_time_limit(2m)
-  tab = reach_dusk()
+  tab = open_game()
+  aim_last_bale(tab, 90)
+  reach_dusk(tab)
   tab.click("Help")
   wait(2s)
   expect tab.is_visible("Evening report")

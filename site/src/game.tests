@@ -1,6 +1,6 @@
 import test_tabs { becomes_true, css, wait }
 import ./helpers {
-  aims_shown, chosen_bale, color_on, fates, finish_roll, open_game, pick_field, set_sliders,
+  aims_shown, chosen_bale, color_on, fates, finish_roll, news, open_game, pick_field, set_sliders,
   settings, shove, shove_bale, shows_straw, tally, tries_shown,
 }
 import ./rules/aim { Aim }
@@ -21,7 +21,7 @@ test "pushes are taken back one at a time, back to the morning, and holding Z ta
   wait(500ms)
   expect fates(tab) == ["In the barn", "Waiting", "Waiting"]
   expect chosen_bale(tab) == "Bale 2" and settings(tab) == ["110° E", "100%"]
-  expect tab.texts(css(".news")) == ["Bale 2 is ready for its one push."]
+  expect news(tab) == "Bale 2 is ready for its one push."
   expect tally(tab) == ["1/3", "0", "0", "£40"] and color_on(tab, "#action", section).a == 255
 
   tab.press("space")
@@ -51,7 +51,7 @@ test "a pond counts until the last bale in it is taken back, and that bale is dr
   }
 
   shove(tab, 124, 85)
-  expect tab.texts(css(".news")) == ["Bale 4 is home and dry."] and tally(tab)[3] == "£40"
+  expect news(tab) == "Bale 4 is home and dry." and tally(tab)[3] == "£40"
 }
 
 test "a bumper that was turned after a push stays turned when that push is taken back" {

@@ -1,5 +1,5 @@
 import test_tabs { BrowserTab, css }
-import ./helpers { fates, finish_roll, open_game, pick_field, set_sliders, shove }
+import ./helpers { fates, finish_roll, news, open_game, pick_field, set_sliders, shove }
 import ./rules/aim { Aim }
 import ./rules/day { Day }
 import ./rules/farm { Place }
@@ -42,7 +42,7 @@ test "the news of a tip gives its slope, and the gauge says that it has moved on
   tab = open_game()
   pick_field(tab, "The Scarp")
   shove(tab, 70, 80)
-  expect tab.texts(css(".news")) == ["Bale 1 tipped on a side slope of 27%."]
+  expect news(tab) == "Bale 1 tipped on a side slope of 27%."
   expect tab.texts(css(".gauge p")) == ["Bale 2's side slope 1%"]
 }
 
@@ -78,7 +78,7 @@ test "in any order, each slope on the page is that of the bale that it names" wi
     finish_roll(tab)
     roll_out(edit model, index, aims[index])
     figure = figure_for(model, index)
-    expect tab.texts(css(".news")) == ["Bale {index + 1} tipped on a side slope of {figure}%."]
+    expect news(tab) == "Bale {index + 1} tipped on a side slope of {figure}%."
     expect_gauge(tab, model, model.first_waiting_bale() else index)
   }
 

@@ -83,6 +83,12 @@ pub fn slide_finger(tab: BrowserTab, spot: Vector, finger: Int = 1) {
   tab.finger_move(css("html"), spot.x, spot.y + scrolled(tab), finger: finger)
 }
 
+pub type Hand = mouse | finger
+
+pub fn click_with(tab: BrowserTab, hand: Hand, target: Str) {
+  if hand == :finger { tab.tap(target) } else { tab.click(target) }
+}
+
 pub fn middle_of(tab: BrowserTab, target: Str) -> Vector {
   box = tab.bounding_box(target)
   Vector(box.x + box.width / 2.0, box.y + box.height / 2.0)
@@ -164,6 +170,23 @@ pub fn play_poor_day(tab: BrowserTab) {
 
 pub fn play_perfect_day(tab: BrowserTab) {
   for _ in 0..3 { shove(tab, 90, 100) }
+}
+
+// Sends Home Paddock's first two bales to the barn, and aims the last.
+pub fn aim_last_bale(tab: BrowserTab, bearing: Int) {
+  for _ in 0..2 { shove(tab, 90, 100) }
+  set_sliders(tab, bearing, 100)
+}
+
+// Pushes whichever bales are waiting, by the keyboard. It returns as soon as the last has stopped,
+// which is before the report opens by itself.
+pub fn reach_dusk(tab: BrowserTab) {
+  while fates(tab).has("Waiting") {
+    for button in ["Push!", "Hurry"] { tab.press_in(button, "enter") }
+    expect becomes_true(1m, () => not fates(tab).has("Rolling"))
+  }
+
+  expect tab.is_visible("Read the report")
 }
 
 pub fn pick_field(tab: BrowserTab, title: Str) {

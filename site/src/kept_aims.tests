@@ -2,7 +2,7 @@ import random
 import test_tabs { BrowserTab, css, open_blank_tab, wait }
 import ./helpers {
   aims_shown, fates, finish_roll, is_drawn_over, open_game, pick_field, play_perfect_day,
-  set_sliders, shove,
+  set_sliders, shove, tally,
 }
 import ./rules/vector { Vector }
 
@@ -32,14 +32,14 @@ test "a reload keeps the aims, pushed or not, and begins the day afresh" {
   set_sliders(tab, 61, 70)
   tab.reload()
   expect tab.texts(css("h2")) == ["Sidelong"] and fates(tab) == ["Waiting", "Waiting", "Waiting"]
-  expect tab.texts(css(".tally dd"))[3] == "£0" and not shows_a_path(tab)
+  expect tally(tab)[3] == "£0" and not shows_a_path(tab)
   expect aims_shown(tab) == [Aim(77, 55), Aim(61, 70), Aim(82, 50)]
   for _ in 0..2 {
     tab.click("Push!")
     finish_roll(tab)
   }
 
-  expect tab.texts(css(".tally dd"))[3] == "£80"
+  expect tally(tab)[3] == "£80"
 }
 
 test "each field keeps its own aims, through visits and a reload" {

@@ -1,7 +1,7 @@
 import test_tabs { BrowserTab, css, role, wait }
 import ./helpers {
-  chosen_bale, fates, finish_roll, open_game, pick_field, play_perfect_day, point_to, settings,
-  shove_bale,
+  Hand, chosen_bale, click_with, fates, finish_roll, open_game, pick_field, play_perfect_day,
+  point_to, settings, shove_bale,
 }
 
 with test_tabs
@@ -85,30 +85,26 @@ test "Space opens Help that was reached by Tab, and pushes nothing" {
   expect fates(tab) == ["Waiting", "Waiting", "Waiting"]
 }
 
-fn touch(tab: BrowserTab, target: Str, is_tap: Bool) {
-  if is_tap { tab.tap(target) } else { tab.click(target) }
-}
-
 // Space sends the chosen bale, and no button takes it as well.
 fn expect_space_only_pushes(tab: BrowserTab) {
   header = tab.texts(css("header button"))
-  chosen = tab.texts(css(".bale[aria-pressed=true] b"))
+  chosen = chosen_bale(tab)
   tab.press("space")
-  expect chosen.size == 1 and tab.texts(css(".fate-rolling b")) == chosen
+  expect tab.texts(css(".fate-rolling b")) == [chosen]
   expect tab.texts(css("header button")) == header and not tab.is_visible(role(:dialog))
 }
 
 // The buttons are read from the page, so one that's added later is tried too.
 test "after a click or a tap on any button, Space pushes, even if the button had the focus" {
   set_time_limit(2m)
-  (tab, is_tap, had_focus) = (open_game(), each(true, false), each(true, false))
+  (tab, hand, had_focus) = (open_game(), each(Hand.all), each(true, false))
   for index in 0..tab.count(css("button:enabled")) {
     button = tab.texts(css("button:enabled"))[index]
     if had_focus { tab.focus(button) }
-    touch(tab, button, is_tap)
-    if tab.is_visible(role(:dialog)) { touch(tab, "Close", is_tap) }
+    click_with(tab, hand, button)
+    if tab.is_visible(role(:dialog)) { click_with(tab, hand, "Close") }
     if fates(tab).has("Rolling") {
-      touch(tab, "Hurry", is_tap)
+      click_with(tab, hand, "Hurry")
       finish_roll(tab)
     }
 

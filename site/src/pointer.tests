@@ -31,7 +31,7 @@ test "the arrow follows a drag, and letting go doesn't push" {
 test "a click on a waiting bale chooses it without turning it" {
   tab = open_game()
   click_on_map(tab, 9.5, 35.5)
-  expect tab.texts(css(".bale[aria-pressed=true] b")) == ["Bale 3"]
+  expect chosen_bale(tab) == "Bale 3"
   expect settings(tab) == ["80° E", "50%"]
 }
 

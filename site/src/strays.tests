@@ -2,15 +2,13 @@ import math { tau }
 import random { Rng }
 import test_tabs { BrowserTab, becomes_true, css, role, wait }
 import ./helpers {
-  aims_shown, fates, finish_roll, in_front, middle_of, open_game, open_phone, pick_field,
-  play_perfect_day, put_finger, scroll_to, set_sliders, settings, shove,
+  Hand, aim_last_bale, aims_shown, fates, finish_roll, in_front, middle_of, open_game, open_phone,
+  pick_field, play_perfect_day, put_finger, reach_dusk, scroll_to, set_sliders, settings, shove,
 }
 import ./rules/aim { Aim }
 import ./rules/vector { Vector }
 
 with test_tabs
-
-type Hand = mouse | finger
 
 // The spot is measured from the window's corner, and the press goes to whatever is there.
 fn press_down(tab: BrowserTab, hand: Hand, spot: Vector) {
@@ -76,8 +74,7 @@ test "a double click on Help's Close keeps the aim" {
 test "a double tap on the report's Take back or Try again doesn't move a slider beneath" {
   set_time_limit(2m)
   (tab, button) = (open_phone(), each("Take back", "Try again"))
-  for _ in 0..2 { shove(tab, 90, 100) }
-  set_sliders(tab, 90, 100)
+  aim_last_bale(tab, 90)
   scroll_to(tab, 525.0)
   tab.tap("Push!")
   finish_roll(tab)
@@ -117,11 +114,11 @@ fn open_for(hand: Hand) -> BrowserTab {
 // The buttons are read from the page, so one that's added later is tried too.
 test "a double press on any button of any dialog does just what a single one does" {
   set_time_limit(3m)
-  (hand, opener) = (each(Hand.mouse, Hand.finger), each("Help", "Fields", "Read the report"))
+  (hand, opener) = (each(Hand.all), each("Help", "Fields", "Read the report"))
   var chance = random.new(1), index = 0
   tab = open_for(hand)
   loop {
-    if opener == "Read the report" { hurry_to_evening(tab) }
+    if opener == "Read the report" { reach_dusk(tab) }
     tab.press_in(opener, "enter")
     buttons = tab.bounding_boxes(css("dialog button"))
     spot = Vector(buttons[index].x, buttons[index].y) + Vector(20.0, 15.0)
@@ -131,19 +128,9 @@ test "a double press on any button of any dialog does just what a single one doe
   }
 }
 
-// Pushes whichever bales are waiting, and closes the report.
-fn hurry_to_evening(tab: BrowserTab) {
-  while fates(tab).has("Waiting") {
-    for key in ["space", "h"] { tab.press(key) }
-    finish_roll(tab)
-  }
-
-  if tab.is_visible(role(:dialog)) { tab.press("escape") }
-}
-
 test "a double press that closes a dialog does no more, whichever control lies beneath" {
   set_time_limit(3m)
-  hand = each(Hand.mouse, Hand.finger)
+  hand = each(Hand.all)
   var chance = random.new(2), closed = 0
   tab = open_for(hand)
   if hand == :finger { tab.resize(390, 1500) }
@@ -176,7 +163,7 @@ test "a double click on a report that lies over Help doesn't go on to close Help
 }
 
 test "after a press that closed a dialog, one elsewhere works at once, and one there soon after" {
-  hand = each(Hand.mouse, Hand.finger)
+  hand = each(Hand.all)
   tab = open_for(hand)
   for (pause, offset) in [(0ms, Vector(30.0, 0.0)), (510ms, Vector {})] {
     tab.press_in("Fields", "enter")
@@ -189,7 +176,7 @@ test "after a press that closed a dialog, one elsewhere works at once, and one t
 }
 
 test "after a double press that closed a dialog, the keys work the buttons and sliders at once" {
-  hand = each(Hand.mouse, Hand.finger)
+  hand = each(Hand.all)
   tab = open_for(hand)
   tab.click("Help")
   press_twice(tab, hand, middle_of(tab, "Close"))
@@ -200,25 +187,14 @@ test "after a double press that closed a dialog, the keys work the buttons and s
 
 fn is_report_open(tab: BrowserTab) -> Bool { tab.count(css("dialog.evening")) == 1 }
 
-// Returns as the last bale stops, which is before the report opens.
-fn sink_last_bale(tab: BrowserTab) {
-  for _ in 0..2 { shove(tab, 90, 100) }
-  set_sliders(tab, 110, 100)
-  scroll_to(tab, 0.0)
-  push_until_dusk(tab)
-}
-
-fn push_until_dusk(tab: BrowserTab) {
-  for button in ["Push!", "Hurry"] { tab.press_in(button, "enter") }
-  expect becomes_true(1m, () => tab.is_visible("Read the report"))
-}
-
 fn await_report(tab: BrowserTab) { expect becomes_true(1s, () => is_report_open(tab)) }
 
 test "a tap meant for Take back does nothing in a report that has just opened, but a later one works" {
   set_time_limit(2m)
   tab = open_phone(height: 664)
-  sink_last_bale(tab)
+  aim_last_bale(tab, 110)
+  scroll_to(tab, 0.0)
+  reach_dusk(tab)
   spot = middle_of(tab, "Take back")
   await_report(tab)
   wait(100ms)
@@ -235,14 +211,16 @@ test "a tap meant for Take back does nothing in a report that has just opened, b
 // Takes back the last push and makes it again, with the keys.
 fn repeat_dusk(tab: BrowserTab) {
   tab.press("z")
-  push_until_dusk(tab)
+  reach_dusk(tab)
 }
 
 test "no press changes anything if it begins before a report has been open for half a second" {
   set_time_limit(3m)
-  hand = each(Hand.mouse, Hand.finger)
+  hand = each(Hand.all)
   tab = open_for(hand)
-  sink_last_bale(tab)
+  aim_last_bale(tab, 110)
+  scroll_to(tab, 0.0)
+  reach_dusk(tab)
   await_report(tab)
   buttons = tab.bounding_boxes(css("dialog button")).map(box => Vector(box.x + 20.0, box.y + 15.0))
   spots = buttons + [Vector(4.0, 4.0)]
@@ -269,9 +247,11 @@ test "no press changes anything if it begins before a report has been open for h
 
 test "the report takes a press after half a second, a key at once, and a press at once if asked for" {
   set_time_limit(3m)
-  hand = each(Hand.mouse, Hand.finger)
+  hand = each(Hand.all)
   tab = open_for(hand)
-  sink_last_bale(tab)
+  aim_last_bale(tab, 110)
+  scroll_to(tab, 0.0)
+  reach_dusk(tab)
   await_report(tab)
   leave = middle_of(tab, "See the field")
   wait(510ms)
