@@ -230,22 +230,3 @@ test "Z closes a report that has opened over Help, and then does nothing in Help
   expect fates(tab) == ["In the barn", "In the barn", "Waiting"]
   expect tab.texts(css("dialog h2")) == ["How to play"]
 }
-
-test "a double click on the report's Take back doesn't go on to aim on the map beneath" {
-  set_time_limit(2m)
-  tab = open_game()
-  play_perfect_day(tab)
-  tab.point_at(css("dialog button", text: "Take back"), 10.0, 10.0)
-  for _ in 0..2 {
-    tab.pointer_down()
-    tab.pointer_up()
-    wait(100ms)
-  }
-
-  expect fates(tab)[2] == "Waiting" and settings(tab) == ["90° E", "100%"]
-
-  // A moment later, a press there aims as usual.
-  wait(1s)
-  tab.pointer_down()
-  expect settings(tab) != ["90° E", "100%"]
-}

@@ -1,7 +1,7 @@
 import test_tabs { BrowserTab, css, role, wait }
 import ./helpers {
   Hand, chosen_bale, click_with, fates, finish_roll, open_game, pick_field, play_perfect_day,
-  point_to, settings, shove_bale,
+  settings, shove_bale,
 }
 
 with test_tabs
@@ -41,16 +41,6 @@ test "a slider keeps its own arrow keys" {
   tab = open_game()
   tab.press_in("Strength", "right")
   expect settings(tab) == ["90° E", "51%"]
-}
-
-test "a drag that outlasts its bale doesn't aim the next" {
-  tab = open_game()
-  point_to(tab, 50.0, 25.0)
-  tab.pointer_down()
-  tab.press("space")
-  finish_roll(tab)
-  point_to(tab, 13.0, 40.0)
-  expect fates(tab)[0] == "In the barn" and settings(tab) == ["99° E", "50%"]
 }
 
 test "Space pushes after a click on Start over, or on a bale in the list" {

@@ -1,7 +1,7 @@
 import test_tabs { BrowserTab, css, wait }
 import ./helpers {
-  aims_shown, chosen_bale, color_on, fates, open_game, pick_field, pixel_of, point_to, set_sliders,
-  settings, shove,
+  aims_shown, chosen_bale, color_on, fates, finish_roll, open_game, pick_field, pixel_of, point_to,
+  set_sliders, settings, shove,
 }
 
 with test_tabs
@@ -61,21 +61,6 @@ test "a second finger or an interruption puts the aim back, and chooses no other
   expect settings(tab) == ["90° E", "50%"]
 }
 
-// Whether anything is drawn on the two meters east of this point, which is on the first bale's way.
-fn is_marked(tab: BrowserTab, x: F64) -> Bool {
-  spots = List.filled_by(10, step => Vector(x + 0.2 * F64(step), 25.0))
-  spots.any(spot => color_on(tab, "#action", spot).a > 100)
-}
-
-test "the dots go on past the arrow, and after starting over the last try goes on past them" {
-  tab = open_game()
-  expect is_marked(tab, 33.0) and not is_marked(tab, 39.0)
-  shove(tab, 90, 50)
-  tab.click("Start over")
-  wait(500ms)
-  expect is_marked(tab, 39.0)
-}
-
 test "a bale that's turned by dragging is a bumper at that angle, after starting over too" {
   tab = open_game()
   pick_field(tab, "Skittle Alley")
@@ -90,6 +75,16 @@ test "a bale that's turned by dragging is a bumper at that angle, after starting
     expect fates(tab)[0] == "In the barn"
     tab.click("Start over")
   }
+}
+
+test "a drag that outlasts its bale doesn't aim the next" {
+  tab = open_game()
+  point_to(tab, 50.0, 25.0)
+  tab.pointer_down()
+  tab.press("space")
+  finish_roll(tab)
+  point_to(tab, 13.0, 40.0)
+  expect fates(tab)[0] == "In the barn" and settings(tab) == ["99° E", "50%"]
 }
 
 test "a drag that outlasts its field doesn't aim a bale in the next, even if it's interrupted" {

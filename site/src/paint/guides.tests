@@ -1,8 +1,24 @@
 import test_tabs { BrowserTab, css, wait }
-import ../helpers { color_on, open_game, set_sliders, try_out }
+import ../helpers { color_on, open_game, set_sliders, shove, try_out }
 import ../rules/farm { Place }
 import ../rules/helpers as rule_helpers { first_morning, longest_roll, roll }
 import ../rules/tries { latest_try }
+
+// Whether anything is drawn on the two meters east of this point, which is on the first bale's way.
+fn is_marked(tab: BrowserTab, x: F64) -> Bool {
+  spots = List.filled_by(10, step => Vector(x + 0.2 * F64(step), 25.0))
+  spots.any(spot => color_on(tab, "#action", spot).a > 100)
+}
+
+test "the dots go on past the arrow, and after starting over the last try goes on past them"
+    with test_tabs {
+  tab = open_game()
+  expect is_marked(tab, 33.0) and not is_marked(tab, 39.0)
+  shove(tab, 90, 50)
+  tab.click("Start over")
+  wait(500ms)
+  expect is_marked(tab, 39.0)
+}
 
 // The try that the first bale makes in the morning, if it's left to roll for this many ticks.
 fn first_try(place: Place, aim: Aim, ticks: Int = longest_roll) -> Try {
