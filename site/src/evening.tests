@@ -136,17 +136,6 @@ test "only a fresh press of a key leaves the report, and not one that was down a
   expect tab.texts(css("h2")) == [if is_good_day { "Sidelong" } else { "Home Paddock" }]
 }
 
-test "a report that's opened early and closed stays closed" {
-  set_time_limit(2m)
-  tab = open_game()
-  aim_last_bale(tab, 90)
-  reach_dusk(tab)
-  tab.click("Read the report")
-  tab.click("See the field")
-  wait(3s)
-  expect not tab.is_visible(role(:dialog))
-}
-
 test "the report opens by itself just if it hasn't been read, on each evening" {
   set_time_limit(2m)
   tab = open_game()

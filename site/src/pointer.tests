@@ -87,18 +87,6 @@ test "a drag that outlasts its bale doesn't aim the next" {
   expect fates(tab)[0] == "In the barn" and settings(tab) == ["99° E", "50%"]
 }
 
-test "a drag that outlasts its field doesn't aim a bale in the next, even if it's interrupted" {
-  tab = open_game()
-  spot = pixel_of(tab, Vector(24.0, 37.0))
-  tab.finger_down(css("#map"), spot.x, spot.y)
-  tab.press_in("Fields", "enter")
-  tab.press_in(css(".place", showing: "Sidelong"), "enter")
-  tab.finger_move(css("#map"), 5.0, 5.0)
-  expect settings(tab) == ["106° E", "50%"]
-  tab.cancel_touch()
-  expect settings(tab) == ["106° E", "50%"]
-}
-
 test "however a drag is left behind and then ends, it changes no bale but its own" {
   set_time_limit(2m)
   tab = open_game()
@@ -112,8 +100,11 @@ test "however a drag is left behind and then ends, it changes no bale but its ow
     tab.press("n")
   }
 
+  untouched: List<Text> = if leaves_field { ["106° E", "50%"] } else { ["99° E", "50%"] }
   tab.finger_move(css("#map"), 5.0, 5.0)
+  expect settings(tab) == untouched
   if is_interrupted { tab.cancel_touch() } else { tab.finger_up() }
+  expect settings(tab) == untouched
   for (title, aims) in [
     ("Home Paddock", [Aim(180, 75), Aim(99, 50), Aim(80, 50)]),
     ("Sidelong", [Aim(106, 50), Aim(95, 50), Aim(82, 50)]),

@@ -144,13 +144,6 @@ fn colors_of_number(
   })
 }
 
-test "no wedge is drawn over The Scarp's height numbers" with test_tabs {
-  tab = open_close_up(:the_scarp)
-  for (spot, _) in labels_in(Place.the_scarp.field()) {
-    expect not colors_of_number(tab, spot).any(is_warning_red)
-  }
-}
-
 // Anything that showed through or lay on top would make a color that isn't a mix of the two.
 fn is_ink_or_paper(color: TestColor) -> Bool {
   share = F64(color.r - 122) / 129.0

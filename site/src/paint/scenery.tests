@@ -94,14 +94,7 @@ fn around_north_arrow() -> List<Vector> {
   })
 }
 
-test "no wedge crowds The Scarp's north arrow" {
-  tab = open_game()
-  pick_field(tab, "The Scarp")
-  wait(500ms)
-  expect not around_north_arrow().any(spot => is_warning_red(land_color(tab, spot)))
-}
-
-test "in every field, the north arrow is drawn on open ground, away from any that's steep" {
+test "in every field, the north arrow is drawn on open ground, away from any wedge or steep slope" {
   set_time_limit(2m)
   place = each(Place.all)
   (tab, field) = (open_game(), place.field())
@@ -114,6 +107,7 @@ test "in every field, the north arrow is drawn on open ground, away from any tha
 
   pick_field(tab, place.title)
   wait(500ms)
+  expect not around_north_arrow().any(spot => is_warning_red(land_color(tab, spot)))
   expect land_color(tab, north_arrow) == TestColor { r: 77, g: 51, b: 28, a: 255 }
 
   // No contour runs between the needle and its N.
