@@ -6,6 +6,7 @@
   --font-heading: Georgia, "Iowan Old Style", "Liberation Serif", serif;
   --cream: #fffaec;
   --guide-blue: #24527a;
+  --dark-brown: #4d331c;
   --rule: #dccca3;
 }
 

@@ -18,7 +18,7 @@ i { width: 1.5rem; height: 0.8rem }
 .steep { width: 0.9rem; background: #c2402a; clip-path: polygon(0 20%, 100% 50%, 0 80%) }
 .mud { border-radius: 60% 40% 55% 45%; background: #7f6038 }
 .molehill { width: 0.8rem; border-radius: 50%; background: radial-gradient(#8b6440, #4d331f) }
-.mended { width: 2.4rem; height: 1rem; stroke-linecap: round }
+.mended { width: 2.4rem; height: 1rem; stroke: var(--dark-brown); stroke-linecap: round }
 
 .forecast {
   background:

@@ -1,5 +1,4 @@
 // The key to the map.
-import ./paint/colors { dark_brown }
 import ./paint/guides { Mark }
 import ./try_list { Swatch }
 
@@ -22,10 +21,10 @@ pub view Legend() {
 // This is drawn in meters, as it is on the map.
 view MendedFence() {
   <svg class="mended" viewBox="-0.4 -1 4.8 2" aria-hidden="true">
-    <path d="M 0 0 h 4" stroke={dark_brown} stroke-width="0.46"/>
+    <path d="M 0 0 h 4" stroke-width="0.46"/>
     <path d="M 0 0 h 4" stroke="#fbf3df" stroke-width="0.26"/>
-    <path d="M 0 0 h 0 M 4 0 h 0" stroke={dark_brown} stroke-width="0.72"/>
-    <path d="M 1.48 -0.7 v 1.4 M 2.52 -0.7 v 1.4" stroke={dark_brown} stroke-width="0.46"/>
+    <path d="M 0 0 h 0 M 4 0 h 0" stroke-width="0.72"/>
+    <path d="M 1.48 -0.7 v 1.4 M 2.52 -0.7 v 1.4" stroke-width="0.46"/>
     <path d="M 1.48 -0.7 v 1.4 M 2.52 -0.7 v 1.4" stroke="#e9b45a" stroke-width="0.18"/>
   </svg>
 }
