@@ -102,7 +102,7 @@ The proofs are about what a move does, such as aiming, pushing or mending. It's 
 
 **A new try goes to the top,** above the two newest that have another aim. It has the latest push's aim, and is "Cut short" just when that bale is still rolling.
 
-**Only setting an aim, or putting one back, saves one.** Setting changes just the chosen bale's, and hands that aim over to be saved for that bale and field. Putting back, after a scroll, a pinch or an interrupted touch, gives just the noted bale its noted aims, shown and saved, unless it has been pushed or a bale is rolling. Saved aims read back as they were, and text that isn't one valid aim for each bale gives the opening aims. Starting over or picking the same field keeps the aims, and keeps the tries if no bale is rolling.
+**Only setting an aim, or putting one back, saves one.** Setting changes just the chosen bale's, and hands that aim over to be saved for that bale and field. Putting back, after a scroll, a pinch or an interrupted touch, gives just the noted bale its noted aims, shown and saved, unless it has been pushed or a bale is rolling. Aims read back from their saved text as they were, and text that isn't one valid aim for each bale gives the opening aims. Starting over or picking the same field keeps the aims, and keeps the tries if no bale is rolling.
 
 **Each marked event gets its caption and its sound.** In each frame, every event that has words gets one caption with them, and no caption's room overlaps another's. A push, and each event that's marked on the map, asks for its sound, which sends a tone to the speaker just when the game isn't muted.
 
